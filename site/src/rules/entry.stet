@@ -1,0 +1,84 @@
+// The entries that an outline is made of: tables, the items at their ends, and empty slots.
+import unicode
+
+pub const max_weight = 100_000
+pub const max_copies = 9_999
+pub const max_draws = 20
+pub const max_name_length = 40
+
+pub type Hundredths = Decimal(2)
+pub type Weight = Hundredths where 0 <= it.units <= max_weight * 100, "must be from 0 to 100,000"
+pub type Copies = Int where 1 <= it <= max_copies, "must be from 1 to 9,999"
+pub type Draws = Int where 1 <= it <= max_draws, "must be from 1 to 20"
+
+// Every number of copies from `least` to `most` is equally likely.
+pub data Quantity { least: Copies = 1, most: Copies = 1 } where least <= most
+
+// Each of a table's draws is a fresh weighted pick, so a child can come up more than once.
+pub type Rule = pick_one | give_all | draw(Draws)
+
+pub type Content = item(Quantity) | nothing | branch(rule: Rule, children: List<Entry>)
+
+// `weight` is kept under a table that gives everything, where it has no effect.
+pub data Entry { key id: Int, name: Name, weight: Weight, content: Content }
+
+// Two entries are the same item if their keys match, so "Ruby" and " ruby" share one chance.
+pub type Name { pub readonly shown: Text, pub readonly key: Text }
+
+// Returns none for a name that's blank or too long.
+pub fn Name.read(typed: Str) -> Name? {
+  shown = unicode.trim(typed)
+  if not 1 <= shown.char_count() <= max_name_length { return none }
+  spaced_once = shown.words().list().join(" ")
+  Name { shown: spaced_once, key: unicode.name_key(spaced_once) }
+}
+
+// For a name that's written in the source.
+pub fn Name.new(text: Str) -> Name { Name.read(text) else panic("not a valid name") }
+
+pub fn Entry.is_table(self) -> Bool { @content is :branch(_, _) }
+
+pub fn Entry.is_item(self) -> Bool { @content is :item(_) }
+
+// Whether the weights of this entry's children matter.
+pub fn Entry.is_weighted(self) -> Bool { @content is :branch(:pick_one | :draw(_), _) }
+
+pub fn Entry.children(self) -> [Entry] {
+  if @content is :branch(_, children) { children } else { [] }
+}
+
+// This entry and all that it holds, from the top of the outline down.
+pub fn Entry.all(self) -> List<Entry> { [self] + @children().flat_map(child => child.all()) }
+
+// The entries from this one down to the one with that id. It's empty if there's no such entry.
+pub fn Entry.path_to(self, id: Int) -> List<Entry> {
+  if @id == id { return [self] }
+  for child in @children() {
+    below = child.path_to(id)
+    if not below.is_empty() { return [self] + below }
+  }
+
+  []
+}
+
+pub fn Entry.find(self, id: Int) -> Entry? { @path_to(id).last() }
+
+pub fn Entry.parent_of(self, id: Int) -> Entry? {
+  path = @path_to(id)
+  path.get(path.size - 2)
+}
+
+// Each item once, spelled as it is where it's first listed.
+pub fn Entry.item_names(self) -> List<Name> {
+  var names = Map<Text, Name>()
+  for entry in @all() {
+    if entry.is_item() and not names.has(entry.name.key) { names[entry.name.key] = entry.name }
+  }
+
+  names.values()
+}
+
+// The entries that list this item.
+pub fn Entry.listings(self, item: Str) -> List<Entry> {
+  @all().filter(entry => entry.is_item() and entry.name.key == item)
+}
