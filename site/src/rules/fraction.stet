@@ -40,12 +40,16 @@ pub spec fn Fraction.equals(self, top: Int, bottom: Int) -> Bool {
   @top.value() * bottom == top * @bottom.value()
 }
 
+pub spec fn Fraction.is_at_most(self, other: Fraction) -> Bool {
+  @top.value() * other.bottom.value() <= other.top.value() * @bottom.value()
+}
+
 pub fn Fraction.is_zero(self) -> Bool { @top.is_zero() }
 
 pub fn Fraction.is_one(self) -> Bool { @top.compare(@bottom) == 0 }
 
 pub fn Fraction.is_below(self, other: Fraction) -> Bool {
-  claim result == (@top.value() * other.bottom.value() < other.top.value() * @bottom.value())
+  claim result == not other.is_at_most(self)
 
   @top.mul(other.bottom).compare(other.top.mul(@bottom)) < 0
 }

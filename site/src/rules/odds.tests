@@ -3,7 +3,7 @@ import ./build { branch, item, nothing }
 // The chance of a ruby, and the average number of them.
 fn ruby(chest: Entry) -> (Text, Text) {
   odds = odds_of(chest, "ruby")
-  ("{odds.chance()}", "{odds.average()}")
+  ("{odds.chance}", "{odds.average}")
 }
 
 fn coin_toss() -> Entry { branch("Toss", 1, :pick_one, [item("Ruby"), nothing()]) }
