@@ -1,0 +1,159 @@
+// How many chests a player opens before their first copy of an item.
+//
+// The chance of `n` misses in a row has far too many digits to write out when `n` is in the
+// millions. So this keeps it between two bounds, and tightens those until they settle the answer.
+import big { Nat, power }
+import ./fraction { Fraction, nat }
+import ./proportions { Ratio, order_carries_over, products_keep_order }
+
+// A player is this unlucky if no more than one player in `one_in` waits longer.
+pub table Luck | one_in: Int {
+  typical      | 2
+  one_in_10    | 10
+  one_in_20    | 20
+  one_in_100   | 100
+}
+
+// Whether at most one player in `luck.one_in` has missed in every one of that many chests.
+pub spec fn is_enough(chests: Int, chance: Fraction, luck: Luck) -> Bool {
+  all = chance.bottom.value()
+  power(all - chance.top.value(), chests) * luck.one_in <= power(all, chests)
+}
+
+// Returns none if the item never drops.
+pub fn chests_needed(chance: Fraction, luck: Luck) -> Nat? {
+  claim (result is none) == (chance.top.value() == 0)
+  claim if result is some(chests) {
+    is_enough(chests.value(), chance, luck) and not is_enough(chests.value() - 1, chance, luck)
+  }
+
+  if chance.is_zero() { return none }
+
+  // With a scale that's a multiple of `one_in`, an exact tie is never rounded.
+  var scale = quotient(chance.bottom, chance.top).mul(nat(luck.one_in)).shl(40)
+  loop {
+    if settle(chance, luck, scale) is some(chests) { return chests }
+    scale = scale.mul(scale)
+  }
+}
+
+// The chance of missing in `chests` chests in a row is from `low / scale` to `high / scale`.
+data Drought { chests: Nat, low: Nat, high: Nat }
+
+spec fn Drought.bounds(self, chance: Fraction, scale: Nat) -> Bool {
+  over(@low, scale).is_at_most(@exactly(chance)) and @exactly(chance).is_at_most(over(@high, scale))
+}
+
+spec fn Drought.exactly(self, chance: Fraction) -> Ratio {
+  all = chance.bottom.value()
+  Ratio {
+    top: power(all - chance.top.value(), @chests.value()),
+    bottom: power(all, @chests.value()),
+  }
+}
+
+spec fn over(top: Nat, bottom: Nat) -> Ratio { Ratio { top: top.value(), bottom: bottom.value() } }
+
+// Returns none if the bounds at this scale are too far apart to be sure.
+fn settle(chance: Fraction, luck: Luck, scale: Nat) -> Nat? {
+  claim if result is some(chests) {
+    is_enough(chests.value(), chance, luck) and not is_enough(chests.value() - 1, chance, luck)
+  }
+
+  one = one_miss(chance, scale)
+  longest = longest_common(one, chance, luck, scale)
+  next = longest.followed_by(one, chance, scale)
+  spec limit = Ratio { top: 1, bottom: luck.one_in }
+  proof order_carries_over(over(longest.low, scale), longest.exactly(chance), limit)
+  proof order_carries_over(next.exactly(chance), over(next.high, scale), limit)
+  is_sure = is_common(longest.low, luck, scale) and not is_common(next.high, luck, scale)
+  if is_sure { next.chests } else { none }
+}
+
+// The longest run of `step`s that may befall more than one player in `one_in`, found by doubling.
+fn longest_common(step: Drought, chance: Fraction, luck: Luck, scale: Nat) -> Drought {
+  proved require step.bounds(chance, scale)
+  claim result.bounds(chance, scale)
+
+  if not is_common(step.high, luck, scale) {
+    return Drought { chests: nat(0), low: copy scale, high: copy scale }
+  }
+
+  even = longest_common(step.followed_by(step, chance, scale), chance, luck, scale)
+  odd = even.followed_by(step, chance, scale)
+  if is_common(odd.high, luck, scale) { odd } else { even }
+}
+
+fn is_common(bound: Nat, luck: Luck, scale: Nat) -> Bool {
+  bound.mul(nat(luck.one_in)).compare(scale) > 0
+}
+
+fn one_miss(chance: Fraction, scale: Nat) -> Drought {
+  require not scale.is_zero()
+  claim result.bounds(chance, scale) and result.chests.value() == 1
+
+  misses = chance.bottom.checked_sub(chance.top) else panic("a chance is at most 1")
+  Drought {
+    chests: nat(1),
+    low: quotient(misses.mul(scale), chance.bottom),
+    high: quotient_up(misses.mul(scale), chance.bottom),
+  }
+}
+
+fn Drought.followed_by(self, other: Drought, chance: Fraction, scale: Nat) -> Drought {
+  proved require @bounds(chance, scale), other.bounds(chance, scale)
+  claim result.bounds(chance, scale)
+  claim result.chests.value() == @chests.value() + other.chests.value()
+
+  joined = Drought {
+    chests: @chests.add(other.chests),
+    low: quotient(@low.mul(other.low), scale),
+    high: quotient_up(@high.mul(other.high), scale),
+  }
+
+  proof chances_multiply(self, other, joined, chance)
+  proof bounds_multiply(self, other, joined, chance, scale)
+  joined
+}
+
+fn quotient(number: Nat, divisor: Nat) -> Nat {
+  claim divisor.value() > 0 and result.value() * divisor.value() <= number.value()
+
+  number.div_rem(divisor)?.quotient else panic("divided by zero")
+}
+
+fn quotient_up(number: Nat, divisor: Nat) -> Nat {
+  claim result.value() * divisor.value() >= number.value()
+
+  division = number.div_rem(divisor) else panic("divided by zero")
+  if division.remainder.is_zero() { division.quotient } else { division.quotient.add(nat(1)) }
+}
+
+proof fn chances_multiply(a: Drought, b: Drought, joined: Drought, chance: Fraction) {
+  require joined.chests.value() == a.chests.value() + b.chests.value()
+  claim joined.exactly(chance) == a.exactly(chance).times(b.exactly(chance))
+
+  big.exponents_add(chance.bottom.value(), a.chests.value(), b.chests.value())
+  big.exponents_add(chance.bottom.value() - chance.top.value(), a.chests.value(), b.chests.value())
+}
+
+proof fn bounds_multiply(a: Drought, b: Drought, joined: Drought, chance: Fraction, scale: Nat) {
+  spec exact = a.exactly(chance).times(b.exactly(chance))
+  spec lowest = over(a.low, scale).times(over(b.low, scale))
+  spec highest = over(a.high, scale).times(over(b.high, scale))
+
+  require a.bounds(chance, scale), b.bounds(chance, scale), joined.exactly(chance) == exact
+  require over(joined.low, scale).is_at_most(lowest), highest.is_at_most(over(joined.high, scale))
+
+  claim joined.bounds(chance, scale)
+
+  products_keep_order(over(a.low, scale), a.exactly(chance), over(b.low, scale), b.exactly(chance))
+  products_keep_order(
+    a.exactly(chance),
+    over(a.high, scale),
+    b.exactly(chance),
+    over(b.high, scale),
+  )
+  order_carries_over(over(joined.low, scale), lowest, exact)
+  order_carries_over(exact, highest, over(joined.high, scale))
+}
