@@ -61,6 +61,9 @@ pub fn Entry.path_to(self, id: Int) -> List<Entry> {
   []
 }
 
+// Whether this entry has that id, or anything inside it does.
+pub fn Entry.holds(self, id: Int) -> Bool { @id == id or @children().any(child => child.holds(id)) }
+
 pub fn Entry.find(self, id: Int) -> Entry? { @path_to(id).last() }
 
 pub fn Entry.parent_of(self, id: Int) -> Entry? {

@@ -1,4 +1,5 @@
 import ./build { branch, item, nothing }
+import ./growing { Growth, gems, grown }
 
 // The chance of a ruby, and the average number of them.
 fn ruby(chest: Entry) -> (Text, Text) {
@@ -9,8 +10,8 @@ fn ruby(chest: Entry) -> (Text, Text) {
 fn coin_toss() -> Entry { branch("Toss", 1, :pick_one, [item("Ruby"), nothing()]) }
 
 test "nested picks multiply" {
-  gems = branch("Gems", 1, :pick_one, [item("Ruby", weight: 0.5), item("Opal", weight: 2)])
-  expect ruby(branch("Chest", 1, :pick_one, [gems, nothing(weight: 3)])) == ("1/20", "1/20")
+  pouch = branch("Gems", 1, :pick_one, [item("Ruby", weight: 0.5), item("Opal", weight: 2)])
+  expect ruby(branch("Chest", 1, :pick_one, [pouch, nothing(weight: 3)])) == ("1/20", "1/20")
 }
 
 test "chances add up across branches that exclude each other" {
@@ -54,4 +55,53 @@ test "an empty table still takes its share of the picks" {
 test "a chance stays exact far beyond 64 bits" {
   chest = branch("Chest", 1, :draw(20), [branch("Five", 1, :draw(5), [coin_toss()])])
   expect ruby(chest) == ("1267650600228229401496703205375/1267650600228229401496703205376", "50")
+}
+
+// A second opinion, in floats: the chance of each number of copies, from none upward.
+fn spread(entry: Entry, gem: Str) -> List<F64> {
+  match entry.content {
+    :item(Quantity { least, most }) if entry.name.key == gem =>
+      List.filled_by(most + 1, n => if n < least { 0.0 } else { 1.0 / F64(most - least + 1) })
+    :item(_) | :nothing => [1.0]
+    :branch(:give_all, children) => added_up(children.map(child => spread(child, gem)))
+    :branch(:pick_one, children) => picked(children, gem)
+    :branch(:draw(draws), children) => added_up(List.filled(draws, picked(children, gem)))
+  }
+}
+
+fn added_up(spreads: [List<F64>]) -> List<F64> {
+  first = spreads.first() else return [1.0]
+  rest = added_up(spreads[1..])
+  var sums = List.filled(first.size + rest.size - 1, 0.0)
+  for i, a in first {
+    for j, b in rest { sums[i + j] += a * b }
+  }
+
+  sums
+}
+
+fn picked(children: [Entry], gem: Str) -> List<F64> {
+  total = children.sum(child => child.weight.units)
+  if total == 0 { return [1.0] }
+  var mix = List<F64>()
+  for child in children {
+    for copies, chance in spread(child, gem) {
+      if copies == mix.size { mix.push(0.0) }
+      mix[copies] += chance * F64(child.weight.units) / F64(total)
+    }
+  }
+
+  mix
+}
+
+test "the odds agree with the whole spread of counts" (steps: List<Growth>) {
+  for entry in grown(steps).chest.all() {
+    for gem in gems {
+      (odds, chances) = (odds_of(entry, gem), spread(entry, gem))
+      var average = 0.0
+      for copies, chance in chances { average += F64(copies) * chance }
+      expect odds.chance.to_float().is_near(1.0 - chances[0], 1e-9)
+      expect odds.average.to_float().is_near(average, 1e-9)
+    }
+  }
 }
