@@ -83,5 +83,6 @@ pub fn Entry.item_names(self) -> List<Name> {
 
 // The entries that list this item.
 pub fn Entry.listings(self, item: Str) -> List<Entry> {
-  @all().filter(entry => entry.is_item() and entry.name.key == item)
+  if @is_item() and @name.key == item { return [self] }
+  @children().flat_map(child => child.listings(item))
 }

@@ -1,0 +1,92 @@
+// Outlines to start from.
+import ./build { branch, item, nothing }
+import ./entry { Entry }
+import ./outline { Outline }
+
+pub table Example | title: Str {
+  hoard           | "Dragon's hoard"
+  booster         | "Card booster"
+  ten_pull        | "Ten-pull banner"
+  two_halves      | "Why 50% + 50% isn't 100%"
+  empty           | "An empty chest"
+}
+
+pub fn Example.outline(self) -> Outline {
+  chest = match self {
+    :hoard => hoard()
+    :booster => booster()
+    :ten_pull => ten_pull()
+    :two_halves => two_halves()
+    :empty => branch("New chest", 1, :pick_one, [])
+  }
+
+  Outline(chest) catch _ { panic("each example is within the limits") }
+}
+
+fn hoard() -> Entry {
+  branch("Dragon's hoard", 1, :give_all, [
+    item("Gold", copies: 20, up_to: 50),
+    branch("Supplies", 10, :draw(3), [
+      item("Health potion", weight: 8),
+      item("Ruby", weight: 1),
+      nothing(weight: 11),
+    ]),
+    branch("Main prize", 10, :pick_one, [
+      branch("Common gear", 70, :pick_one, [
+        item("Iron sword", weight: 3),
+        item("Oak shield", weight: 2),
+      ]),
+      branch("Rare finds", 25, :pick_one, [
+        item("Ruby", weight: 3, up_to: 3),
+        item("Spell scroll", weight: 1),
+      ]),
+      branch("Legendary", 5, :pick_one, [
+        item("Phoenix feather", weight: 3),
+        item("Dragon egg", weight: 2),
+      ]),
+    ]),
+  ])
+}
+
+fn booster() -> Entry {
+  branch("Card booster", 1, :give_all, [
+    branch("Common slots", 1, :draw(6), [
+      item("Town guard", weight: 10),
+      item("Giant rat", weight: 10),
+      item("Healing herb", weight: 4),
+      item("Fire bolt", weight: 1),
+    ]),
+    branch("Rare slot", 1, :pick_one, [
+      branch("Rares", 7, :pick_one, [
+        item("Fire bolt", weight: 2),
+        item("Frost wand"),
+        item("Ghost knight"),
+      ]),
+      branch("Mythics", 1, :pick_one, [item("Moon queen", weight: 3), item("Sun titan")]),
+    ]),
+    branch("Foil slot", 1, :pick_one, [item("Sun titan"), nothing(weight: 199)]),
+  ])
+}
+
+fn ten_pull() -> Entry {
+  branch("Ten-pull banner", 1, :draw(10), [
+    branch("Five stars", 0.6, :pick_one, [
+      item("Star captain"),
+      branch("Standard heroes", 1, :pick_one, [
+        item("Moon archer"), item("Storm monk"), item("Flame witch"),
+      ]),
+    ]),
+    branch("Four stars", 5.1, :give_all, [
+      item("Crystal shard", copies: 2),
+      branch("Weapons", 1, :pick_one, [item("Silver bow"), item("War axe", weight: 2)]),
+    ]),
+    item("Training sword", weight: 94.3),
+  ])
+}
+
+fn two_halves() -> Entry {
+  branch("Two pouches", 1, :give_all, [
+    branch("Left pouch", 1, :pick_one, [item("Brass key"), item("Old bone")]),
+    branch("Right pouch", 1, :pick_one, [item("Brass key"), item("Apple")]),
+  ])
+}

@@ -1,0 +1,52 @@
+// Writes exact numbers for people to read. Rounding never makes a possible item look impossible,
+// or a likely one look certain.
+import big { Nat }
+import ./entry { Quantity, Weight }
+import ./fraction { Fraction, nat, ratio }
+
+pub fn percent(chance: Fraction) -> Text {
+  digits = decimal(chance.times(ratio(100, 1)))
+  if digits == "100" and not chance.is_one() { ">99.99%" } else { "{digits}%" }
+}
+
+// Two places, or as many as it takes to show three digits of a small number.
+pub fn decimal(number: Fraction) -> Text {
+  if number.is_zero() { return "0" }
+  if number.is_below(ratio(1, 1_000_000)) { return "<0.000001" }
+  var places = 2
+  while number.is_below(ratio(100, Int(10).pow(places))) { places += 1 }
+  rounded(number, places)
+}
+
+// Rounds half up, and leaves off any zeros at the end.
+pub fn rounded(number: Fraction, places: Size) -> Text {
+  scaled = number.top.mul(nat(10).pow(places)).to_integer()
+  units = scaled.div_rounded(number.bottom.to_integer(), :half_up) else panic("a bottom isn't zero")
+  digits = units.decimal().pad_start(places + 1, fill: '0')
+  point = digits.size - places
+  var end = digits.size
+  while end > point and digits[end - 1] == '0' { end -= 1 }
+  if end == point {
+    grouped(digits[..point])
+  } else {
+    "{grouped(digits[..point])}.{digits[point..end]}"
+  }
+}
+
+// A number of chests, where none is a wait with no end.
+pub fn wait(chests: Nat?) -> Text {
+  digits = chests?.decimal() else return "never"
+  if digits.size <= 12 { grouped(digits) } else { "{digits[..1]}.{digits[1..3]}e{digits.size - 1}" }
+}
+
+pub fn weight(amount: Weight) -> Text { rounded(ratio(amount.units, 100), 2) }
+
+pub fn quantity(copies: Quantity) -> Text {
+  least = copies.least.with_commas()
+  if copies.least == copies.most { "×{least}" } else { "×{least}–{copies.most.with_commas()}" }
+}
+
+fn grouped(digits: Str) -> Text {
+  if digits.size <= 3 { return digits }
+  "{grouped(digits[..digits.size - 3])},{digits[digits.size - 3..]}"
+}
