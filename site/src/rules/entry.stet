@@ -1,5 +1,6 @@
 // The entries that an outline is made of: tables, the items at their ends, and empty slots.
 import unicode
+import ./fraction { Fraction, ratio }
 
 pub const max_weight = 100_000
 pub const max_copies = 9_999
@@ -16,6 +17,14 @@ pub data Quantity { least: Copies = 1, most: Copies = 1 } where least <= most
 
 // Each of a table's draws is a fresh weighted pick, so a child can come up more than once.
 pub type Rule = pick_one | give_all | draw(Draws)
+
+pub fn Rule.label(self) -> Text {
+  match self {
+    :pick_one => "pick one"
+    :give_all => "give all"
+    :draw(draws) => "draw {draws}"
+  }
+}
 
 pub type Content = item(Quantity) | nothing | branch(rule: Rule, children: List<Entry>)
 
@@ -47,6 +56,13 @@ pub fn Entry.children(self) -> [Entry] {
   if @content is :branch(_, children) { children } else { [] }
 }
 
+// The chance that one pick from this table gives `child`, which is 1 if it gives everything.
+pub fn Entry.share_of(self, child: Entry) -> Fraction {
+  if not @is_weighted() { return ratio(1, 1) }
+  total = @children().sum(sibling => sibling.weight.units)
+  if total == 0 { ratio(0, 1) } else { ratio(child.weight.units, total) }
+}
+
 // This entry and all that it holds, from the top of the outline down.
 pub fn Entry.all(self) -> List<Entry> { [self] + @children().flat_map(child => child.all()) }
 
@@ -64,11 +80,14 @@ pub fn Entry.path_to(self, id: Int) -> List<Entry> {
 // Whether this entry has that id, or anything inside it does.
 pub fn Entry.holds(self, id: Int) -> Bool { @id == id or @children().any(child => child.holds(id)) }
 
-pub fn Entry.find(self, id: Int) -> Entry? { @path_to(id).last() }
+pub fn Entry.find(self, id: Int) -> Entry? {
+  if @id == id { return self }
+  (try @children().first_where(child => child.holds(id))).find(id)
+}
 
 pub fn Entry.parent_of(self, id: Int) -> Entry? {
-  path = @path_to(id)
-  path.get(path.size - 2)
+  child = try @children().first_where(it => it.holds(id))
+  if child.id == id { self } else { child.parent_of(id) }
 }
 
 // Each item once, spelled as it is where it's first listed.

@@ -7,12 +7,15 @@ import ./fraction { Fraction, nat }
 import ./proportions { Ratio, order_carries_over, products_keep_order }
 
 // A player is this unlucky if no more than one player in `one_in` waits longer.
-pub table Luck | one_in: Int {
-  typical      | 2
-  one_in_10    | 10
-  one_in_20    | 20
-  one_in_100   | 100
+pub table Luck | one_in: Int | label: Str {
+  typical      | 2           | "A typical player"
+  one_in_10    | 10          | "An unlucky player, 1 in 10"
+  one_in_20    | 20          | "An unlucky player, 1 in 20"
+  one_in_100   | 100         | "An unlucky player, 1 in 100"
 }
+
+// The percentage of players who wait no longer than this one.
+pub fn Luck.percent_served(self) -> Int { 100 - 100 / @one_in }
 
 // Whether at most one player in `luck.one_in` has missed in every one of that many chests.
 pub spec fn is_enough(chests: Int, chance: Fraction, luck: Luck) -> Bool {

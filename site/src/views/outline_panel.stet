@@ -1,0 +1,90 @@
+// The outline, drawn as a tree.
+import icons { Drawing, Icon }
+import extra/tree_view
+import extra/viewers/trees
+import ../rules/entry { Entry, Rule }
+import ../rules/figures
+import ../workbench
+import ./item_icon { ItemIcon }
+
+pub view OutlinePanel() {
+  live rows = trees.from_items([tree_item(workbench.chest)])
+  live selected = "{workbench.selected.id}"
+  live tree = tree_view.tree(
+    @rows,
+    selected: @selected,
+    selects_branches: true,
+    on.select: workbench.select(id_of(value)),
+  )
+
+  <section class="panel outline" aria-label="Reward tables">
+    <header><h2>"Reward tables"</h2></header>
+    <p class="captions">
+      <span>"Drag an entry to move it"</span>
+      <span class="weight">"Weight"</span>
+      <span class="share">"Per pick"</span>
+    </p>
+    <tree_view.Rows tree={@tree} label="Outline" class="rows">
+      view row(row) {
+        <tree_view.TreeRow tree={@tree} row={row}><EntryRow id={id_of(row.id)}/></tree_view.TreeRow>
+      }
+    </tree_view.Rows>
+  </section>
+}
+
+view EntryRow(id: Int) {
+  live found = workbench.chest.find(id)
+  live parent = workbench.chest.parent_of(id)
+
+  entry = @found else return
+
+  <span class="entry" data-entry={id}>
+    <Title entry={entry}/>
+    if @parent is some(parent) {
+      <span class="weight">
+        if parent.is_weighted() { {figures.weight(entry.weight)} }
+      </span>
+      <span class="share">
+        if parent.is_weighted() { {figures.percent(parent.share_of(entry))} } else { "always" }
+      </span>
+    }
+  </span>
+}
+
+view Title(entry: Entry) {
+  match entry.content {
+    :item(quantity) => {
+      <ItemIcon name={entry.name}/>
+      <span class="name">{entry.name.shown}</span>
+      if quantity.most > 1 { <small>{figures.quantity(quantity)}</small> }
+    }
+    :nothing => {
+      <span class="mark muted"><Icon name={icons.circle_dashed}/></span>
+      <i class="name muted">{entry.name.shown}</i>
+    }
+    :branch(rule, children) => {
+      <span class="mark"><Icon name={rule_icon(rule)}/></span>
+      <b class="name">{entry.name.shown}</b>
+      <small class="rule">{rule.label()}</small>
+      if children.is_empty() { <small>"empty"</small> }
+    }
+  }
+}
+
+table rule_icon(rule: Rule) -> Drawing {
+  :pick_one => icons.split
+  :give_all => icons.layers
+  :draw(_)  => icons.dices
+}
+
+fn tree_item(entry: Entry) -> trees.Item {
+  trees.Item {
+    id: "{entry.id}",
+    label: entry.name.shown,
+    children: entry.children().map(child => tree_item(child)),
+    is_branch: entry.is_table(),
+    starts_open: true,
+  }
+}
+
+fn id_of(row_id: Str) -> Int { row_id.to_int() else panic("a row's id is its entry's") }
