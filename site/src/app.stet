@@ -1,19 +1,47 @@
 import icons { Icon }
+import widgets/shortcuts { Command }
+import widgets/toasts
+import widgets/tooltips
+import ./views/editor { Editor }
+import ./views/toolbar { Toolbar }
+import ./workbench
 import ./views/odds_panel { OddsPanel }
 import ./views/outline_panel { OutlinePanel }
 
+type Shortcut = undo | redo
+
 view Page() {
-  <div class="page">
+  var listener = shortcuts.Listener()
+  live commands = [
+    Command { id: Shortcut.undo, label: "Undo", keys: "mod+z" },
+    Command { id: Shortcut.redo, label: "Redo", keys: "mod+shift+z" },
+  ]
+
+  fn press(event: KeyEvent) {
+    shortcut = @listener.press(event, @commands) else return
+    match shortcut {
+      :undo => workbench.step_back()
+      :redo => workbench.step_forward()
+    }
+  }
+
+  <div class="page" on.keydown={press(event)}>
     <header class="masthead">
       <span class="logo"><Icon name={icons.gem}/></span>
       <hgroup>
         <h1>"Nested Treasure Odds"</h1>
         <p>"Nest your reward tables, and see how rare everything really is."</p>
       </hgroup>
+      <Toolbar/>
     </header>
     <main>
-      <div class="editing"><OutlinePanel/></div>
+      <div class="editing">
+        <OutlinePanel/>
+        <Editor entry={workbench.selected} key={workbench.selected.id}/>
+      </div>
       <div class="results"><OddsPanel/></div>
     </main>
+    <toasts.ToastList/>
+    <tooltips.Tooltips/>
   </div>
 }

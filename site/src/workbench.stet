@@ -1,17 +1,102 @@
-// The outline that's being worked on, and what's chosen in it.
-import ./rules/entry { Entry }
+// The outline that's being worked on, its history, and what's chosen in it.
+import extra/undo { History }
+import widgets/toasts
+import ./rules/entry { Entry, Weight }
 import ./rules/examples { Example }
+import ./rules/outline { Edit, Outline }
 import ./rules/report { report }
 import ./rules/wait { Luck }
 
-pub var outline = Example.hoard.outline()
+pub var current = Example.hoard.outline()
 pub var luck = Luck.one_in_20
+pub var history = History<Outline>.new(max_steps: 200)
 var selected_id = 0
 
-pub live chest: Entry = @outline.chest
+// The entry that has just been added, and is waiting to be named.
+pub var newcomer: Int? = none
+
+// All the weights that a slider passes through in one drag are a single step.
+var is_sliding = false
+
+pub live chest: Entry = @current.chest
 pub live lines = report(@chest, @luck)
 pub live selected: Entry = @chest.find(@selected_id) else @chest
 
-pub fn select(id: Int) { @selected_id = id }
+// The table that new entries go into.
+pub live open_table: Entry = if @selected.is_table() {
+  @selected
+} else {
+  @chest.parent_of(@selected.id) else @chest
+}
+
+pub fn select(id: Int) {
+  @selected_id = id
+  @newcomer = none
+  end_slide()
+}
 
 pub fn set_luck(chosen: Luck) { @luck = chosen }
+
+// Makes an edit as one step, or says why it can't be made. Returns whether anything changed.
+pub fn apply(change: Edit) -> ignorable Bool {
+  next = attempt(change) else return false
+  @history.record(@current)
+  show(next)
+  true
+}
+
+pub fn slide(id: Int, weight: Weight) {
+  if not @is_sliding {
+    @is_sliding = apply(:set_weight(id, weight))
+  } else if attempt(:set_weight(id, weight)) is some(next) {
+    @current = next
+  }
+}
+
+pub fn end_slide() { @is_sliding = false }
+
+pub fn add(entry: Entry) {
+  id = @current.next_id()
+  if not apply(:add(@open_table.id, entry)) { return }
+  select(id)
+  @newcomer = id
+}
+
+pub fn duplicate(id: Int) {
+  twin = @current.next_id()
+  if apply(:duplicate(id)) { select(twin) }
+}
+
+pub fn remove(id: Int) {
+  parent = @chest.parent_of(id) else return
+  if apply(:remove(id)) { select(parent.id) }
+}
+
+pub fn move(id: Int, parent: Int, before: Int? = none) {
+  if apply(:move(id, parent, before)) { select(id) }
+}
+
+pub fn step_back() {
+  var earlier = @current
+  if @history.undo(edit earlier) { show(earlier) }
+}
+
+pub fn step_forward() {
+  var later = @current
+  if @history.redo(edit later) { show(later) }
+}
+
+fn attempt(change: Edit) -> Outline? {
+  next = @current.after(change) catch refusal {
+    toasts.show(refusal.reason, kind: :warning, duration: 8s)
+    return none
+  }
+
+  if next == @current { none } else { next }
+}
+
+fn show(take next: Outline) {
+  @current = next
+  @newcomer = none
+  end_slide()
+}

@@ -15,6 +15,15 @@ pub type Draws = Int where 1 <= it <= max_draws, "must be from 1 to 20"
 // Every number of copies from `least` to `most` is equally likely.
 pub data Quantity { least: Copies = 1, most: Copies = 1 } where least <= most
 
+// Moving one end of a range past the other takes the other along.
+pub fn Quantity.with_least(self, least: Copies) -> Quantity {
+  Quantity { least, most: max(least, @most) }
+}
+
+pub fn Quantity.with_most(self, most: Copies) -> Quantity {
+  Quantity { least: min(@least, most), most }
+}
+
 // Each of a table's draws is a fresh weighted pick, so a child can come up more than once.
 pub type Rule = pick_one | give_all | draw(Draws)
 
@@ -80,6 +89,12 @@ pub fn Entry.path_to(self, id: Int) -> List<Entry> {
 // Whether this entry has that id, or anything inside it does.
 pub fn Entry.holds(self, id: Int) -> Bool { @id == id or @children().any(child => child.holds(id)) }
 
+// The names on the way down to an entry, as in "Main prize › Legendary".
+pub fn Entry.address_of(self, id: Int) -> Text {
+  path = @path_to(id)
+  if path.size <= 1 { @name.shown } else { path[1..].map(step => step.name.shown).join(" › ") }
+}
+
 pub fn Entry.find(self, id: Int) -> Entry? {
   if @id == id { return self }
   (try @children().first_where(child => child.holds(id))).find(id)
@@ -104,4 +119,16 @@ pub fn Entry.item_names(self) -> List<Name> {
 pub fn Entry.listings(self, item: Str) -> List<Entry> {
   if @is_item() and @name.key == item { return [self] }
   @children().flat_map(child => child.listings(item))
+}
+
+// Returns `stem`, with a number after it if an entry already has that name.
+pub fn Entry.unused_name(self, stem: Str) -> Text {
+  taken = @all().map(entry => entry.name.key)
+  var name: Text = stem, number = 1
+  while taken.has(Name(name).key) {
+    number += 1
+    name = "{stem} {number}"
+  }
+
+  name
 }

@@ -2,6 +2,7 @@
 import icons { Drawing, Icon }
 import extra/tree_view
 import extra/viewers/trees
+import ../rules/build
 import ../rules/entry { Entry, Rule }
 import ../rules/figures
 import ../workbench
@@ -18,7 +19,7 @@ pub view OutlinePanel() {
   )
 
   <section class="panel outline" aria-label="Reward tables">
-    <header><h2>"Reward tables"</h2></header>
+    <header><h2>"Reward tables"</h2><AddButtons/></header>
     <p class="captions">
       <span>"Drag an entry to move it"</span>
       <span class="weight">"Weight"</span>
@@ -30,6 +31,35 @@ pub view OutlinePanel() {
       }
     </tree_view.Rows>
   </section>
+}
+
+view AddButtons() {
+  live tip = "Add to {workbench.open_table.name.shown}"
+
+  fn add_item() {
+    workbench.add(build.item(workbench.chest.unused_name("New item")))
+  }
+
+  fn add_table() {
+    workbench.add(build.branch(workbench.chest.unused_name("New table"), 1, :pick_one, []))
+  }
+
+  <div class="row">
+    <button class="small" aria-label="Add item" data-tip={@tip} on.click={add_item()}>
+      <Icon name={icons.plus}/>"Item"
+    </button>
+    <button class="small" aria-label="Add table" data-tip={@tip} on.click={add_table()}>
+      <Icon name={icons.plus}/>"Table"
+    </button>
+    <button
+      class="small"
+      aria-label="Add empty slot"
+      data-tip={@tip}
+      on.click={workbench.add(build.nothing())}
+    >
+      <Icon name={icons.plus}/>"Empty slot"
+    </button>
+  </div>
 }
 
 view EntryRow(id: Int) {

@@ -1,0 +1,100 @@
+import test_tabs { css, open_tab }
+import ./steps { choose, figures_of }
+
+with test_tabs
+
+test "a new weight changes the entry and its siblings, and can be undone and redone" {
+  tab = open_tab("/")
+  choose(tab, "Dragon egg")
+  tab.type("Weight", "0.75")
+  tab.press("enter")
+  expect figures_of(tab, "Dragon egg") == "1% 0.01 299"
+  expect figures_of(tab, "Phoenix feather") == "4% 0.04 74"
+  tab.click("Undo")
+  expect figures_of(tab, "Dragon egg") == "2% 0.02 149" and tab.is_disabled("Undo")
+  tab.press("ctrl+shift+z")
+  expect figures_of(tab, "Dragon egg") == "1% 0.01 299"
+}
+
+test "a field that's left for another entry is saved to the entry that it was typed for" {
+  tab = open_tab("/")
+  choose(tab, "Dragon egg")
+  tab.type("Weight", "0")
+  choose(tab, "Iron sword")
+  tab.type("Name", "Steel sword")
+  choose(tab, "Gold")
+  expect figures_of(tab, "Dragon egg") == "0% 0 never"
+  expect figures_of(tab, "Steel sword") == "42% 0.42 6" and tab.value("Name") == "Gold"
+}
+
+test "a value that makes no sense changes nothing" {
+  tab = open_tab("/")
+  for (field, typed) in [
+    ("Weight", "-1"), ("Weight", "lots"), ("Weight", "100001"), ("Most copies", "0"), ("Name", " "),
+  ] {
+    choose(tab, "Dragon egg")
+    tab.type(field, typed)
+    choose(tab, "Gold")
+    expect tab.is_disabled("Undo")
+  }
+
+  expect tab.is_visible("A name needs 1 to 40 characters.")
+}
+
+test "an item that's added under a name already in use joins that item" {
+  tab = open_tab("/")
+  choose(tab, "Iron sword")
+  tab.click("Add item")
+  expect tab.is_focused("Name") and figures_of(tab, "New item") == "11.67% 0.117 25"
+  tab.type("Name", "EGG")
+  tab.click(css("[role=option]", text: "Dragon egg"))
+  expect figures_of(tab, "Dragon egg") == "13.67% 0.137 21"
+}
+
+test "two new items aren't mistaken for one" {
+  tab = open_tab("/")
+  tab.click("Add item")
+  tab.click("Add item")
+  expect figures_of(tab, "New item") == "100% 1 1" and figures_of(tab, "New item 2") == "100% 1 1"
+}
+
+test "more copies change the average and not the chance" {
+  tab = open_tab("/")
+  choose(tab, "Dragon egg")
+  tab.type("Fewest copies", "100")
+  tab.press("enter")
+  expect tab.value("Most copies") == "100" and figures_of(tab, "Dragon egg") == "2% 2 149"
+}
+
+test "a table can give everything or draw several times" {
+  tab = open_tab("/")
+  choose(tab, "Legendary")
+  tab.click("Give all")
+  expect figures_of(tab, "Dragon egg") == "5% 0.05 59"
+  tab.click("Draw")
+  tab.type("Draws", "2")
+  tab.press("enter")
+  expect figures_of(tab, "Dragon egg") == "3.2% 0.04 93"
+}
+
+test "a table is duplicated and deleted with all that it holds" {
+  tab = open_tab("/")
+  choose(tab, "Main prize")
+  tab.click("Duplicate")
+  expect figures_of(tab, "Dragon egg") == "3.96% 0.04 75"
+  tab.click("Delete")
+  expect figures_of(tab, "Dragon egg") == "2% 0.02 149"
+}
+
+test "one drag of the slider is one step" {
+  tab = open_tab("/")
+  tab.resize(1440, 900)
+  choose(tab, "Dragon egg")
+  tab.point_at("Slide the weight", 150, 8)
+  tab.pointer_down()
+  for x in [100.0, 50.0, 1.0] { tab.point_at("Slide the weight", x, 8) }
+  tab.pointer_up()
+  expect figures_of(tab, "Dragon egg") == "0% 0 never"
+  tab.click("Undo")
+  expect figures_of(tab, "Dragon egg") == "2% 0.02 149" and tab.is_disabled("Undo")
+}
