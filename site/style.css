@@ -12,6 +12,7 @@
 html, body { background: var(--parchment) }
 
 .panel {
+  --background: var(--card);
   min-width: 0;
   background: var(--card);
   border: 1px solid var(--border);

@@ -1,16 +1,22 @@
 // The outline that's being worked on, its history, and what's chosen in it.
 import extra/undo { History }
 import widgets/toasts
+import ./rules/captions { caption_for }
 import ./rules/entry { Entry, Weight }
 import ./rules/examples { Example }
 import ./rules/outline { Edit, Outline }
-import ./rules/report { report }
+import ./rules/report { compare, report }
 import ./rules/wait { Luck }
 
 pub var current = Example.hoard.outline()
 pub var luck = Luck.one_in_20
 pub var history = History<Outline>.new(max_steps: 200)
 var selected_id = 0
+
+// The outline as it was before the last step, and what that step did.
+var previous: Outline? = none
+pub var caption = ""
+var pinned: Outline? = none
 
 // The entry that has just been added, and is waiting to be named.
 pub var newcomer: Int? = none
@@ -21,6 +27,12 @@ var is_sliding = false
 pub live chest: Entry = @current.chest
 pub live lines = report(@chest, @luck)
 pub live selected: Entry = @chest.find(@selected_id) else @chest
+
+// The outline that the current one is compared with.
+pub live baseline: Outline? = if @is_pinned { @pinned } else { @previous }
+pub live is_pinned = @pinned is not none
+live baseline_lines = @baseline.map(earlier => report(earlier.chest, @luck))
+pub live shifts = compare(@baseline_lines else @lines, @lines)
 
 // The table that new entries go into.
 pub live open_table: Entry = if @selected.is_table() {
@@ -37,11 +49,15 @@ pub fn select(id: Int) {
 
 pub fn set_luck(chosen: Luck) { @luck = chosen }
 
+pub fn toggle_pin() {
+  @pinned = if @is_pinned { none } else { @previous }
+}
+
 // Makes an edit as one step, or says why it can't be made. Returns whether anything changed.
 pub fn apply(change: Edit) -> ignorable Bool {
   next = attempt(change) else return false
   @history.record(@current)
-  show(next)
+  show(next, caption_for(change, @chest))
   true
 }
 
@@ -50,6 +66,7 @@ pub fn slide(id: Int, weight: Weight) {
     @is_sliding = apply(:set_weight(id, weight))
   } else if attempt(:set_weight(id, weight)) is some(next) {
     @current = next
+    @caption = caption_for(:set_weight(id, weight), @chest)
   }
 }
 
@@ -78,12 +95,12 @@ pub fn move(id: Int, parent: Int, before: Int? = none) {
 
 pub fn step_back() {
   var earlier = @current
-  if @history.undo(edit earlier) { show(earlier) }
+  if @history.undo(edit earlier) { show(earlier, "Undid a change.") }
 }
 
 pub fn step_forward() {
   var later = @current
-  if @history.redo(edit later) { show(later) }
+  if @history.redo(edit later) { show(later, "Redid a change.") }
 }
 
 fn attempt(change: Edit) -> Outline? {
@@ -95,7 +112,9 @@ fn attempt(change: Edit) -> Outline? {
   if next == @current { none } else { next }
 }
 
-fn show(take next: Outline) {
+fn show(take next: Outline, take what_happened: Text) {
+  @previous = @current
+  @caption = what_happened
   @current = next
   @newcomer = none
   end_slide()

@@ -23,6 +23,25 @@ pub fn Example.outline(self) -> Outline {
   Outline(chest) catch _ { panic("each example is within the limits") }
 }
 
+// A move that's worth trying first in an example, as the names of an entry and of its new table.
+table first_move(example: Example) -> (Str, Str)? {
+  :hoard      => ("Dragon egg", "Rare finds")
+  :booster    => ("Moon queen", "Rares")
+  :ten_pull   => ("Star captain", "Standard heroes")
+  :two_halves => ("Apple", "Left pouch")
+  :empty      => none
+}
+
+// Returns an entry and a table to move it into, if this outline is an untouched example.
+pub fn suggested_move(outline: Outline) -> (Entry, Entry)? {
+  (moved, home) = try first_move(try Example.all.first_where(it => it.outline() == outline))
+  entries = outline.chest.all()
+  (
+    try entries.first_where(it => it.name.shown == moved),
+    try entries.first_where(it => it.name.shown == home),
+  )
+}
+
 fn hoard() -> Entry {
   branch("Dragon's hoard", 1, :give_all, [
     item("Gold", copies: 20, up_to: 50),

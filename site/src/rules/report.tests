@@ -13,3 +13,20 @@ test "the hoard's ruby has one line for its two listings" {
 test "each example has a report" {
   expect Example.all.map(it => report(it.outline().chest, :typical).size) == [8, 8, 8, 3, 0]
 }
+
+test "each example's suggested move changes the wait for some other item" {
+  for example in Example.all.filter(it => it != :empty) {
+    outline = example.outline()
+    (entry, home) = examples.suggested_move(outline) else panic("no suggestion")
+    after = outline.after(:move(entry.id, home.id, none))
+    shifts = compare(report(outline.chest, :one_in_20), report(after.chest, :one_in_20))
+    expect shifts.any(shift => shift.now.name != entry.name and shift.trend() != :same)
+  }
+}
+
+test "a wait that doubles or halves is a change of the same size" {
+  [line, ..] = report(Example.hoard.outline().chest, :typical) else panic("no lines")
+  doubled = Line { ..line, wait: fraction.nat(2) }
+  expect Shift { before: line, now: doubled }.size() == 0.5
+  expect Shift { before: doubled, now: line }.size() == 0.5
+}

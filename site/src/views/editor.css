@@ -3,12 +3,13 @@
   flex: none;
   grid-template-columns: minmax(0, 1fr) auto;
   gap: 0.6rem 0.75rem;
-  align-items: end;
+  align-items: start;
   padding: 0.75rem 1rem 1rem;
   border-top: 3px solid var(--gold);
 }
 
 .editor p { margin: 0 }
+.segmented { margin-top: 1.55rem }
 .whole { grid-column: 1 / -1 }
 .pair { display: grid; grid-template-columns: 6.2rem 6.2rem; gap: 0.5rem }
 

@@ -1,9 +1,31 @@
 .luck { display: flex; align-items: center; gap: 0.5rem; font-weight: normal; white-space: nowrap }
 .luck select { width: auto }
 
-.figures { max-height: 34rem; margin-inline: 1rem }
+.figures, .pages { margin-inline: 1rem }
+.figures :global(td) { height: auto; padding-block: 0.3rem }
 .footnote { margin: 0; padding: 0.6rem 1rem 0.75rem; font-size: 0.8rem; color: var(--muted-foreground) }
 
 .item, .measured { display: inline-flex; align-items: center; gap: 0.5rem; vertical-align: middle }
-.bar { width: 4rem; height: 0.45rem; overflow: hidden; border-radius: 1rem; background: var(--secondary) }
+.bar { width: 3rem; height: 0.45rem; overflow: hidden; border-radius: 1rem; background: var(--secondary) }
 .bar span { display: block; height: 100%; background: var(--gold); transition: width 0.25s }
+
+.longer { color: var(--destructive); font-weight: 600 }
+.shorter { color: var(--success); font-weight: 600 }
+.same { color: var(--muted-foreground) }
+
+/* A bar swings left of the line for a shorter wait, and right for a longer one. */
+.swing { position: relative; width: 4rem; height: 1.3rem; background: linear-gradient(var(--input) 0 0) center / 1px 100% no-repeat }
+.swing span { position: absolute; inset-block: 0.3rem; background: currentColor; transition: width 0.25s }
+.longer .swing span { left: 50%; border-radius: 0 3px 3px 0 }
+.shorter .swing span { right: 50%; border-radius: 3px 0 0 3px }
+
+/* The bars give way before any number is cut off. */
+.odds { container: odds / inline-size }
+
+@container odds (width < 50rem) {
+  .bar { display: none }
+}
+
+@container odds (width < 45rem) {
+  .swing { display: none }
+}

@@ -2,21 +2,25 @@
 import fields
 import extra/data_table { column }
 import ../rules/figures
-import ../rules/report { Line }
+import ../rules/fraction { Fraction }
+import ./change_note { ChangeNote }
+import ../rules/report { Line, Shift }
 import ../rules/wait { Luck }
 import ../workbench
 import ./item_icon { ItemIcon }
 
 // What a row is sorted by. Its cells are drawn from the exact figures.
-data Row { item: Text, chance: F64, average: F64, wait: F64 }
+data Row { item: Text, chance: F64, average: F64, wait: F64, change: F64 }
 Row is fields.Fields
 
-fn row_for(line: Line) -> Row {
+fn row_for(shift: Shift) -> Row {
+  line = shift.now
   Row {
     item: line.name.key,
     chance: line.odds.chance.to_float(),
     average: line.odds.average.to_float(),
     wait: line.wait?.to_integer().to_float() else F64.max_value(),
+    change: if shift.trend() == :shorter { -shift.size() } else { shift.size() },
   }
 }
 
@@ -26,15 +30,17 @@ pub view OddsPanel() {
     column("chance", "Chance of 1 or more"),
     column("average", "Average count"),
     column("wait", "Chests to wait"),
+    column("change", "Change in wait"),
   ]
-  live rows = workbench.lines.map(line => row_for(line))
-  live table = data_table.table(@rows, row => row.item, @columns, is_paged: false)
+  live rows = workbench.shifts.map(shift => row_for(shift))
+  live table = data_table.table(@rows, row => row.item, @columns)
 
   <section class="panel odds" aria-label="Odds">
     <header>
       <h2>"What one chest gives"</h2>
       <LuckChoice/>
     </header>
+    <ChangeNote/>
     <data_table.Table
       table={@table}
       label="Odds for each item"
@@ -42,11 +48,14 @@ pub view OddsPanel() {
       empty="There are no items yet. Add one to the outline to see its odds."
     >
       view cell(row, field) {
-        if workbench.lines.first_where(it => it.name.key == row.item) is some(line) {
-          <Cell line={line} field={field}/>
+        if workbench.shifts.first_where(it => it.now.name.key == row.item) is some(shift) {
+          <Cell shift={shift} field={field}/>
         }
       }
     </data_table.Table>
+    if @table.page_count > 1 {
+      <div class="pages"><data_table.Footer table={@table}/></div>
+    }
     <p class="footnote">
       "{workbench.luck.percent_served()}% of players have their first copy within the wait shown."
     </p>
@@ -62,20 +71,53 @@ view LuckChoice() {
   </label>
 }
 
-view Cell(line: Line, field: Str) {
+view Cell(shift: Shift, field: Str) {
   match field {
-    "item" => <span class="item">
-      <ItemIcon name={line.name}/>
-      <span class="name">{line.name.shown}</span>
-      if line.listings > 1 { <small class="muted">"in {line.listings} places"</small> }
-    </span>
-    "chance" => <span class="measured">
-      <b class="chance">{figures.percent(line.odds.chance)}</b>
-      <span class="bar wide-only">
-        <span style.width="{line.odds.chance.to_float() * 100.0}%"></span>
-      </span>
-    </span>
-    "average" => <span class="average">{figures.decimal(line.odds.average)}</span>
-    else => <b class="wait">{figures.wait(line.wait)}</b>
+    "item" => <ItemCell line={shift.now}/>
+    "chance" => <ChanceCell before={shift.before.odds.chance} now={shift.now.odds.chance}/>
+    "average" => <span class="average">{figures.decimal(shift.now.odds.average)}</span>
+    "wait" => <WaitCell shift={shift}/>
+    else => if workbench.baseline is none {
+      <span class="muted">"–"</span>
+    } else {
+      <ChangeCell shift={shift}/>
+    }
   }
+}
+
+view ItemCell(line: Line) {
+  <span class="item">
+    <ItemIcon name={line.name}/>
+    <span class="name">{line.name.shown}</span>
+    if line.listings > 1 { <small class="muted">"in {line.listings} places"</small> }
+    if line.listings == 0 { <small class="muted">"removed"</small> }
+  </span>
+}
+
+view ChanceCell(before: Fraction, now: Fraction) {
+  <span class="measured">
+    if before != now {
+      <small class="muted"><span class="old-chance">{figures.percent(before)}</span>" →"</small>
+    }
+    <b class="chance">{figures.percent(now)}</b>
+    <span class="bar"><span style.width="{now.to_float() * 100.0}%"></span></span>
+  </span>
+}
+
+view WaitCell(shift: Shift) {
+  <span class="measured">
+    if shift.trend() != :same {
+      <small class="muted">
+        <span class="old-wait">{figures.wait(shift.before.wait)}</span>" →"
+      </small>
+    }
+    <b class="wait">{figures.wait(shift.now.wait)}</b>
+  </span>
+}
+
+view ChangeCell(shift: Shift) {
+  <span class="measured {shift.trend().name}">
+    {shift.in_words()}
+    <span class="swing"><span style.width="{shift.size() * 50.0}%"></span></span>
+  </span>
 }

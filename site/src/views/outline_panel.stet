@@ -1,6 +1,7 @@
 // The outline, drawn as a tree.
 import icons { Drawing, Icon }
 import extra/tree_view
+import extra/tree_view/movable
 import extra/viewers/trees
 import ../rules/build
 import ../rules/entry { Entry, Rule }
@@ -25,12 +26,16 @@ pub view OutlinePanel() {
       <span class="weight">"Weight"</span>
       <span class="share">"Per pick"</span>
     </p>
-    <tree_view.Rows tree={@tree} label="Outline" class="rows">
-      view row(row) {
-        <tree_view.TreeRow tree={@tree} row={row}><EntryRow id={id_of(row.id)}/></tree_view.TreeRow>
-      }
-    </tree_view.Rows>
+    <movable.Movable tree={@tree} label="Outline" class="rows" on.move={drop(value)}>
+      view text(row) { <EntryRow id={id_of(row.id)}/> }
+    </movable.Movable>
   </section>
+}
+
+// An entry that's dropped outside the chest goes at the end of it.
+fn drop(move: movable.Move) {
+  parent = move.parent.map(id => id_of(id)) else workbench.chest.id
+  workbench.move(id_of(move.id), parent, before: move.before.map(id => id_of(id)))
 }
 
 view AddButtons() {

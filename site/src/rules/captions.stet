@@ -1,0 +1,23 @@
+// Says in a sentence what an edit does.
+import ./entry { Entry }
+import ./figures
+import ./outline { Edit }
+
+// `chest` is as it was before the edit.
+pub fn caption_for(change: Edit, chest: Entry) -> Text {
+  match change {
+    :rename(id, name) => "Renamed {name_of(chest, id)} to {name.shown}."
+    :set_weight(id, weight) => "Set the weight of {name_of(chest, id)} to {figures.weight(weight)}."
+    :set_quantity(id, quantity) => "Set {name_of(chest, id)} to {figures.quantity(quantity)}."
+    :set_rule(id, rule) => "Set {name_of(chest, id)} to {rule.label()}."
+    :add(parent, entry) => "Added {entry.name.shown} to {name_of(chest, parent)}."
+    :duplicate(id) => "Duplicated {name_of(chest, id)}."
+    :remove(id) => "Deleted {name_of(chest, id)}."
+    :move(id, parent, _) => {
+      where_to = if chest.parent_of(id)?.id == parent { "within" } else { "into" }
+      "Moved {name_of(chest, id)} {where_to} {name_of(chest, parent)}."
+    }
+  }
+}
+
+fn name_of(chest: Entry, id: Int) -> Text { chest.find(id)?.name.shown else "an entry" }
