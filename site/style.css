@@ -30,3 +30,7 @@ html, body { background: var(--parchment) }
 }
 
 .panel h2 { margin: 0; font-family: var(--font-heading); font-size: 1.05rem }
+
+.halves { display: grid; grid-template-columns: repeat(auto-fit, minmax(min(20rem, 100%), 1fr)); gap: 1rem 1.75rem; align-items: start }
+.halves .stack { --gap: 0.6rem }
+.halves p { margin: 0 }

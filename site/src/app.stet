@@ -5,6 +5,7 @@ import widgets/tooltips
 import ./views/editor { Editor }
 import ./views/toolbar { Toolbar }
 import ./workbench
+import ./views/item_panel { ItemPanel }
 import ./views/odds_panel { OddsPanel }
 import ./views/outline_panel { OutlinePanel }
 
@@ -39,7 +40,10 @@ view Page() {
         <OutlinePanel/>
         <Editor entry={workbench.selected} key={workbench.selected.id}/>
       </div>
-      <div class="results"><OddsPanel/></div>
+      <div class="results">
+        <OddsPanel/>
+        if workbench.studied is some(line) { <ItemPanel line={line}/> }
+      </div>
     </main>
     <toasts.ToastList/>
     <tooltips.Tooltips/>

@@ -5,13 +5,16 @@ import ./rules/captions { caption_for }
 import ./rules/entry { Entry, Weight }
 import ./rules/examples { Example }
 import ./rules/outline { Edit, Outline }
-import ./rules/report { compare, report }
+import ./rules/report { Line, compare, report }
 import ./rules/wait { Luck }
 
 pub var current = Example.hoard.outline()
 pub var luck = Luck.one_in_20
 pub var history = History<Outline>.new(max_steps: 200)
 var selected_id = 0
+
+// The last entry to be selected that was an item.
+var studied_id: Int? = none
 
 // The outline as it was before the last step, and what that step did.
 var previous: Outline? = none
@@ -28,6 +31,15 @@ pub live chest: Entry = @current.chest
 pub live lines = report(@chest, @luck)
 pub live selected: Entry = @chest.find(@selected_id) else @chest
 
+// The item that gets a closer look. It's the rarest one until someone chooses another.
+pub live studied: Line? =
+  line_of_entry(@studied_id) else @lines.min_by(line => line.odds.chance.to_float())
+
+fn line_of_entry(id: Int?) -> Line? {
+  entry = try @chest.find(try id)
+  @lines.first_where(line => line.name.key == entry.name.key)
+}
+
 // The outline that the current one is compared with.
 pub live baseline: Outline? = if @is_pinned { @pinned } else { @previous }
 pub live is_pinned = @pinned is not none
@@ -43,8 +55,13 @@ pub live open_table: Entry = if @selected.is_table() {
 
 pub fn select(id: Int) {
   @selected_id = id
+  if @selected.is_item() { @studied_id = id }
   @newcomer = none
   end_slide()
+}
+
+pub fn study(item: Str) {
+  if @chest.listings(item).first() is some(listing) { select(listing.id) }
 }
 
 pub fn set_luck(chosen: Luck) { @luck = chosen }

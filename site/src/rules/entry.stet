@@ -61,6 +61,10 @@ pub fn Entry.is_item(self) -> Bool { @content is :item(_) }
 // Whether the weights of this entry's children matter.
 pub fn Entry.is_weighted(self) -> Bool { @content is :branch(:pick_one | :draw(_), _) }
 
+pub fn Entry.draws(self) -> Int {
+  if @content is :branch(:draw(count), _) { count } else { 1 }
+}
+
 pub fn Entry.children(self) -> [Entry] {
   if @content is :branch(_, children) { children } else { [] }
 }

@@ -34,10 +34,17 @@ pub fn rounded(number: Fraction, places: Size) -> Text {
 }
 
 // A number of chests, where none is a wait with no end.
-pub fn wait(chests: Nat?) -> Text {
-  digits = chests?.decimal() else return "never"
+pub fn wait(count: Nat?) -> Text {
+  digits = count?.decimal() else return "never"
   if digits.size <= 12 { grouped(digits) } else { "{digits[..1]}.{digits[1..3]}e{digits.size - 1}" }
 }
+
+pub fn chests(count: Nat?) -> Text {
+  if count == nat(1) { "1 chest" } else { "{wait(count)} chests" }
+}
+
+// For placing marks and sorting rows.
+pub fn wait_as_float(count: Nat?) -> F64 { count?.to_integer().to_float() else F64.max_value() }
 
 pub fn weight(amount: Weight) -> Text { rounded(ratio(amount.units, 100), 2) }
 

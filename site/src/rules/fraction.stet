@@ -54,6 +54,10 @@ pub fn Fraction.is_below(self, other: Fraction) -> Bool {
   @top.mul(other.bottom).compare(other.top.mul(@bottom)) < 0
 }
 
+pub fn Fraction.plus(self, other: Fraction) -> Fraction {
+  Fraction(@top.mul(other.bottom).add(other.top.mul(@bottom)), @bottom.mul(other.bottom))
+}
+
 pub fn Fraction.times(self, other: Fraction) -> Fraction {
   Fraction(@top.mul(other.top), @bottom.mul(other.bottom))
 }

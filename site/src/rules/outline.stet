@@ -77,8 +77,7 @@ fn depth(entry: Entry) -> Int { entry.children().map(child => depth(child) + 1).
 // How many entries there would be if each draw had its own copy of its table's children. The
 // number of digits in a chance grows with this.
 fn unrolled_size(entry: Entry) -> Int {
-  draws = if entry.content is :branch(:draw(count), _) { count } else { 1 }
-  1 + draws * entry.children().sum(child => unrolled_size(child))
+  1 + entry.draws() * entry.children().sum(child => unrolled_size(child))
 }
 
 fn update(edit entry: Entry, id: Int, change: fn(edit Entry)) fails Refusal {

@@ -19,7 +19,7 @@ fn row_for(shift: Shift) -> Row {
     item: line.name.key,
     chance: line.odds.chance.to_float(),
     average: line.odds.average.to_float(),
-    wait: line.wait?.to_integer().to_float() else F64.max_value(),
+    wait: figures.wait_as_float(line.wait),
     change: if shift.trend() == :shorter { -shift.size() } else { shift.size() },
   }
 }
@@ -86,12 +86,18 @@ view Cell(shift: Shift, field: Str) {
 }
 
 view ItemCell(line: Line) {
-  <span class="item">
+  <button
+    class="plain item row-link"
+    aria-label="Look at {line.name.shown}"
+    class.studied={workbench.studied?.name == line.name}
+    disabled={line.listings == 0}
+    on.click={workbench.study(line.name.key)}
+  >
     <ItemIcon name={line.name}/>
     <span class="name">{line.name.shown}</span>
     if line.listings > 1 { <small class="muted">"in {line.listings} places"</small> }
     if line.listings == 0 { <small class="muted">"removed"</small> }
-  </span>
+  </button>
 }
 
 view ChanceCell(before: Fraction, now: Fraction) {

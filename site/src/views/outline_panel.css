@@ -6,6 +6,7 @@
 .entry { display: flex; flex: 1; align-items: center; gap: 0.4rem; min-width: 0 }
 .entry small { flex: none; color: var(--muted-foreground) }
 .name { min-width: 2.5em; overflow: hidden; text-overflow: ellipsis; white-space: nowrap }
+.studied .name { text-decoration: underline 2px var(--gold); text-underline-offset: 3px }
 .mark { display: inline-grid; flex: none; place-items: center; width: 1.7em }
 .entry .rule { padding: 0 0.5em; border: 1px solid var(--border); border-radius: 1em; background: var(--muted) }
 

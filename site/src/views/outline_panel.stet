@@ -73,7 +73,10 @@ view EntryRow(id: Int) {
 
   entry = @found else return
 
-  <span class="entry" data-entry={id}>
+  <span
+    class="entry"
+    class.studied={entry.is_item() and entry.name.key == workbench.studied?.name.key}
+  >
     <Title entry={entry}/>
     if @parent is some(parent) {
       <span class="weight">
