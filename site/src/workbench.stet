@@ -14,7 +14,7 @@ pub var history = History<Outline>.new(max_steps: 200)
 var selected_id = 0
 
 // The last entry to be selected that was an item.
-var studied_id: Int? = none
+pub var studied_id: Int? = none
 
 // The outline as it was before the last step, and what that step did.
 var previous: Outline? = none

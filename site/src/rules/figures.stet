@@ -9,6 +9,22 @@ pub fn percent(chance: Fraction) -> Text {
   if digits == "100" and not chance.is_one() { ">99.99%" } else { "{digits}%" }
 }
 
+// Says which way the chance was rounded, for when it's set beside a target that looks the same.
+pub fn careful_percent(chance: Fraction) -> Text {
+  shown = percent(chance)
+  rounded_to = read_percent(shown) else return shown
+  if rounded_to == chance { return "exactly {shown}" }
+  if chance.is_below(rounded_to) { "just under {shown}" } else { "just over {shown}" }
+}
+
+// Reads a percentage such as "2.5", ",5" or "40 %", exactly.
+pub fn read_percent(text: Str) -> Fraction? {
+  number = (text.trim().strip_suffix("%") else text).trim().replace(",", ".")
+  (whole, after_point) = number.cut('.')
+  places = after_point else ""
+  Fraction(try Nat.parse_decimal("{whole}{places}", max_digits: 15), nat(10).pow(places.size + 2))
+}
+
 // Two places, or as many as it takes to show three digits of a small number.
 pub fn decimal(number: Fraction) -> Text {
   if number.is_zero() { return "0" }

@@ -4,9 +4,11 @@ import ../rules/report { Line }
 import ../workbench
 import ./explanation { Explanation }
 import ./item_icon { ItemIcon }
+import ./target_finder { TargetFinder }
 
 table Tool | label: Str {
   explain  | "Why this chance"
+  target   | "Set a target"
 }
 
 pub view ItemPanel(line: Line) {
@@ -39,6 +41,7 @@ pub view ItemPanel(line: Line) {
     <tabs.Panel id="tools" class="tool">
       match @tool {
         :explain => <Explanation line={line}/>
+        :target => <TargetFinder line={line}/>
       }
     </tabs.Panel>
   </section>

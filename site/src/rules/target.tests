@@ -1,0 +1,50 @@
+import ./build { branch, item, nothing, numbered }
+import ./fraction { ratio }
+import ./growing { Growth, grown }
+
+type Percent = Int where 0 <= it <= 100
+
+// The ruby's chance is (1 + w/2) / (1 + w), where w is the weight of Toss, which has the id 2.
+fn diluted() -> Entry {
+  toss = branch("Toss", 1, :pick_one, [item("Ruby"), nothing()])
+  numbered(branch("Chest", 1, :pick_one, [item("Ruby"), toss]))
+}
+
+test "the weight is the least that reaches the target" {
+  chest = numbered(branch("Chest", 1, :pick_one, [item("Ruby"), nothing(weight: 100)]))
+  expect solve(chest, 1, "ruby", ratio(1, 5)) == :found(25, ratio(1, 5))
+  expect solve(chest, 1, "ruby", ratio(1, 20)) == :found(5.27, ratio(527, 10_527))
+}
+
+test "a heavier table can make its own item rarer" {
+  expect solve(diluted(), 2, "ruby", ratio(3, 5)) == :found(4, ratio(3, 5))
+  expect solve(diluted(), 2, "ruby", ratio(1, 1)) == :found(0, ratio(1, 1))
+}
+
+test "another listing puts a floor under the chance" {
+  expect solve(diluted(), 3, "ruby", ratio(1, 4)) == :too_low(ratio(1, 2))
+  expect solve(diluted(), 3, "ruby", ratio(1, 2)) == :found(0, ratio(1, 2))
+}
+
+test "an only child's weight has no effect" {
+  chest = numbered(branch("Chest", 1, :pick_one, [item("Ruby")]))
+  expect solve(chest, 1, "ruby", ratio(1, 2)) == :no_effect
+}
+
+test "no other weight does better" (steps: List<Growth>, percent: Percent, other: Units) {
+  (outline, target) = (grown(steps), ratio(percent, 100))
+  listing = outline.chest.all().last_where(entry => entry.is_item()) else return
+  gem = listing.name.key
+  for lever in levers_for(outline.chest, listing.id) {
+    rival = odds_of(outline.after(:set_weight(lever.id, Hundredths.units(other))).chest, gem).chance
+    match solve(outline.chest, lever.id, gem, target) {
+      :found(weight, chance) => {
+        expect odds_of(outline.after(:set_weight(lever.id, weight)).chest, gem).chance == chance
+        expect rival.is_below(target) or not rival.is_below(chance)
+      }
+      :too_high(most) => expect most.is_below(target) and not most.is_below(rival)
+      :too_low(least) => expect target.is_below(least) and not rival.is_below(least)
+      :no_effect => expect other == 0 or rival == trial(outline.chest, lever.id, gem, 100).chance
+    }
+  }
+}

@@ -1,0 +1,42 @@
+import test_tabs { css, open_tab }
+import ./steps { figures_of }
+
+with test_tabs
+
+test "a target shows the weight that each entry would need, and one can be used" {
+  tab = open_tab("/")
+  tab.click("Set a target")
+  expect tab.texts(css(".lever")) == ["Dragon egg", "Legendary"]
+  expect tab.texts(css(".answer"))
+    == ["Weight 2 → 12 gives exactly 4%.", "Weight 5 → 10.56 gives just over 4%."]
+  expect tab.has_text(css(".aim"), "is at 2% now. At 4%, the wait would be 74 chests.")
+  tab.click("Use 12 for Dragon egg")
+  expect figures_of(tab, "Dragon egg") == "4% 0.04 74" and tab.is_visible("In use")
+  expect tab.texts(css(".odds .longer")) == ["200 more"]
+}
+
+test "a target that one weight can't reach says how far it can go" {
+  tab = open_tab("/")
+  tab.click("Set a target")
+  tab.type("Target chance", "20 %")
+  expect tab.texts(css(".answer")) == [
+    "Out of reach: this weight alone stops at just under 5%.",
+    "Weight 5 → 95 gives exactly 20%.",
+  ]
+  tab.type("Item to look at", "Ruby")
+  tab.type("Target chance", ".5")
+  expect tab.texts(css(".answer")) == ["Out of reach: this weight alone stops at exactly 18.75%."]
+  tab.type("Listing to change", "Main prize › Rare finds › Ruby")
+  expect tab.texts(css(".lever")) == ["Ruby", "Rare finds"]
+  tab.type("Item to look at", "Gold")
+  expect tab.has_text(css(".tool"), "No weight affects this entry.")
+}
+
+test "a target that isn't a chance gets no answer" {
+  tab = open_tab("/")
+  tab.click("Set a target")
+  for typed in ["", "0", "-3", "100.01", "often"] {
+    tab.type("Target chance", typed)
+    expect tab.count(css(".answer")) == 0 and tab.has_text(css(".aim"), "Type a percentage")
+  }
+}
