@@ -34,3 +34,7 @@ html, body { background: var(--parchment) }
 .halves { display: grid; grid-template-columns: repeat(auto-fit, minmax(min(20rem, 100%), 1fr)); gap: 1rem 1.75rem; align-items: start }
 .halves .stack { --gap: 0.6rem }
 .halves p { margin: 0 }
+
+.figures tr { --row-background: var(--card) }
+.figures th { background: var(--card) }
+.figures td { height: auto; padding-block: 0.3rem }

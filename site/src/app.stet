@@ -1,7 +1,7 @@
-import icons { Icon }
 import widgets/shortcuts { Command }
 import widgets/toasts
 import widgets/tooltips
+import ./views/chest_picture { ChestPicture }
 import ./views/editor { Editor }
 import ./views/toolbar { Toolbar }
 import ./workbench
@@ -28,7 +28,7 @@ view Page() {
 
   <div class="page" on.keydown={press(event)}>
     <header class="masthead">
-      <span class="logo"><Icon name={icons.gem}/></span>
+      <span class="logo"><ChestPicture is_open={true}/></span>
       <hgroup>
         <h1>"Nested Treasure Odds"</h1>
         <p>"Nest your reward tables, and see how rare everything really is."</p>

@@ -2,6 +2,7 @@
 import widgets/tabs
 import ../rules/report { Line }
 import ../workbench
+import ./chest_opener { ChestOpener }
 import ./explanation { Explanation }
 import ./item_icon { ItemIcon }
 import ./target_finder { TargetFinder }
@@ -9,6 +10,7 @@ import ./target_finder { TargetFinder }
 table Tool | label: Str {
   explain  | "Why this chance"
   target   | "Set a target"
+  open     | "Open chests"
 }
 
 pub view ItemPanel(line: Line) {
@@ -42,6 +44,7 @@ pub view ItemPanel(line: Line) {
       match @tool {
         :explain => <Explanation line={line}/>
         :target => <TargetFinder line={line}/>
+        :open => <ChestOpener line={line}/>
       }
     </tabs.Panel>
   </section>

@@ -2,9 +2,6 @@
 .luck select { width: auto }
 
 .figures, .pages { margin-inline: 1rem }
-.figures :global(tr) { --row-background: var(--card) }
-.figures :global(th) { background: var(--card) }
-.figures :global(td) { height: auto; padding-block: 0.3rem }
 .figures :global(tr:has(.studied)) { --row-background: var(--selected) }
 .footnote { margin: 0; padding: 0.6rem 1rem 0.75rem; font-size: 0.8rem; color: var(--muted-foreground) }
 
