@@ -1,4 +1,5 @@
 // The outline that's being worked on, its history, and what's chosen in it.
+import storage
 import extra/undo { History }
 import widgets/toasts
 import ./rules/captions { caption_for }
@@ -8,10 +9,20 @@ import ./rules/outline { Edit, Outline }
 import ./rules/report { Line, compare, report }
 import ./rules/wait { Luck }
 
-pub var current = Example.hoard.outline()
+live saved = storage.slot(
+  "outline",
+  Example.hoard.outline(),
+  to_text: Outline.to_json,
+  on.outside_change: follow_other_tab(),
+)
+
+pub var current: Outline = @saved.value
 pub var luck = Luck.one_in_20
 pub var history = History<Outline>.new(max_steps: 200)
 var selected_id = 0
+
+// The ids of the tables that are folded shut.
+pub var folded: List<Int> = []
 
 // The last entry to be selected that was an item.
 pub var studied_id: Int? = none
@@ -64,6 +75,8 @@ pub fn study(item: Str) {
   if @chest.listings(item).first() is some(listing) { select(listing.id) }
 }
 
+pub fn set_folded(take ids: List<Int>) { @folded = ids }
+
 pub fn set_luck(chosen: Luck) { @luck = chosen }
 
 pub fn toggle_pin() {
@@ -82,7 +95,7 @@ pub fn slide(id: Int, weight: Weight) {
   if not @is_sliding {
     @is_sliding = apply(:set_weight(id, weight))
   } else if attempt(:set_weight(id, weight)) is some(next) {
-    @current = next
+    keep(next)
     @caption = caption_for(:set_weight(id, weight), @chest)
   }
 }
@@ -120,6 +133,32 @@ pub fn step_forward() {
   if @history.redo(edit later) { show(later, "Redid a change.") }
 }
 
+pub fn load(outline: Outline) {
+  @history.record(@current)
+  keep(outline)
+  start_afresh()
+}
+
+// Undo would erase the other tab's work, so the history goes.
+fn follow_other_tab() {
+  @current = @saved.value
+  @history.clear()
+  start_afresh()
+}
+
+fn start_afresh() {
+  @previous = none
+  @pinned = none
+  @studied_id = none
+  @folded = []
+  select(@chest.id)
+}
+
+fn keep(take outline: Outline) {
+  @saved.set(outline)
+  @current = outline
+}
+
 fn attempt(change: Edit) -> Outline? {
   next = @current.after(change) catch refusal {
     toasts.show(refusal.reason, kind: :warning, duration: 8s)
@@ -132,7 +171,7 @@ fn attempt(change: Edit) -> Outline? {
 fn show(take next: Outline, take what_happened: Text) {
   @previous = @current
   @caption = what_happened
-  @current = next
+  keep(next)
   @newcomer = none
   end_slide()
 }

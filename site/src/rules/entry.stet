@@ -1,4 +1,5 @@
 // The entries that an outline is made of: tables, the items at their ends, and empty slots.
+import json { Json }
 import unicode
 import ./fraction { Fraction, ratio }
 
@@ -40,8 +41,19 @@ pub type Content = item(Quantity) | nothing | branch(rule: Rule, children: List<
 // `weight` is kept under a table that gives everything, where it has no effect.
 pub data Entry { key id: Int, name: Name, weight: Weight, content: Content }
 
+pub Quantity is Json
+pub Rule is Json
+pub Content is Json
+pub Entry is Json
+
 // Two entries are the same item if their keys match, so "Ruby" and " ruby" share one chance.
 pub type Name { pub readonly shown: Text, pub readonly key: Text }
+
+pub Name is StandIn {
+  fn stand_in(self) -> Text { copy @shown }
+
+  fn from_stand_in(take text: Text) -> Name? { Name.read(text) }
+}
 
 // Returns none for a name that's blank or too long.
 pub fn Name.read(typed: Str) -> Name? {

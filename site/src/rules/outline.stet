@@ -1,4 +1,5 @@
 // A whole outline, and the edits that can be made to it.
+import json
 import ./build { numbered }
 import ./entry { Entry, Name, Quantity, Rule, Weight }
 
@@ -32,6 +33,19 @@ pub type Outline { pub readonly chest: Entry }
 
 // Gives the entries new ids.
 pub fn Outline.new(take chest: Entry) -> Outline fails Refusal { checked(numbered(chest)) }
+
+// An outline that's read from storage, a link or a file gets the same checks as any other.
+pub Outline is StandIn {
+  fn stand_in(self) -> Entry { copy @chest }
+
+  fn from_stand_in(take chest: Entry) -> Outline? {
+    Outline(chest) catch _ { return none }
+  }
+}
+
+pub fn Outline.to_json(self) -> Text {
+  json.encode_deep(self) catch _ { panic("an outline is only a few levels deep") }
+}
 
 // The id that the next entry to be added will get.
 pub fn Outline.next_id(self) -> Int { (@chest.all().map(entry => entry.id).max() else 0) + 1 }

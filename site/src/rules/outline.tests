@@ -40,6 +40,7 @@ test "each limit can be reached but not passed" {
   var deep = branch("Deepest", 1, :pick_one, [])
   for _ in 0..8 { deep = branch("Table", 1, :pick_one, [deep]) }
   expect Outline(deep).after(:add(8, item("Gold"))) fails Refusal.too_deep
+  expect json.try_decode<Outline>(Outline(deep).to_json()) == Outline(deep)
   expect Outline(deep).after(:add(7, item("Gold"))).next_id() == 10
 
   drawn = branch("Draws", 1, :draw(20), List.filled(99, item("Gold")))
@@ -59,4 +60,9 @@ test "a move loses and repeats nothing" (steps: List<Growth>, which: u8, to: u8)
 
   expect after.chest.find(moved.id) == moved and after.chest.parent_of(moved.id)?.id == home.id
   expect after.chest.all().map(it => it.id).sorted() == entries.map(it => it.id).sorted()
+}
+
+test "an outline reads back from JSON" (steps: List<Growth>) {
+  outline = grown(steps)
+  expect json.try_decode<Outline>(outline.to_json()) == Outline(outline.chest)
 }

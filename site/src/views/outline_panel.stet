@@ -12,11 +12,15 @@ import ./item_icon { ItemIcon }
 pub view OutlinePanel() {
   live rows = trees.from_items([tree_item(workbench.chest)])
   live selected = "{workbench.selected.id}"
+  live tables = workbench.chest.all().filter(entry => entry.is_table()).map(entry => entry.id)
+  live open = @tables.filter(id => not workbench.folded.has(id)).map(id => "{id}")
   live tree = tree_view.tree(
     @rows,
     selected: @selected,
+    open: @open,
     selects_branches: true,
     on.select: workbench.select(id_of(value)),
+    on.open: workbench.set_folded(@tables.filter(id => not value.has("{id}"))),
   )
 
   <section class="panel outline" aria-label="Reward tables">

@@ -1,0 +1,67 @@
+import test_tabs { css, open_tab, wait }
+import ./steps { choose, figures_of }
+
+with test_tabs
+
+test "work outlasts a reload, and reaches another tab" {
+  (tab, other) = (open_tab("/"), open_tab("/"))
+  other.click("Add item")
+  choose(tab, "Phoenix feather")
+  tab.click("Delete")
+  tab.reload()
+  expect figures_of(tab, "Dragon egg") == "5% 0.05 59" and figures_of(tab, "New item") == "100% 1 1"
+  expect figures_of(other, "Dragon egg") == "5% 0.05 59" and other.is_disabled("Undo")
+}
+
+test "an example replaces someone's work only if they agree, and that can be undone" {
+  tab = open_tab("/")
+  tab.click("Move Dragon egg into Rare finds")
+  for answer in ["Cancel", "Replace"] {
+    expect figures_of(tab, "Dragon egg") == "8.33% 0.0833 35"
+    tab.click("Examples")
+    tab.click("Why 50% + 50% isn't 100%")
+    tab.click(answer)
+  }
+
+  expect figures_of(tab, "Brass key") == "75% 1 3" and tab.count(css(".entry")) == 7
+  tab.click("Undo")
+  expect figures_of(tab, "Dragon egg") == "8.33% 0.0833 35"
+}
+
+test "a chest is built from nothing" {
+  tab = open_tab("/")
+  tab.click("Examples")
+  tab.click("An empty chest")
+  expect tab.has_text(css(".odds"), "There are no items yet.")
+  for button in ["Add empty slot", "Add table", "Add empty slot", "Add item"] { tab.click(button) }
+  expect figures_of(tab, "New item") == "25% 0.25 11"
+}
+
+test "a link opens the outline in another browser, just once" {
+  tab = open_tab("/")
+  tab.click("Move Dragon egg into Rare finds")
+  tab.click("Share")
+  tab.click("Copy a link")
+  link = tab.copied() else ""
+  friend = open_tab("/#{link.cut('#').1 else ""}", browser: "friend")
+  expect figures_of(friend, "Dragon egg") == "8.33% 0.0833 35"
+  friend.click("Add item")
+  friend.reload()
+  expect figures_of(friend, "New item") == "100% 1 1" and friend.count(css("dialog")) == 0
+}
+
+test "a downloaded file opens again, and a damaged file or link changes nothing" {
+  tab = open_tab("/#damaged")
+  expect tab.is_visible("That link has no outline that can be read.")
+  tab.click("Share")
+  tab.click("Download a file")
+  saved = tab.downloads()[0].text()
+  tab.add_file("bad.json", "application/json", saved.replace("70.00", "-70").bytes)
+  tab.add_file("good.json", "application/json", saved.replace("70.00", "170").bytes)
+  tab.type("Open a file", "bad.json")
+  wait(100ms)
+  expect tab.is_visible("That file has no outline that can be read.") and tab.is_disabled("Undo")
+  tab.type("Open a file", "good.json")
+  wait(100ms)
+  expect figures_of(tab, "Dragon egg") == "1% 0.01 299"
+}
