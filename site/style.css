@@ -38,3 +38,11 @@ html, body { background: var(--parchment) }
 .figures tr { --row-background: var(--card) }
 .figures th { background: var(--card) }
 .figures td { height: auto; padding-block: 0.3rem }
+
+/* On a phone the tables stay tables, since their point is to compare one row with another. */
+@media (max-width: 40rem) {
+  .figures :is(th, td) { padding-inline: 0.2rem; font-size: 0.8rem }
+  .figures :is(th, th *, td:first-child) { white-space: normal; overflow-wrap: normal }
+  .figures th button { height: auto; padding-inline: 0; margin-inline: 0 }
+  .figures .item-icon, .figures th svg { display: none }
+}

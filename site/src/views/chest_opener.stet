@@ -62,7 +62,12 @@ view SampleTable() {
   live rows = workbench.lines.map(line => Row { item: line.name.key })
   live table = data_table.table(@rows, row => row.item, @columns)
 
-  <data_table.Table table={@table} label="Samples beside the calculated odds" class="figures">
+  <data_table.Table
+    table={@table}
+    label="Samples beside the calculated odds"
+    cards={false}
+    class="figures"
+  >
     view cell(row, field) {
       if workbench.lines.first_where(it => it.name.key == row.item) is some(line) {
         <Cell line={line} field={field}/>

@@ -6,6 +6,8 @@
 .footnote { margin: 0; padding: 0.6rem 1rem 0.75rem; font-size: 0.8rem; color: var(--muted-foreground) }
 
 .item, .measured { display: inline-flex; align-items: center; gap: 0.5rem; vertical-align: middle }
+.item { max-width: none; white-space: nowrap }
+.name { max-width: 11rem; overflow: hidden; text-overflow: ellipsis }
 .bar { width: 3rem; height: 0.45rem; overflow: hidden; border-radius: 1rem; background: var(--secondary) }
 .bar span { display: block; height: 100%; background: var(--gold); transition: width 0.25s }
 
@@ -28,4 +30,15 @@
 
 @container odds (width < 45rem) {
   .swing { display: none }
+}
+
+@container odds (width < 40rem) {
+  .item small { display: none }
+  .measured { flex-direction: column; align-items: end; gap: 0 }
+}
+
+@media (max-width: 40rem) {
+  .figures { margin-inline: 0.6rem }
+  .item, .longer, .shorter { white-space: normal; overflow-wrap: normal }
+  .name { max-width: 5rem; text-align: start }
 }

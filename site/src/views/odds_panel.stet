@@ -44,6 +44,7 @@ pub view OddsPanel() {
     <data_table.Table
       table={@table}
       label="Odds for each item"
+      cards={false}
       class="figures"
       empty="There are no items yet. Add one to the outline to see its odds."
     >

@@ -1,4 +1,6 @@
 .outline { display: flex; flex-direction: column; min-height: 0 }
+.row { --gap: 0.3rem }
+.row button { gap: 0.2rem; padding-inline: 0.45rem }
 .rows { min-height: 0; margin: 0 0.5rem 0.5rem; overflow-y: auto; border: 0; scrollbar-width: thin }
 
 .captions { display: flex; gap: 0.4rem; margin: 0; padding: 0 1rem 0.35rem; font-size: 0.78rem; color: var(--muted-foreground) }

@@ -26,7 +26,8 @@ pub view TargetFinder(line: Line) {
       <label>
         "Target chance of 1 or more"
         <span class="input">
-          <input aria-label="Target chance" inputmode="decimal" value={edit @typed}/>"%"
+          <input aria-label="Target chance" inputmode="decimal" value={edit @typed}/>
+          <span>"%"</span>
         </span>
       </label>
       if @listings.size > 1 {
