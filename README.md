@@ -32,6 +32,7 @@ Stet, whose pages are experimental and have been tried mostly in Chromium.
   closest without falling short.
 - To keep exact fractions quick, an outline has at most 150 entries, 8 levels and 20 draws to a
   table, and at most 2,000 entries when each is counted once for every draw that could reach it.
+  Near those limits, an edit or a target can take a second or two.
 
 ## Its rules
 

@@ -3,7 +3,7 @@ import json
 import ./build { numbered }
 import ./entry { Entry, Name, Quantity, Rule, Weight }
 
-// These limits keep the exact fractions quick enough to follow a slider.
+// These limits keep the exact fractions small enough to work out after every edit.
 pub const max_entries = 150
 pub const max_levels = 8
 pub const max_unrolled = 2_000
