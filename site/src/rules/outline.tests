@@ -41,6 +41,7 @@ test "each limit can be reached but not passed" {
   for _ in 0..8 { deep = branch("Table", 1, :pick_one, [deep]) }
   expect Outline(deep).after(:add(8, item("Gold"))) fails Refusal.too_deep
   expect json.try_decode<Outline>(Outline(deep).to_json()) == Outline(deep)
+  expect Outline(deep).after(:add(0, item("Gold"))).after(:move(9, 8, none)) fails Refusal.too_deep
   expect Outline(deep).after(:add(7, item("Gold"))).next_id() == 10
 
   drawn = branch("Draws", 1, :draw(20), List.filled(99, item("Gold")))
@@ -53,8 +54,12 @@ test "a move loses and repeats nothing" (steps: List<Growth>, which: u8, to: u8)
   entries = outline.chest.all()
   tables = entries.filter(entry => entry.is_table())
   (moved, home) = (entries[Int(which) % entries.size], tables[Int(to) % tables.size])
-  after = outline.after(:move(moved.id, home.id, none)) catch _ {
-    expect moved.holds(home.id)
+  after = outline.after(:move(moved.id, home.id, none)) catch refusal {
+    if moved.holds(home.id) { return }
+
+    // Any other move is refused only if it would put something below the eighth level.
+    above = outline.chest.path_to(home.id).size - 1
+    expect refusal == :too_deep and moved.all().any(it => above + moved.path_to(it.id).size > 8)
     return
   }
 
