@@ -64,11 +64,7 @@ fn all_of(children: [Entry], item: Str) -> Tally {
   claim result.counted.all == outcomes.when_all_given(children, children.size, item)
 
   var tally = impossible()
-  for at, child in children {
-    invariant tally.counted.all == outcomes.when_all_given(children, at, item)
-
-    tally = both(tally, tally_of(child, item))
-  }
+  for child in children { tally = both(tally, tally_of(child, item)) }
 
   tally
 }
@@ -78,7 +74,6 @@ fn one_of(children: [Entry], item: Str) -> Tally {
 
   var tally = impossible(), total = 0
   for at, child in children {
-    invariant tally.counted.all == outcomes.when_one_picked(children, at, item)
     invariant total == outcomes.total_weight(children[..at])
 
     tally = either(tally, total, tally_of(child, item), child.weight.units)

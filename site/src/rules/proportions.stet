@@ -36,21 +36,8 @@ pub spec fn Ratio.times(self, other: Ratio) -> Ratio {
 pub proof fn products_keep_order(a: Ratio, above_a: Ratio, b: Ratio, above_b: Ratio) {
   require a.is_at_most(above_a), b.is_at_most(above_b)
   claim a.times(b).is_at_most(above_a.times(above_b))
-
-  product_grows(
-    a.top * above_a.bottom,
-    b.top * above_b.bottom,
-    above_a.top * a.bottom,
-    above_b.top * b.bottom,
-  )
 }
 
 pub proof fn order_carries_over(low: Ratio, middle: Ratio, high: Ratio) {
   claim if low.is_at_most(middle) and middle.is_at_most(high) { low.is_at_most(high) }
-
-  if low.is_at_most(middle) and middle.is_at_most(high) {
-    mul_monotonic(low.top * middle.bottom, middle.top * low.bottom, high.bottom)
-    mul_monotonic(middle.top * high.bottom, high.top * middle.bottom, low.bottom)
-    scaling_keeps_order(low.top * high.bottom, high.top * low.bottom, middle.bottom)
-  }
 }

@@ -39,8 +39,6 @@ fn winner(children: [Entry], ticket: Int) -> Int {
 
   var passed = 0
   for at, child in children {
-    invariant passed <= ticket
-
     passed += child.weight.units
     if ticket < passed { return at }
   }

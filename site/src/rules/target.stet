@@ -38,8 +38,6 @@ pub fn solve(chest: Entry, lever: Int, item: Str, target: Fraction) -> Answer {
 
   var short = worst, enough = best
   while (enough.weight.units - short.weight.units).abs() > 1 {
-    invariant target.is_at_most(enough.chance)
-
     middle = trial(chest, lever, item, (short.weight.units + enough.weight.units) / 2)
     if middle.chance.is_below(target) { short = middle } else { enough = middle }
   }

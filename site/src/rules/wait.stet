@@ -150,6 +150,7 @@ proof fn bounds_multiply(a: Drought, b: Drought, joined: Drought, chance: Fracti
 
   claim joined.bounds(chance, scale)
 
+  // The products of the bounds bound the product, and rounding outward only widens them.
   products_keep_order(over(a.low, scale), a.exactly(chance), over(b.low, scale), b.exactly(chance))
   products_keep_order(
     a.exactly(chance),
