@@ -2,6 +2,7 @@
 import random { Rng }
 import ./entry { Entry, Name }
 import ./fraction { Fraction, ratio }
+import ./outcomes { total_weight }
 
 pub data Prize { name: Name, copies: Int }
 
@@ -22,20 +23,27 @@ fn give(entry: Entry, edit dice: Rng, edit haul: Haul) {
       prize.copies += dice.between(quantity.least, quantity.most)
     }
     :branch(:give_all, children) => for child in children { give(child, edit dice, edit haul) }
-    :branch(_, children) => {
-      total = children.sum(child => child.weight.units)
-      if total == 0 { return }
-      for _ in 0..entry.draws() {
-        give(children[winner(children, dice.below(total))], edit dice, edit haul)
-      }
+    :branch(_, children) => for _ in 0..entry.draws() {
+      at = pick(children, edit dice) else return
+      give(children[at], edit dice, edit haul)
     }
   }
 }
 
-// Each child holds as many tickets as its weight. Returns the position of the one with this ticket.
+// Rolls for one of all the children's tickets, and returns the position of its holder.
+fn pick(children: [Entry], edit dice: Rng) -> Int? {
+  claim (result is none) == every child in children { child.weight.units == 0 }
+  claim if result is some(at) { 0 <= at < children.size and children[at].weight.units > 0 }
+  claim before winner(_, ticket) { last Rng.below(n: total_weight(children)) returned ticket }
+
+  total = children.sum(child => child.weight.units)
+  if total == 0 { none } else { winner(children, dice.below(total)) }
+}
+
 fn winner(children: [Entry], ticket: Int) -> Int {
-  require ticket >= 0
+  proved require 0 <= ticket < total_weight(children)
   claim 0 <= result < children.size and children[result].weight.units > 0
+  claim every at in 0..children.size { (result == at) == holds_ticket(children, at, ticket) }
 
   var passed = 0
   for at, child in children {
@@ -44,6 +52,34 @@ fn winner(children: [Entry], ticket: Int) -> Int {
   }
 
   panic("a ticket is below the total weight")
+}
+
+// The tickets are numbered from 0, and handed out in the children's order.
+spec fn holds_ticket(children: [Entry], at: Int, ticket: Int) -> Bool {
+  0 <= at < children.size
+    and total_weight(children[..at]) <= ticket < total_weight(children[..at + 1])
+}
+
+// Of all the tickets that can be rolled, each child wins exactly as many as its weight.
+pub proof fn wins_by_weight(children: [Entry], at: Int) {
+  spec tickets = range_list(0, total_weight(children))
+
+  require 0 <= at < children.size
+
+  claim tickets.count(ticket => holds_ticket(children, at, ticket)) == children[at].weight.units
+
+  spec from = total_weight(children[..at])
+  spec to = total_weight(children[..at + 1])
+  count_same(tickets, ticket => holds_ticket(children, at, ticket), ticket => from <= ticket < to)
+  count_of_span(total_weight(children), from, to)
+}
+
+proof fn count_of_span(total: Int, from: Int, to: Int) {
+  require total >= 0, 0 <= from <= to
+  claim range_list(0, total).count(ticket => from <= ticket < to)
+    == min(total, to) - min(total, from)
+
+  if total > 0 { count_of_span(total - 1, from, to) }
 }
 
 // How many chests had an item, and how many copies they had between them.

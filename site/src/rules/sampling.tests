@@ -1,3 +1,4 @@
+import ./build { branch, item }
 import ./examples { Example }
 import ./growing { Growth, gems, grown }
 import ./odds { odds_of }
@@ -23,4 +24,19 @@ test "a chest has each certain item and no impossible one" (steps: List<Growth>,
     chance = odds_of(chest, gem).chance
     expect if haul.has(gem) { not chance.is_zero() } else { not chance.is_one() }
   }
+}
+
+test "each child wins as many tickets as its weight, in hundredths" {
+  children = [
+    item("Dust", weight: 0), item("Ruby", weight: 0.02), item("Ash", weight: 0),
+    item("Opal", weight: 0.01), item("Jade", weight: 0.03),
+  ]
+  expect List.filled_by(6, ticket => winner(children, ticket)) == [1, 1, 3, 4, 4, 4]
+}
+
+test "a stack comes in every size of its range, and stacks of one item add up" {
+  chest = branch("Chest", 1, :give_all, [item("Ruby", copies: 2, up_to: 4), item("RUBY")])
+  var dice = random.new(7), sizes = Set<Int>()
+  for _ in 0..100 { sizes.add(open_chest(chest, edit dice)["ruby"].copies) }
+  expect sizes == Set.of([3, 4, 5])
 }
