@@ -1,6 +1,7 @@
 // The entries that an outline is made of: tables, the items at their ends, and empty slots.
 import json { Json }
 import unicode
+import ./census { entries_in, is_listing_of, times_listed }
 import ./fraction { Fraction, ratio }
 
 pub const max_weight = 100_000
@@ -89,7 +90,18 @@ pub fn Entry.share_of(self, child: Entry) -> Fraction {
 }
 
 // This entry and all that it holds, from the top of the outline down.
-pub fn Entry.all(self) -> List<Entry> { [self] + @children().flat_map(child => child.all()) }
+pub fn Entry.all(self) -> List<Entry> {
+  claim identical(result, entries_in(self))
+
+  var entries: List<Entry> = [self]
+  for at, child in @children() {
+    invariant identical(entries, [self] + @children()[..at].flat_map(it => entries_in(it)))
+
+    entries.append(child.all())
+  }
+
+  entries
+}
 
 // The entries from this one down to the one with that id. It's empty if there's no such entry.
 pub fn Entry.path_to(self, id: Int) -> List<Entry> {
@@ -123,8 +135,25 @@ pub fn Entry.parent_of(self, id: Int) -> Entry? {
 
 // Each item once, spelled as it is where it's first listed.
 pub fn Entry.item_names(self) -> List<Name> {
+  claim result.all_distinct(name => name.key)
+  claim every item: Text {
+    result.any(name => name.key == item) == (times_listed(self, item) > 0)
+  }
+
   var names = Map<Text, Name>()
-  for entry in @all() {
+  entries = @all()
+  prove every item: Text {
+    entries.count(it => is_listing_of(it, item)) == times_listed(self, item)
+  } by {
+    census.count_listings(self, item)
+  }
+
+  for at, entry in entries {
+    invariant every item, name in names { name.key == item }
+    invariant every item: Text {
+      names.has(item) == (entries[..at].count(it => is_listing_of(it, item)) > 0)
+    }
+
     if entry.is_item() and not names.has(entry.name.key) { names[entry.name.key] = entry.name }
   }
 
@@ -133,6 +162,8 @@ pub fn Entry.item_names(self) -> List<Name> {
 
 // The entries that list this item.
 pub fn Entry.listings(self, item: Str) -> List<Entry> {
+  claim result.size == times_listed(self, item)
+
   if @is_item() and @name.key == item { return [self] }
   @children().flat_map(child => child.listings(item))
 }

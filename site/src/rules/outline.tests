@@ -71,3 +71,14 @@ test "an outline reads back from JSON" (steps: List<Growth>) {
   outline = grown(steps)
   expect json.try_decode<Outline>(outline.to_json()) == Outline(outline.chest)
 }
+
+test "an outline that the first version saved still opens" {
+  saved = `{"id":0,"name":"Chest","weight":1.00,"content":{"branch":["give_all",[`
+    + `{"id":1,"name":"Gold","weight":1.00,"content":{"item":{"least":2,"most":5}}},`
+    + `{"id":2,"name":"Gems","weight":0.25,"content":{"branch":[{"draw":3},[`
+    + `{"id":3,"name":"Nothing","weight":1.00,"content":"nothing"},`
+    + `{"id":4,"name":"Bag","weight":7.00,"content":{"branch":["pick_one",[]]}}]]}}]]}}`
+  gems = branch("Gems", 0.25, :draw(3), [build.nothing(), branch("Bag", 7, :pick_one, [])])
+  chest = branch("Chest", 1, :give_all, [item("Gold", copies: 2, up_to: 5), gems])
+  expect json.try_decode<Outline>(saved) == Outline(chest)
+}

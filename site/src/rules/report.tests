@@ -1,3 +1,4 @@
+import ./build { branch, item }
 import ./examples { Example }
 import ./figures
 
@@ -29,4 +30,26 @@ test "a wait that doubles or halves is a change of the same size" {
   doubled = Line { ..line, wait: fraction.nat(2) }
   expect Shift { before: line, now: doubled }.size() == 0.5
   expect Shift { before: doubled, now: line }.size() == 0.5
+}
+
+fn shifts_between(before: List<Entry>, now: List<Entry>) -> List<Shift> {
+  compare(
+    report(branch("Chest", 1, :pick_one, before), :typical),
+    report(branch("Chest", 1, :pick_one, now), :typical),
+  )
+}
+
+test "items are paired by name, though they're reordered, respelled, added and removed" {
+  shifts = shifts_between(
+    [item("Ruby", weight: 1), item("Opal", weight: 3), item("Jade", weight: 6)],
+    [item("Onyx", weight: 4), item("JADE", weight: 1), item("Ruby", weight: 5)],
+  )
+  expect shifts.map(it => "{it.now.name.shown}: {it.before.odds.chance} to {it.now.odds.chance}")
+    == ["Ruby: 1/10 to 1/2", "Opal: 3/10 to 0", "JADE: 3/5 to 1/10", "Onyx: 0 to 2/5"]
+  expect shifts.map(it => it.in_words()) == ["6 fewer", "stops dropping", "6 more", "now drops"]
+  expect shifts[1].size() == 1.0 and shifts[3].size() == 1.0
+  expect summary(shifts[..0]) == "No wait changed."
+  expect summary(shifts[..1]) == "1 wait got shorter."
+  expect summary(shifts[1..3]) == "2 waits got longer."
+  expect summary(shifts[..3]) == "2 waits got longer and 1 got shorter."
 }

@@ -23,12 +23,16 @@ pub spec fn is_enough(chests: Int, chance: Fraction, luck: Luck) -> Bool {
   power(all - chance.top.value(), chests) * luck.one_in <= power(all, chests)
 }
 
-// Returns none if the item never drops.
+// The wait is enough chests, where one fewer isn't. It's none just if the item never drops.
+pub spec fn is_the_wait(wait: Nat?, chance: Fraction, luck: Luck) -> Bool {
+  chests = wait else return chance.top.value() == 0
+  chance.top.value() != 0
+    and is_enough(chests.value(), chance, luck)
+    and not is_enough(chests.value() - 1, chance, luck)
+}
+
 pub fn chests_needed(chance: Fraction, luck: Luck) -> Nat? {
-  claim (result is none) == (chance.top.value() == 0)
-  claim if result is some(chests) {
-    is_enough(chests.value(), chance, luck) and not is_enough(chests.value() - 1, chance, luck)
-  }
+  claim is_the_wait(result, chance, luck)
 
   if chance.is_zero() { return none }
 
