@@ -1,4 +1,5 @@
 // A short way to write an outline in the source, for the examples and the tests.
+import ./census { times_used }
 import ./entry { Copies, Entry, Name, Quantity, Rule, Weight }
 
 pub fn item(name: Str, weight: Weight = 1, copies: Copies = 1, up_to: Copies = 1) -> Entry {
@@ -16,14 +17,35 @@ pub fn branch(name: Str, weight: Weight, rule: Rule, take children: List<Entry>)
 
 // Gives the entries ids that count up from `first`, from the top down.
 pub fn numbered(take entry: Entry, first: Int = 0) -> Entry {
+  claim every id: Int { times_used(result, id) <= Int(id >= first) }
+
   var next = first
   number(edit entry, edit next)
   entry
 }
 
 fn number(edit entry: Entry, edit next: Int) {
+  claim next > old next
+  claim every id: Int { times_used(entry, id) == Int(old next <= id < next) }
+
   entry.id = next
   next += 1
   :branch(_, children) = edit entry.content else return
-  for edit child in children { number(edit child, edit next) }
+  number_each(edit children, edit next)
+}
+
+fn number_each(edit children: List<Entry>, edit next: Int) {
+  claim next >= old next
+  claim every id: Int {
+    children.sum(child => times_used(child, id)) == Int(old next <= id < next)
+  }
+
+  for at in 0..children.size {
+    invariant next >= old next
+    invariant every id: Int {
+      children[..at].sum(child => times_used(child, id)) == Int(old next <= id < next)
+    }
+
+    number(edit children[at], edit next)
+  }
 }

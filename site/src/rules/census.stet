@@ -16,6 +16,46 @@ pub spec fn times_listed(entry: Entry, item: Str) -> Int {
   children.sum(child => times_listed(child, item))
 }
 
+// How many entries have this id, among `entry` and all that it holds.
+pub spec fn times_used(entry: Entry, id: Int) -> Int {
+  claim result >= Int(entry.id == id)
+
+  :branch(_, children) = entry.content else return Int(entry.id == id)
+  Int(entry.id == id) + children.sum(child => times_used(child, id))
+}
+
+pub spec fn has_distinct_ids(entry: Entry) -> Bool {
+  every id: Int { times_used(entry, id) <= 1 }
+}
+
+// How many entries are more than that many levels below `entry`.
+pub spec fn entries_beyond(entry: Entry, levels: Int) -> Int {
+  claim result >= Int(levels < 0)
+
+  :branch(_, children) = entry.content else return Int(levels < 0)
+  Int(levels < 0) + children.sum(child => entries_beyond(child, levels - 1))
+}
+
+// Counts each entry once for every draw that could reach it.
+pub spec fn times_reached(entry: Entry) -> Int {
+  :branch(rule, children) = entry.content else return 1
+  once = children.sum(child => times_reached(child))
+  if rule is :draw(draws) { 1 + draws * once } else { 1 + once }
+}
+
+pub proof fn count_uses(entry: Entry, id: Int) {
+  claim entries_in(entry).count(it => it.id == id) == times_used(entry, id)
+
+  :branch(_, children) = entry.content else return
+  prove every child in children {
+    entries_in(child).count(it => it.id == id) == times_used(child, id)
+  } by {
+    count_uses(child, id)
+  }
+
+  count_by_child(children, it => it.id == id, child => times_used(child, id))
+}
+
 pub proof fn count_listings(entry: Entry, item: Str) {
   claim entries_in(entry).count(it => is_listing_of(it, item)) == times_listed(entry, item)
 

@@ -1,6 +1,7 @@
 // A whole outline, and the edits that can be made to it.
 import json
 import ./build { numbered }
+import ./census { entries_beyond, entries_in, has_distinct_ids, times_reached, times_used }
 import ./entry { Entry, Name, Quantity, Rule, Weight }
 
 // These limits keep the exact fractions small enough to work out after every edit.
@@ -28,8 +29,18 @@ pub type Edit =
   | remove(id: Int)
   | move(id: Int, parent: Int, before: Int?)
 
-// `chest` is the table at the top. It's within the limits, and no two of its entries share an id.
+// `chest` is the table at the top.
 pub type Outline { pub readonly chest: Entry }
+  claim is_allowed(@chest)
+  claim has_distinct_ids(@chest)
+
+// The limits are written out again, as README.md gives them, so that a slip in a constant shows.
+pub spec fn is_allowed(chest: Entry) -> Bool {
+  chest.content is :branch(_, _)
+    and entries_in(chest).size <= 150
+    and entries_beyond(chest, 8) == 0
+    and times_reached(chest) <= 2_000
+}
 
 // Gives the entries new ids.
 pub fn Outline.new(take chest: Entry) -> Outline fails Refusal { checked(numbered(chest)) }
@@ -48,19 +59,24 @@ pub fn Outline.to_json(self) -> Text {
 }
 
 // The id that the next entry to be added will get.
-pub fn Outline.next_id(self) -> Int { (@chest.all().map(entry => entry.id).max() else 0) + 1 }
+pub fn Outline.next_id(self) -> Int {
+  claim every id: Int {
+    if id >= result { times_used(@chest, id) == 0 }
+  }
+
+  entries = @chest.all()
+  prove every id: Int { entries.count(it => it.id == id) == times_used(@chest, id) } by {
+    census.count_uses(@chest, id)
+  }
+
+  (entries.map(entry => entry.id).max() else 0) + 1
+}
 
 pub fn Outline.after(self, change: Edit) -> Outline fails Refusal {
   var chest = copy @chest
   match change {
-    :rename(id, name) => update(edit chest, id, entry => entry.name = copy name)
-    :set_weight(id, weight) => update(edit chest, id, entry => entry.weight = weight)
-    :set_quantity(id, quantity) => update(edit chest, id, entry => {
-      if entry.is_item() { entry.content = :item(quantity) }
-    })
-    :set_rule(id, rule) => update(edit chest, id, entry => {
-      if edit entry.content is :branch(current, _) { current = rule }
-    })
+    :rename(id, _) | :set_weight(id, _) | :set_quantity(id, _) | :set_rule(id, _) =>
+      update(edit chest, id, change)
     :add(parent, entry) => insert(edit chest, numbered(entry, first: @next_id()), parent, none)
     :duplicate(id) => {
       (parent, at) = place_of(chest, id)
@@ -79,26 +95,53 @@ pub fn Outline.after(self, change: Edit) -> Outline fails Refusal {
 }
 
 fn checked(take chest: Entry) -> Outline fails Refusal {
+  proved require has_distinct_ids(chest)
+  claim succeeds == is_allowed(old chest)
+  claim if succeeds { result.chest == old chest }
+
   if not chest.is_table() { fail Refusal.not_a_table }
-  if depth(chest) > max_levels { fail Refusal.too_deep }
+  if is_deeper_than(chest, max_levels) { fail Refusal.too_deep }
   if chest.all().size > max_entries { fail Refusal.too_many }
   if unrolled_size(chest) > max_unrolled { fail Refusal.too_many_draws }
   Outline { chest }
 }
 
-fn depth(entry: Entry) -> Int { entry.children().map(child => depth(child) + 1).max() else 0 }
+fn is_deeper_than(entry: Entry, levels: Int) -> Bool {
+  claim result == (entries_beyond(entry, levels) > 0)
+
+  levels < 0 or entry.children().any(child => is_deeper_than(child, levels - 1))
+}
 
 // How many entries there would be if each draw had its own copy of its table's children. The
 // number of digits in a chance grows with this.
 fn unrolled_size(entry: Entry) -> Int {
+  claim result == times_reached(entry)
+
   1 + entry.draws() * entry.children().sum(child => unrolled_size(child))
 }
 
-fn update(edit entry: Entry, id: Int, change: fn(edit Entry)) fails Refusal {
-  if entry.id == id { return change(edit entry) }
-  :branch(_, children) = edit entry.content else fail Refusal.missing
-  at = children.find_where(child => child.holds(id)) else fail Refusal.missing
-  update(edit children[at], id, change)
+// Makes a change to one entry's own name, weight, quantity or rule.
+fn update(edit entry: Entry, id: Int, change: Edit) fails Refusal {
+  claim every other: Int { times_used(entry, other) == times_used(old entry, other) }
+
+  if entry.id != id {
+    :branch(_, children) = edit entry.content else fail Refusal.missing
+    at = way_to(children, id)
+    return update(edit children[at], id, change)
+  }
+
+  match change {
+    :rename(_, name) => entry.name = name
+    :set_weight(_, weight) => entry.weight = weight
+    :set_quantity(_, quantity) => if entry.is_item() { entry.content = :item(quantity) }
+    :set_rule(_, rule) => if edit entry.content is :branch(current, _) { current = rule }
+    else => panic("this change is to more than one entry")
+  }
+}
+
+// The position of the child that has this id, or that holds an entry which does.
+fn way_to(children: [Entry], id: Int) -> Int fails Refusal {
+  children.find_where(child => child.holds(id)) else fail Refusal.missing
 }
 
 // The table that an entry is in, and its position there.
@@ -109,21 +152,35 @@ fn place_of(chest: Entry, id: Int) -> (Entry, Int) fails Refusal {
   (parent, at)
 }
 
-fn detach(edit chest: Entry, id: Int) -> Entry fails Refusal {
-  (parent, at) = place_of(chest, id)
-  update(edit chest, parent.id, entry => {
-    if edit entry.content is :branch(_, children) { _ = children.remove(at) }
-  })
+fn detach(edit entry: Entry, id: Int) -> Entry fails Refusal {
+  claim if succeeds {
+    every other: Int {
+      times_used(entry, other) + times_used(result, other) == times_used(old entry, other)
+    }
+  }
 
-  parent.children()[at]
+  if entry.id == id { fail Refusal.is_the_chest }
+  :branch(_, children) = edit entry.content else fail Refusal.missing
+  at = way_to(children, id)
+  if children[at].id == id { children.remove(at) } else { detach(edit children[at], id) }
 }
 
 // The entry goes just before its sibling `before`, or else last.
-fn insert(edit chest: Entry, added: Entry, parent: Int, before: Int?) fails Refusal {
-  home = chest.find(parent) else fail Refusal.missing
-  if not home.is_table() { fail Refusal.not_a_table }
-  at = home.children().find_where(child => child.id == before) else home.children().size
-  update(edit chest, parent, entry => {
-    if edit entry.content is :branch(_, children) { children.insert(at, copy added) }
-  })
+fn insert(edit entry: Entry, added: Entry, parent: Int, before: Int?) fails Refusal {
+  claim if succeeds {
+    every id: Int {
+      times_used(entry, id) == times_used(old entry, id) + times_used(added, id)
+    }
+  }
+
+  is_home = entry.id == parent
+  if is_home and not entry.is_table() { fail Refusal.not_a_table }
+  :branch(_, children) = edit entry.content else fail Refusal.missing
+  if is_home {
+    at = children.find_where(child => child.id == before) else children.size
+    children.insert(at, copy added)
+  } else {
+    at = way_to(children, parent)
+    insert(edit children[at], added, parent, before)
+  }
 }
