@@ -28,6 +28,47 @@ pub spec fn has_distinct_ids(entry: Entry) -> Bool {
   every id: Int { times_used(entry, id) <= 1 }
 }
 
+pub spec fn entry_with(entry: Entry, id: Int) -> Entry? {
+  claim (result is none) == (times_used(entry, id) == 0)
+
+  if entry.id == id { return entry }
+  :branch(_, children) = entry.content else return none
+  entry_with(children[try children.find_where(child => times_used(child, id) > 0)], id)
+}
+
+// How many items and empty slots have this id.
+pub spec fn times_used_by_ends(entry: Entry, id: Int) -> Int {
+  claim 0 <= result <= times_used(entry, id)
+
+  :branch(_, children) = entry.content else return Int(entry.id == id)
+  children.sum(child => times_used_by_ends(child, id))
+}
+
+// Whether two entries are the same, apart from what they hold if they're tables.
+pub spec fn are_alike(a: Entry, b: Entry) -> Bool {
+  if a.id != b.id or a.name != b.name or a.weight != b.weight { return false }
+  if a.content is :branch(rule, _) and b.content is :branch(other, _) {
+    rule == other
+  } else {
+    a.content == b.content
+  }
+}
+
+// How many entries like `wanted` are directly inside a table whose id is `home`.
+pub spec fn times_inside(entry: Entry, home: Int, wanted: Entry) -> Int {
+  claim result >= 0
+
+  :branch(_, children) = entry.content else return 0
+  here = if entry.id == home { children.count(child => are_alike(child, wanted)) } else { 0 }
+  here + children.sum(child => times_inside(child, home, wanted))
+}
+
+// How many entries are like `wanted`, wherever they are.
+pub spec fn times_anywhere(entry: Entry, wanted: Entry) -> Int {
+  :branch(_, children) = entry.content else return Int(are_alike(entry, wanted))
+  Int(are_alike(entry, wanted)) + children.sum(child => times_anywhere(child, wanted))
+}
+
 // How many entries are more than that many levels below `entry`.
 pub spec fn entries_beyond(entry: Entry, levels: Int) -> Int {
   claim result >= Int(levels < 0)

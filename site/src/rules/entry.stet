@@ -1,7 +1,7 @@
 // The entries that an outline is made of: tables, the items at their ends, and empty slots.
 import json { Json }
 import unicode
-import ./census { entries_in, is_listing_of, times_listed }
+import ./census { entries_in, is_listing_of, times_listed, times_used }
 import ./fraction { Fraction, ratio }
 
 pub const max_weight = 100_000
@@ -115,7 +115,11 @@ pub fn Entry.path_to(self, id: Int) -> List<Entry> {
 }
 
 // Whether this entry has that id, or anything inside it does.
-pub fn Entry.holds(self, id: Int) -> Bool { @id == id or @children().any(child => child.holds(id)) }
+pub fn Entry.holds(self, id: Int) -> Bool {
+  claim result == (times_used(self, id) > 0)
+
+  @id == id or @children().any(child => child.holds(id))
+}
 
 // The names on the way down to an entry, as in "Main prize › Legendary".
 pub fn Entry.address_of(self, id: Int) -> Text {

@@ -1,7 +1,10 @@
 // A whole outline, and the edits that can be made to it.
 import json
 import ./build { numbered }
-import ./census { entries_beyond, entries_in, has_distinct_ids, times_reached, times_used }
+import ./census {
+  are_alike, entries_beyond, entries_in, has_distinct_ids, times_anywhere, times_inside,
+  times_reached, times_used, times_used_by_ends,
+}
 import ./entry { Entry, Name, Quantity, Rule, Weight }
 
 // These limits keep the exact fractions small enough to work out after every edit.
@@ -73,6 +76,14 @@ pub fn Outline.next_id(self) -> Int {
 }
 
 pub fn Outline.after(self, change: Edit) -> Outline fails Refusal {
+  claim if change is :move(id, parent, _) and succeeds { is_move(@chest, result.chest, id, parent) }
+
+  // A move that makes sense is refused only if its outcome would pass a limit.
+  claim if change is :move(id, parent, before)
+      and with_move(@chest, id, parent, before) returns outcome {
+    succeeds == is_allowed(outcome)
+  }
+
   var chest = copy @chest
   match change {
     :rename(id, _) | :set_weight(id, _) | :set_quantity(id, _) | :set_rule(id, _) =>
@@ -84,14 +95,46 @@ pub fn Outline.after(self, change: Edit) -> Outline fails Refusal {
       insert(edit chest, twin, parent.id, parent.children().get(at + 1)?.id)
     }
     :remove(id) => _ = detach(edit chest, id)
-    :move(id, parent, before) => {
-      moved = detach(edit chest, id)
-      if moved.holds(parent) { fail Refusal.inside_itself }
-      insert(edit chest, moved, parent, before)
-    }
+    :move(id, parent, before) => chest = with_move(chest, id, parent, before)
   }
 
   checked(chest)
+}
+
+// Nothing is lost, repeated or altered. The entry with that id is now in `parent`, and every other
+// entry is in the table that it was in.
+pub spec fn is_move(from: Entry, to: Entry, id: Int, parent: Int) -> Bool {
+  (every entry: Entry { times_anywhere(to, entry) == times_anywhere(from, entry) })
+    and (any moved: Entry { moved.id == id and times_inside(to, parent, moved) > 0 })
+    and every entry: Entry {
+      every home: Int {
+        entry.id == id or times_inside(to, home, entry) == times_inside(from, home, entry)
+      }
+    }
+}
+
+fn with_move(chest: Entry, id: Int, parent: Int, before: Int?) -> Entry fails Refusal {
+  claim if succeeds { is_move(chest, result, id, parent) }
+  claim if succeeds {
+    every other: Int { times_used(result, other) == times_used(chest, other) }
+  }
+
+  claim if has_distinct_ids(chest) { succeeds == can_move(chest, id, parent) }
+
+  var rest = copy chest
+  moved = detach(edit rest, id)
+  if moved.holds(parent) { fail Refusal.inside_itself }
+  insert(edit rest, moved, parent, before)
+  rest
+}
+
+// Any entry but the chest can go into any table that isn't part of that entry.
+spec fn can_move(chest: Entry, id: Int, parent: Int) -> Bool {
+  moved = census.entry_with(chest, id) else return false
+  id != chest.id
+    and times_used(chest, parent) > 0
+    and times_used_by_ends(chest, parent) == 0
+    and times_used(moved, parent) == 0
 }
 
 fn checked(take chest: Entry) -> Outline fails Refusal {
@@ -159,6 +202,36 @@ fn detach(edit entry: Entry, id: Int) -> Entry fails Refusal {
     }
   }
 
+  claim succeeds == (id != old entry.id and times_used(old entry, id) > 0)
+  claim if succeeds {
+    result.id == id and census.entry_with(old entry, id) == result
+  }
+
+  claim are_alike(entry, old entry)
+  claim if succeeds {
+    every other: Int {
+      times_used_by_ends(entry, other) + times_used_by_ends(result, other)
+        == times_used_by_ends(old entry, other)
+    }
+  }
+
+  claim if succeeds {
+    every other: Entry {
+      times_anywhere(entry, other) + times_anywhere(result, other)
+        == times_anywhere(old entry, other)
+    }
+  }
+
+  claim if succeeds {
+    every other: Entry {
+      every home: Int {
+        other.id == id
+          or times_inside(entry, home, other) + times_inside(result, home, other)
+            == times_inside(old entry, home, other)
+      }
+    }
+  }
+
   if entry.id == id { fail Refusal.is_the_chest }
   :branch(_, children) = edit entry.content else fail Refusal.missing
   at = way_to(children, id)
@@ -170,6 +243,29 @@ fn insert(edit entry: Entry, added: Entry, parent: Int, before: Int?) fails Refu
   claim if succeeds {
     every id: Int {
       times_used(entry, id) == times_used(old entry, id) + times_used(added, id)
+    }
+  }
+
+  claim if times_used(old entry, parent) <= 1 {
+    succeeds == (times_used(old entry, parent) > times_used_by_ends(old entry, parent))
+  }
+
+  claim are_alike(entry, old entry)
+  claim if succeeds {
+    every other: Entry {
+      times_anywhere(entry, other)
+        == times_anywhere(old entry, other) + times_anywhere(added, other)
+    }
+  }
+
+  claim if succeeds {
+    every other: Entry {
+      every home: Int {
+        times_inside(entry, home, other)
+          == times_inside(old entry, home, other)
+            + times_inside(added, home, other)
+            + Int(home == parent and are_alike(added, other))
+      }
     }
   }
 
