@@ -6,6 +6,7 @@ import ./census {
   times_reached, times_used, times_used_by_ends,
 }
 import ./entry { Entry, Name, Quantity, Rule, Weight }
+import ./leverage { with_weight }
 
 // These limits keep the exact fractions small enough to work out after every edit.
 pub const max_entries = 150
@@ -84,6 +85,11 @@ pub fn Outline.after(self, change: Edit) -> Outline fails Refusal {
     succeeds == is_allowed(outcome)
   }
 
+  // This is the same change that a target's answer is proved for.
+  claim if change is :set_weight(id, weight) and succeeds {
+    identical(result.chest, with_weight(@chest, id, weight))
+  }
+
   var chest = copy @chest
   match change {
     :rename(id, _) | :set_weight(id, _) | :set_quantity(id, _) | :set_rule(id, _) =>
@@ -140,7 +146,7 @@ spec fn can_move(chest: Entry, id: Int, parent: Int) -> Bool {
 fn checked(take chest: Entry) -> Outline fails Refusal {
   proved require has_distinct_ids(chest)
   claim succeeds == is_allowed(old chest)
-  claim if succeeds { result.chest == old chest }
+  claim if succeeds { identical(result.chest, old chest) }
 
   if not chest.is_table() { fail Refusal.not_a_table }
   if is_deeper_than(chest, max_levels) { fail Refusal.too_deep }
@@ -166,10 +172,20 @@ fn unrolled_size(entry: Entry) -> Int {
 // Makes a change to one entry's own name, weight, quantity or rule.
 fn update(edit entry: Entry, id: Int, change: Edit) fails Refusal {
   claim every other: Int { times_used(entry, other) == times_used(old entry, other) }
+  claim if change is :set_weight(_, weight) and succeeds and times_used(old entry, id) <= 1 {
+    identical(entry, with_weight(old entry, id, weight))
+  }
 
   if entry.id != id {
     :branch(_, children) = edit entry.content else fail Refusal.missing
     at = way_to(children, id)
+    spec weight = if change is :set_weight(_, chosen) { chosen } else { children[at].weight }
+    prove every child in children {
+      times_used(child, id) > 0 or identical(with_weight(child, id, weight), child)
+    } by {
+      leverage.unused_id_changes_nothing(child, id, weight)
+    }
+
     return update(edit children[at], id, change)
   }
 

@@ -44,6 +44,10 @@ pub proof fn order_carries_over(low: Ratio, middle: Ratio, high: Ratio) {
 
 pub spec fn Ratio.is_valid(self) -> Bool { @top >= 0 and @bottom > 0 }
 
+pub spec fn Ratio.equals(self, other: Ratio) -> Bool {
+  @is_at_most(other) and other.is_at_most(self)
+}
+
 pub spec fn Ratio.is_between(self, a: Ratio, b: Ratio) -> Bool {
   (a.is_at_most(self) and @is_at_most(b)) or (b.is_at_most(self) and @is_at_most(a))
 }

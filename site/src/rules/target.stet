@@ -1,7 +1,13 @@
 // Finds the weight that one entry needs for an item to have a chosen chance.
+import ./census { times_used }
 import ./entry { Entry, Hundredths, Weight, max_weight }
 import ./fraction { Fraction }
+import ./leverage { chance_moves_one_way, chance_with, with_weight }
 import ./odds { odds_of }
+import ./outline { Outline }
+import ./proportions { Ratio, order_carries_over }
+
+part proofs/target
 
 const heaviest = max_weight * 100
 
@@ -23,37 +29,118 @@ pub fn levers_for(chest: Entry, listing: Int) -> List<Entry> {
 
 // A chance only ever moves one way as a weight grows, so the two extremes bound it. That way can
 // be down, if the entry's siblings give the item more often than it does.
-pub fn solve(chest: Entry, lever: Int, item: Str, target: Fraction) -> Answer {
-  claim if result is :found(_, chance) { target.is_at_most(chance) }
+pub fn solve(outline: Outline, lever: Int, item: Str, target: Fraction) -> Answer {
+  // The weight gives that chance, and no weight that reaches the target comes closer to it.
+  claim if result is :found(weight, chance) {
+    gives(outline.chest, lever, item, weight, chance)
+      and target.is_at_most(chance)
+      and is_closest(outline.chest, lever, item, target, chance)
+  }
 
+  // A target is out of reach only if it's beyond the best that any weight gives.
+  claim if result is :too_high(most) {
+    not target.is_at_most(most) and is_ceiling(outline.chest, lever, item, most)
+  }
+
+  claim if result is :too_low(least) {
+    not least.is_at_most(target) and is_floor(outline.chest, lever, item, least)
+  }
+
+  claim if result is :too_high(limit) | :too_low(limit) {
+    any weight: Weight { gives(outline.chest, lever, item, weight, limit) }
+  }
+
+  claim if result is :no_effect { is_flat(outline.chest, lever, item) }
+
+  chest = outline.chest
   light = trial(chest, lever, item, 1)
   heavy = trial(chest, lever, item, heaviest)
-  if light.chance == heavy.chance { return :no_effect }
+  rises = light.chance.is_below(heavy.chance)
+  if not rises and not heavy.chance.is_below(light.chance) {
+    proof equal_ends_are_flat(chest, lever, item, light, heavy)
+    return :no_effect
+  }
 
   zero = trial(chest, lever, item, 0)
-  (worst, best) = if light.chance.is_below(heavy.chance) { (zero, heavy) } else { (heavy, zero) }
+  proof ends_are_ordered(chest, lever, item, zero, light, heavy)
+  (worst, best) = if rises { (zero, heavy) } else { (heavy, zero) }
+  proof ends_bound_the_rest(chest, lever, item, worst, best)
   if best.chance.is_below(target) { return :too_high(best.chance) }
   if target.is_below(worst.chance) { return :too_low(worst.chance) }
   if not worst.chance.is_below(target) { return :found(worst.weight, worst.chance) }
 
   var short = worst, enough = best
   while (enough.weight.units - short.weight.units).abs() > 1 {
+    invariant short.is_true_of(chest, lever, item) and not target.is_at_most(short.chance)
+    invariant enough.is_true_of(chest, lever, item) and target.is_at_most(enough.chance)
+
     middle = trial(chest, lever, item, (short.weight.units + enough.weight.units) / 2)
     if middle.chance.is_below(target) { short = middle } else { enough = middle }
   }
 
+  proof first_enough_is_closest(chest, lever, item, target, short, enough)
   :found(enough.weight, enough.chance)
+}
+
+spec fn exact(number: Fraction) -> Ratio {
+  Ratio { top: number.top.value(), bottom: number.bottom.value() }
+}
+
+spec fn gives(chest: Entry, lever: Int, item: Str, weight: Weight, chance: Fraction) -> Bool {
+  chance_with(chest, lever, item, weight).equals(exact(chance))
+}
+
+spec fn is_closest(
+  chest: Entry,
+  lever: Int,
+  item: Str,
+  target: Fraction,
+  chance: Fraction,
+) -> Bool {
+  every weight: Weight {
+    rival = chance_with(chest, lever, item, weight)
+    if exact(target).is_at_most(rival) { exact(chance).is_at_most(rival) }
+  }
+}
+
+spec fn is_ceiling(chest: Entry, lever: Int, item: Str, most: Fraction) -> Bool {
+  every weight: Weight {
+    chance_with(chest, lever, item, weight).is_at_most(exact(most))
+  }
+}
+
+spec fn is_floor(chest: Entry, lever: Int, item: Str, least: Fraction) -> Bool {
+  every weight: Weight {
+    exact(least).is_at_most(chance_with(chest, lever, item, weight))
+  }
+}
+
+// Whether every weight above 0 gives the same chance.
+spec fn is_flat(chest: Entry, lever: Int, item: Str) -> Bool {
+  any chance: Fraction {
+    every weight: Weight {
+      weight.units == 0 or gives(chest, lever, item, weight, chance)
+    }
+  }
 }
 
 // The chance that the item has if the lever has this weight.
 data Trial { weight: Weight, chance: Fraction }
 
+spec fn Trial.is_true_of(self, chest: Entry, lever: Int, item: Str) -> Bool {
+  gives(chest, lever, item, @weight, @chance)
+}
+
 fn trial(chest: Entry, lever: Int, item: Str, units: Units) -> Trial {
+  claim result.weight.units == units and result.is_true_of(chest, lever, item)
+
   weight: Weight = Hundredths.units(units)
   Trial { weight, chance: odds_of(reweighed(chest, lever, weight), item).chance }
 }
 
 fn reweighed(entry: Entry, id: Int, weight: Weight) -> Entry {
+  claim identical(result, with_weight(entry, id, weight))
+
   if entry.id == id { return Entry { ..entry, weight } }
   :branch(rule, children) = entry.content else return entry
   Entry { ..entry, content: :branch(rule, children.map(child => reweighed(child, id, weight))) }

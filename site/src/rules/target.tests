@@ -1,17 +1,17 @@
-import ./build { branch, item, nothing, numbered }
+import ./build { branch, item, nothing }
 import ./fraction { ratio }
 import ./growing { Growth, grown }
 
 type Percent = Int where 0 <= it <= 100
 
 // The ruby's chance is (1 + w/2) / (1 + w), where w is the weight of Toss, which has the id 2.
-fn diluted() -> Entry {
+fn diluted() -> Outline {
   toss = branch("Toss", 1, :pick_one, [item("Ruby"), nothing()])
-  numbered(branch("Chest", 1, :pick_one, [item("Ruby"), toss]))
+  Outline(branch("Chest", 1, :pick_one, [item("Ruby"), toss]))
 }
 
 test "the weight is the least that reaches the target" {
-  chest = numbered(branch("Chest", 1, :pick_one, [item("Ruby"), nothing(weight: 100)]))
+  chest = Outline(branch("Chest", 1, :pick_one, [item("Ruby"), nothing(weight: 100)]))
   expect solve(chest, 1, "ruby", ratio(1, 5)) == :found(25, ratio(1, 5))
   expect solve(chest, 1, "ruby", ratio(1, 20)) == :found(5.27, ratio(527, 10_527))
 }
@@ -27,8 +27,15 @@ test "another listing puts a floor under the chance" {
 }
 
 test "an only child's weight has no effect" {
-  chest = numbered(branch("Chest", 1, :pick_one, [item("Ruby")]))
+  chest = Outline(branch("Chest", 1, :pick_one, [item("Ruby")]))
   expect solve(chest, 1, "ruby", ratio(1, 2)) == :no_effect
+}
+
+test "the lightest and the heaviest weights can be offered, and nothing beyond them" {
+  outline = Outline(branch("Chest", 1, :pick_one, [item("Ruby"), nothing(weight: 100_000)]))
+  expect solve(outline, 1, "ruby", ratio(1, 1_000_000_000)) == :found(0.01, ratio(1, 10_000_001))
+  expect solve(outline, 1, "ruby", ratio(1, 2)) == :found(100_000, ratio(1, 2))
+  expect solve(outline, 1, "ruby", ratio(500_001, 1_000_000)) == :too_high(ratio(1, 2))
 }
 
 test "no other weight does better" (steps: List<Growth>, percent: Percent, other: Units) {
@@ -37,7 +44,7 @@ test "no other weight does better" (steps: List<Growth>, percent: Percent, other
   gem = listing.name.key
   for lever in levers_for(outline.chest, listing.id) {
     rival = odds_of(outline.after(:set_weight(lever.id, Hundredths.units(other))).chest, gem).chance
-    match solve(outline.chest, lever.id, gem, target) {
+    match solve(outline, lever.id, gem, target) {
       :found(weight, chance) => {
         expect odds_of(outline.after(:set_weight(lever.id, weight)).chest, gem).chance == chance
         expect rival.is_below(target) or not rival.is_below(chance)

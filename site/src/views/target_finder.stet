@@ -70,7 +70,7 @@ view Levers(listing: Entry, target: Fraction) {
 }
 
 view Lever(lever: Entry, listing: Entry, target: Fraction) {
-  live answer = solve(workbench.chest, lever.id, listing.name.key, target)
+  live answer = solve(workbench.current, lever.id, listing.name.key, target)
 
   fn use_weight(weight: Weight) {
     workbench.select(listing.id)

@@ -258,7 +258,7 @@ spec fn each_with_weight(children: [Entry], id: Int, weight: Weight) -> [Entry] 
   children.map(child => with_weight(child, id, weight))
 }
 
-proof fn unused_id_changes_nothing(entry: Entry, id: Int, weight: Weight) {
+pub proof fn unused_id_changes_nothing(entry: Entry, id: Int, weight: Weight) {
   claim if times_used(entry, id) == 0 { identical(with_weight(entry, id, weight), entry) }
 
   :branch(_, children) = entry.content else return

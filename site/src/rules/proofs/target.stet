@@ -1,0 +1,120 @@
+// What a few trials show about all the weights that weren't tried.
+part of target
+
+// A trial's fraction is ordered just as the chance that it stands for is.
+proof fn stands_in(chest: Entry, lever: Int, item: Str, tried: Trial, other: Ratio) {
+  spec actual = chance_with(chest, lever, item, tried.weight)
+
+  require tried.is_true_of(chest, lever, item)
+
+  claim actual.is_at_most(other) == exact(tried.chance).is_at_most(other)
+  claim other.is_at_most(actual) == other.is_at_most(exact(tried.chance))
+
+  order_carries_over(actual, exact(tried.chance), other)
+  order_carries_over(exact(tried.chance), actual, other)
+  order_carries_over(other, actual, exact(tried.chance))
+  order_carries_over(other, exact(tried.chance), actual)
+}
+
+proof fn between_trials(chest: Entry, lever: Int, item: Str, a: Trial, weight: Weight, b: Trial) {
+  spec chance = chance_with(chest, lever, item, weight)
+
+  require times_used(chest, lever) <= 1
+  require a.is_true_of(chest, lever, item),
+    b.is_true_of(chest, lever, item),
+    a.chance.is_at_most(b.chance)
+
+  claim if a.weight.units <= weight.units <= b.weight.units
+      or b.weight.units <= weight.units <= a.weight.units {
+    exact(a.chance).is_at_most(chance) and chance.is_at_most(exact(b.chance))
+  }
+
+  chance_moves_one_way(chest, lever, item, a.weight, weight, b.weight)
+  stands_in(chest, lever, item, a, chance)
+  stands_in(chest, lever, item, b, chance)
+  order_carries_over(exact(a.chance), exact(b.chance), chance)
+  order_carries_over(chance, exact(a.chance), exact(b.chance))
+}
+
+proof fn equal_ends_are_flat(chest: Entry, lever: Int, item: Str, light: Trial, heavy: Trial) {
+  require times_used(chest, lever) <= 1
+  require light.is_true_of(chest, lever, item), heavy.is_true_of(chest, lever, item)
+  require light.weight.units == 1, heavy.weight.units == heaviest
+  require light.chance.is_at_most(heavy.chance), heavy.chance.is_at_most(light.chance)
+  claim is_flat(chest, lever, item)
+
+  prove every weight: Weight {
+    weight.units == 0 or gives(chest, lever, item, weight, light.chance)
+  } by {
+    between_trials(chest, lever, item, light, weight, heavy)
+  }
+}
+
+proof fn ends_are_ordered(
+  chest: Entry,
+  lever: Int,
+  item: Str,
+  zero: Trial,
+  light: Trial,
+  heavy: Trial,
+) {
+  require times_used(chest, lever) <= 1, zero.is_true_of(chest, lever, item)
+  require light.is_true_of(chest, lever, item), heavy.is_true_of(chest, lever, item)
+  require zero.weight.units == 0, heavy.weight.units == heaviest
+  claim if not heavy.chance.is_at_most(light.chance) { zero.chance.is_at_most(heavy.chance) }
+  claim if not light.chance.is_at_most(heavy.chance) { heavy.chance.is_at_most(zero.chance) }
+
+  stands_in(chest, lever, item, light, exact(heavy.chance))
+  if zero.chance.is_at_most(heavy.chance) {
+    between_trials(chest, lever, item, zero, light.weight, heavy)
+  } else {
+    between_trials(chest, lever, item, heavy, light.weight, zero)
+  }
+}
+
+proof fn ends_bound_the_rest(chest: Entry, lever: Int, item: Str, worst: Trial, best: Trial) {
+  require times_used(chest, lever) <= 1
+  require worst.is_true_of(chest, lever, item), best.is_true_of(chest, lever, item)
+  require (worst.weight.units - best.weight.units).abs() == heaviest
+  require worst.chance.is_at_most(best.chance)
+  claim is_floor(chest, lever, item, worst.chance) and is_ceiling(chest, lever, item, best.chance)
+
+  prove every weight: Weight {
+    chance = chance_with(chest, lever, item, weight)
+    exact(worst.chance).is_at_most(chance) and chance.is_at_most(exact(best.chance))
+  } by {
+    between_trials(chest, lever, item, worst, weight, best)
+  }
+}
+
+proof fn first_enough_is_closest(
+  chest: Entry,
+  lever: Int,
+  item: Str,
+  target: Fraction,
+  short: Trial,
+  enough: Trial,
+) {
+  require times_used(chest, lever) <= 1
+  require short.is_true_of(chest, lever, item), enough.is_true_of(chest, lever, item)
+  require not target.is_at_most(short.chance), target.is_at_most(enough.chance)
+  require (enough.weight.units - short.weight.units).abs() <= 1
+  claim is_closest(chest, lever, item, target, enough.chance)
+
+  low = chance_with(chest, lever, item, short.weight)
+  high = chance_with(chest, lever, item, enough.weight)
+  stands_in(chest, lever, item, short, exact(target))
+  stands_in(chest, lever, item, enough, exact(target))
+  order_carries_over(exact(target), high, low)
+
+  // Any weight is either past `short`, and falls short too, or past `enough`, and is no closer.
+  prove every weight: Weight {
+    not exact(target).is_at_most(chance_with(chest, lever, item, weight))
+      or exact(enough.chance).is_at_most(chance_with(chest, lever, item, weight))
+  } by {
+    chance_moves_one_way(chest, lever, item, weight, short.weight, enough.weight)
+    chance_moves_one_way(chest, lever, item, short.weight, enough.weight, weight)
+    order_carries_over(exact(target), chance_with(chest, lever, item, weight), low)
+    stands_in(chest, lever, item, enough, chance_with(chest, lever, item, weight))
+  }
+}
