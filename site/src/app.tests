@@ -1,4 +1,5 @@
 import test_tabs { css, open_tab }
+import ./steps { choose, figures_of }
 
 with test_tabs
 
@@ -32,6 +33,58 @@ test "waits are sorted as numbers" {
   tab = open_tab("/")
   tab.click("Chests to wait")
   expect tab.texts(css(".odds .wait")) == ["1", "2", "6", "9", "10", "47", "99", "149"]
+}
+
+test "chances, averages and changes are each sorted by their own figure" {
+  tab = open_tab("/")
+  tab.click("Chance of 1 or more")
+  expect tab.texts(css(".odds .chance"))
+    == ["2%", "3%", "6.25%", "28%", "30.34%", "42%", "78.4%", "100%"]
+  tab.click("Average count")
+  expect tab.texts(css(".odds .average"))
+    == ["0.02", "0.03", "0.0625", "0.28", "0.42", "0.525", "1.2", "35"]
+  tab.click("Move Dragon egg into Rare finds")
+  tab.click("Change in wait")
+  expect tab.texts(css(".odds tbody td:last-child"))
+    == ["114 fewer", "40 fewer", "same", "same", "same", "same", "2 more", "24 more"]
+}
+
+test "the outline shows each entry's level, rule, copies and weight" {
+  tab = open_tab("/")
+  expect tab.texts(css("[aria-level='1'] .entry")) == ["Dragon's hoard give all"]
+  expect tab.texts(css("[aria-level='2'] .entry"))
+    == ["Gold ×20–50 always", "Supplies draw 3 always", "Main prize pick one always"]
+  expect tab.texts(css("[aria-level='3'] .entry")) == [
+    "Health potion 8 40%",
+    "Ruby 1 5%",
+    "Nothing 11 55%",
+    "Common gear pick one 70 70%",
+    "Rare finds pick one 25 25%",
+    "Legendary pick one 5 5%",
+  ]
+  expect tab.texts(css("[aria-level='4'] .entry")) == [
+    "Iron sword 3 60%",
+    "Oak shield 2 40%",
+    "Ruby ×1–3 3 75%",
+    "Spell scroll 1 25%",
+    "Phoenix feather 3 60%",
+    "Dragon egg 2 40%",
+  ]
+}
+
+test "a folded table hides its entries, but they still drop" {
+  tab = open_tab("/")
+  choose(tab, "Supplies")
+  tab.press("left")
+  expect tab.texts(css(".entry .name"))[2..4] == ["Supplies", "Main prize"]
+  expect figures_of(tab, "Health potion") == "78.4% 1.2 2"
+
+  // Another outline starts unfolded, though its tables have the same ids.
+  choose(tab, "Main prize")
+  tab.press("left")
+  tab.click("Examples")
+  tab.click("Card booster")
+  expect tab.count(css(".entry")) == 17
 }
 
 test "the page fits a phone" {

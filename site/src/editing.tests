@@ -1,5 +1,5 @@
 import test_tabs { css, open_tab }
-import ./steps { choose, figures_of }
+import ./steps { caption, choose, enter, figures_of }
 
 with test_tabs
 
@@ -94,7 +94,48 @@ test "one drag of the slider is one step" {
   tab.pointer_down()
   for x in [100.0, 50.0, 1.0] { tab.point_at("Slide the weight", x, 8) }
   tab.pointer_up()
+  expect caption(tab) == "Set the weight of Dragon egg to 0."
+  expect figures_of(open_tab("/"), "Dragon egg") == "0% 0 never"
   expect figures_of(tab, "Dragon egg") == "0% 0 never"
   tab.click("Undo")
   expect figures_of(tab, "Dragon egg") == "2% 0.02 149" and tab.is_disabled("Undo")
+}
+
+test "the fields show the selected entry's own values" {
+  tab = open_tab("/")
+  choose(tab, "Gold")
+  expect tab.value("Fewest copies") == "20" and tab.value("Most copies") == "50"
+  enter(tab, "Most copies", "30")
+  expect figures_of(tab, "Gold") == "100% 25 1"
+  choose(tab, "Legendary")
+  expect tab.value("Weight") == "5.00" and tab.value("Slide the weight") == "14"
+  expect tab.texts(css(".segmented [aria-pressed=true]")) == ["Pick one"]
+  choose(tab, "Supplies")
+  enter(tab, "Draws", "7")
+  choose(tab, "Gold")
+  choose(tab, "Supplies")
+  expect tab.texts(css(".segmented [aria-pressed=true]")) == ["Draw"] and tab.value("Draws") == "7"
+}
+
+test "each step is described, and the next edit after a duplicate is to the copy" {
+  tab = open_tab("/")
+  choose(tab, "Dragon egg")
+  tab.click("Duplicate")
+  expect caption(tab) == "Duplicated Dragon egg."
+  enter(tab, "Most copies", "4")
+  expect caption(tab) == "Set Dragon egg to ×1–4."
+  expect tab.attribute("Add table", "data-tip") == "Add to Legendary"
+  tab.click("Add table")
+  expect caption(tab) == "Added New table to Legendary."
+  expect tab.texts(css(".entry"))[15..]
+    == ["Dragon egg 2 25%", "Dragon egg ×1–4 2 25%", "New table pick one empty 1 12.5%"]
+  for (button, said) in [
+    ("Give all", "Set New table to give all."),
+    ("Delete", "Deleted New table."),
+    ("Undo", "Undid a change."),
+    ("Redo", "Redid a change."),
+  ] {
+    tab.click(button)
+    expect caption(tab) == said
+  }
 }

@@ -1,5 +1,15 @@
 // Steps and questions that the page tests share.
-import test_tabs { BrowserTab, css }
+import test_tabs { BrowserTab, css, open_blank_tab }
+import ./rules/entry { Entry }
+import ./rules/outline { Outline }
+
+// Opens the page in a browser where this chest was saved.
+pub fn open_with(chest: Entry) -> BrowserTab {
+  tab = open_blank_tab()
+  tab.store(:local, "outline", Outline(chest).to_json())
+  tab.visit("/")
+  tab
+}
 
 // Selects the entry with this name in the outline.
 pub fn choose(tab: BrowserTab, name: Str) { tab.click(css(".entry .name", text: name)) }
@@ -9,3 +19,11 @@ pub fn figures_of(tab: BrowserTab, name: Str) -> Text {
   at = tab.texts(css(".odds .name")).find(name) else return "not listed"
   [".odds .chance", ".odds .average", ".odds .wait"].map(cell => tab.texts(css(cell))[at]).join(" ")
 }
+
+pub fn enter(tab: BrowserTab, field: Str, text: Str) {
+  tab.type(field, text)
+  tab.press("enter")
+}
+
+// What the page says that the last step did.
+pub fn caption(tab: BrowserTab) -> Text { tab.texts(css(".change-note b")).join("") }
