@@ -1,11 +1,13 @@
 import test_tabs { css, open_tab }
-import ./steps { choose }
+import ./rules/build { branch, item }
+import ./steps { choose, open_with }
 
 with test_tabs
 
 test "an item in two places has one exact chance, which is less than their sum" {
   tab = open_tab("/")
   tab.click("Look at Ruby")
+  expect tab.texts(css(".rounded")) == ["30.34%", "0.525"]
   expect tab.texts(css(".exact")) == ["exactly 38833/128000", "exactly 21/40"]
   expect tab.texts(css(".route"))
     == ["Supplies › Ruby (1/20 in each of 3 draws)", "Main prize › Rare finds (1/4) › Ruby (3/4)"]
@@ -38,7 +40,39 @@ test "the curve follows the chance, and keeps the earlier one" {
   // The axis now ends at three chests, and the earlier curve has the heights that it had.
   expect tab.attribute(css("polyline.before"), "points")
     == "40.0,160.0 143.3,42.4 246.7,17.0 350.0,11.5"
+  expect tab.has_text(css("figcaption"), "Dashed: before.")
+
+  // The new chance is 1 - (12/21)^3, and the shading goes under its curve.
+  expect tab.attribute(css("polygon.area"), "points")
+    == "40.0,160.0 143.3,38.0 246.7,15.2 350.0,11.0 350,160"
   tab.type("Weight", "0")
   tab.press("enter")
   expect tab.is_visible("Health potion never drops, because every way to it has a weight of 0.")
+}
+
+test "a long curve spans the wait of 99% of players, and marks the chosen luck's" {
+  tab = open_tab("/")
+  expect tab.texts(css("figcaption")) == ["95% of players have it within 149 chests."]
+  expect tab.texts(css("figure text")) == ["0%", "50%", "100%", "149", "0", "228 chests"]
+
+  // Halfway along, 114 chests at 2% have served 90% of players.
+  points = (tab.attribute(css("polyline.now"), "points") else "").words().map(point => "{point}")
+  expect points.size == 101 and points[50] == "195.0,25.0" and points[100] == "350.0,11.5"
+
+  // 35 chests are 47.6 of the axis's 310 units, and serve 50.7% of players.
+  tab.type("Wait for", "A typical player")
+  expect tab.texts(css("figcaption")) == ["50% of players have it within 35 chests."]
+  expect tab.attribute(css(".marker"), "cx") == "88" and tab.attribute(css(".marker"), "cy") == "84"
+  for (end, place) in [("x1", "87.6"), ("y1", "84.0"), ("x2", "87.6"), ("y2", "160.0")] {
+    expect tab.attribute(css("line.drop"), end)?.to_float()?.to_fixed(1) == place
+  }
+}
+
+test "the first item to be looked at is the rarest, and not the one with the fewest copies" {
+  tab = open_with(branch("Chest", 1, :pick_one, [
+    item("Sword", weight: 9),
+    item("Gold", copies: 500),
+  ]))
+  expect tab.texts(css(".rounded")) == ["10%", "50"]
+  expect tab.texts(css(".route")) == ["Gold (1/10)"] and tab.count(css(".combined")) == 0
 }

@@ -1,5 +1,6 @@
 import test_tabs { css, open_tab, wait }
-import ./steps { choose, figures_of }
+import ./rules/build { branch, item, nothing }
+import ./steps { choose, figures_of, open_with }
 
 with test_tabs
 
@@ -41,6 +42,8 @@ test "a hunt stops at the first chest that has the item" {
   choose(tab, "Gold")
   tab.click("Open until it drops")
   expect tab.has_text(css(".told"), "Gold took 1 chest this time.")
+  tab.click("Open a chest")
+  expect not tab.has_text(css(".told"), "Gold took")
 }
 
 test "a hunt for something very rare gives up" {
@@ -54,4 +57,48 @@ test "a hunt for something very rare gives up" {
   tab.click("Open until it drops")
   wait(5s)
   expect tab.has_text(css(".told"), "Still no Dragon egg after 10,000 chests.")
+}
+
+test "the samples' own figures are near the calculated ones beside them" {
+  tab = open_tab("/")
+  tab.click("Open chests")
+  tab.click("Open 1,000")
+  wait(1s)
+  chances = tab.texts(css(".tool tbody td:nth-child(3)"))
+  expect chances == ["100%", "78.4%", "30.34%", "42%", "28%", "6.25%", "3%", "2%"]
+  expect tab.texts(css(".tool tbody td:nth-child(5)"))
+    == ["35", "1.2", "0.525", "0.42", "0.28", "0.0625", "0.03", "0.02"]
+  rates = tab.texts(css(".rate"))
+  expect rates.size == 8 and rates != chances
+  for at, rate in rates {
+    chance = as_part(chances[at])
+    four_deviations = 4.0 * (chance * (1.0 - chance) / 1000.0).sqrt()
+    expect (as_part(rate) - chance).abs() <= four_deviations
+  }
+}
+
+fn as_part(percent: Str) -> F64 {
+  (percent.cut('%').0.to_float() else panic("not a percentage")) / 100.0
+}
+
+test "each press rolls new dice" {
+  tab = open_with(branch("Chest", 1, :give_all, [item("Gold", up_to: 9_999)]))
+  tab.click("Open chests")
+  tab.click("Open a chest")
+  first = tab.texts(css(".prizes li"))
+  tab.click("Open a chest")
+  expect first.size == 1 and tab.texts(css(".prizes li")) != first
+}
+
+test "an item that never drops can't be hunted, and the count can be started over" {
+  tab = open_with(branch("Chest", 1, :pick_one, [item("Ruby", weight: 0), nothing()]))
+  tab.click("Open chests")
+  expect tab.is_disabled("Open until it drops")
+  for _ in 0..2 {
+    expect tab.count(css(".stage svg.open")) == 0
+    tab.click("Open a chest")
+    expect tab.texts(css(".told")) == ["Chest 1 was empty."]
+      and tab.count(css(".stage svg.open")) == 1
+    tab.click("Start over")
+  }
 }

@@ -40,3 +40,28 @@ test "a target that isn't a chance gets no answer" {
     expect tab.count(css(".answer")) == 0 and tab.has_text(css(".aim"), "Type a percentage")
   }
 }
+
+test "a table's weight can be used, and the wait at the target follows the chosen luck" {
+  tab = open_tab("/")
+  tab.click("Set a target")
+  tab.type("Target chance", "20")
+  expect tab.texts("Use 95 for Legendary") == ["Use 95"]
+  tab.click("Use 95 for Legendary")
+  expect figures_of(tab, "Dragon egg") == "20% 0.2 14"
+  tab.click("Undo")
+  tab.type("Wait for", "A typical player")
+  tab.type("Item to look at", "Ruby")
+  expect tab.texts(css(".aim")) == ["Ruby is at 30.34% now. At 20%, the wait would be 4 chests."]
+}
+
+test "certainty can be asked for, and an only child's weight is said to have no effect" {
+  tab = open_tab("/")
+  tab.click("Move Dragon egg into Rare finds")
+  tab.click("Look at Phoenix feather")
+  tab.click("Set a target")
+  tab.type("Target chance", "100")
+  expect tab.texts(css(".answer")) == [
+    "Every weight above 0 gives the same chance.",
+    "Out of reach: this weight alone stops at just under 99.91%.",
+  ]
+}
