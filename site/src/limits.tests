@@ -1,0 +1,101 @@
+// The page with outlines that are as large as they may be.
+import json
+import test_tabs { css, open_tab, wait }
+import ./rules/build { branch, item, nothing }
+import ./rules/entry { Entry }
+import ./rules/outline { Outline }
+import ./steps { choose, enter, figures_of, open_with }
+
+with test_tabs
+
+// Each of its tables leads on toward the relic with a chance of 1 in 10,000,001.
+fn shaft(levels: Int) -> Entry {
+  if levels == 0 { return item("Relic", weight: 0.01) }
+  branch("Level {levels}", 0.01, :pick_one, [shaft(levels - 1), nothing(weight: 100_000)])
+}
+
+// It has 150 entries and 8 levels, and names that JSON and a link both have to escape.
+fn largest() -> Entry {
+  trinkets = List.filled_by(134, at => item("\"Épée\" ???>>> #{at}"))
+  branch("Vault", 1, :pick_one, [shaft(7)] + trinkets)
+}
+
+test "the rarest item isn't shown as impossible" {
+  tab = open_with(shaft(8))
+
+  // The wait is about ln 20 × 10^56.
+  expect figures_of(tab, "Relic") == "<0.000001% <0.000001 2.99e56"
+  expect tab.texts(css(".exact"))[0]
+    == "exactly 1/100000080000028000005600000700000056000002800000080000001"
+  expect tab.attribute(css(".marker"), "cx") == "242"
+}
+
+test "an edit that passes a limit is refused with its reason, and its field goes back" {
+  tab = open_with(largest())
+  tab.click("Add item")
+  expect tab.is_visible("An outline can have up to 150 entries.") and tab.is_disabled("Undo")
+  tab.click("Draw")
+  enter(tab, "Draws", "20")
+  expect tab.has_text(css("body"), "That's too many draws to work out exactly.")
+  expect tab.texts(css(".entry"))[0] == "Vault draw 3"
+  expect tab.value("Draws") == "3"
+}
+
+test "a move that would go too deep is refused, and the entry is still shown where it is" {
+  tab = open_with(branch("Chest", 1, :give_all, [
+    branch("Bag", 1, :pick_one, [item("Gold")]),
+    shaft(7),
+  ]))
+  choose(tab, "Bag")
+  tab.type("Inside", List.filled_by(7, at => "Level {7 - at}").join(" › "))
+  expect tab.is_visible("Entries can be nested up to 8 levels deep.") and tab.is_disabled("Undo")
+  expect tab.texts(css(".place option:checked")) == ["Chest"]
+}
+
+test "both tables can be paged through to their last item" {
+  tab = open_with(largest())
+  tab.click("Open chests")
+  tab.click("Open a chest")
+  for panel in [".odds", ".tool"] {
+    (names, next) =
+      (css("{panel} tbody tr > :first-child"), css("{panel} [aria-label='Next page']"))
+    var seen = tab.texts(names)
+    while not tab.is_disabled(next) {
+      tab.click(next)
+      seen += tab.texts(names)
+    }
+
+    expect seen == ["Relic"] + largest().children()[1..].map(entry => entry.name.shown)
+  }
+}
+
+test "the largest outline comes back whole from a link and from a file" {
+  tab = open_with(largest())
+  for button in ["Share", "Copy a link", "Share", "Download a file"] { tab.click(button) }
+  link = tab.copied() else ""
+  by_link = open_tab("/#{link.cut('#').1 else ""}", browser: "link")
+  by_file = open_tab("/", browser: "file")
+  by_file.add_file("vault.json", "application/json", tab.downloads()[0].body)
+  by_file.type("Open a file", "vault.json")
+  wait(100ms)
+  for friend in [by_link, by_file] {
+    expect friend.stored(:local, "outline") == Outline(largest()).to_json()
+  }
+}
+
+test "a file that's past a limit is refused, and one that repeats an id gets new ids" {
+  tab = open_tab("/")
+  tab.add_file("deep.json", "application/json", json.encode_deep(shaft(9)).bytes)
+  tab.type("Open a file", "deep.json")
+  wait(100ms)
+  expect tab.is_visible("That file has no outline that can be read.") and tab.is_disabled("Undo")
+
+  // Every entry here has the id 0.
+  twins = branch("Chest", 1, :pick_one, [item("Ruby"), item("Opal")])
+  tab.add_file("twins.json", "application/json", json.encode_deep(twins).bytes)
+  tab.type("Open a file", "twins.json")
+  wait(100ms)
+  choose(tab, "Opal")
+  enter(tab, "Weight", "3")
+  expect tab.texts(css(".entry")) == ["Chest pick one", "Ruby 1 25%", "Opal 3 75%"]
+}
