@@ -20,3 +20,29 @@ test "other figures" {
   expect [wait(nat(1234)), wait(nat(6_930_000_000_000)), wait(none)]
     == ["1,234", "6.93e12", "never"]
 }
+
+test "a figure is within half a hundredth of its number, and right to three digits" (
+  top: u32,
+  bottom: u32,
+) {
+  number = F64(top) / (F64(bottom) + 1.0)
+  shown = decimal(ratio(top, Int(bottom) + 1))
+  if shown.replace(",", "").to_float() is some(read_back) {
+    expect (read_back - number).abs() <= 0.005001 * min(number, 1.0)
+  } else {
+    expect shown == "<0.000001" and 0.0 < number < 0.000001
+  }
+}
+
+test "a chance beside a target says which way it was rounded" {
+  expect [ratio(1, 3), ratio(2, 3), ratio(1, 8), ratio(99_999, 100_000)].map(
+    it => careful_percent(it)
+  ) == ["just over 33.33%", "just under 66.67%", "exactly 12.5%", ">99.99%"]
+}
+
+test "a percentage is read exactly, or not at all" {
+  for typed in ["2.5", "2,5", " 2.50 % ", "02.5%"] { expect read_percent(typed) == ratio(1, 40) }
+  for typed in ["", ".", "%", "1.2.3", "1e2", "-1", ".-5", ".+5", "1 2", "1._5", "5%%"] {
+    expect read_percent(typed) is none
+  }
+}

@@ -55,10 +55,17 @@ pub fn Fraction.is_below(self, other: Fraction) -> Bool {
 }
 
 pub fn Fraction.plus(self, other: Fraction) -> Fraction {
+  claim result.equals(
+    @top.value() * other.bottom.value() + other.top.value() * @bottom.value(),
+    @bottom.value() * other.bottom.value(),
+  )
+
   Fraction(@top.mul(other.bottom).add(other.top.mul(@bottom)), @bottom.mul(other.bottom))
 }
 
 pub fn Fraction.times(self, other: Fraction) -> Fraction {
+  claim result.equals(@top.value() * other.top.value(), @bottom.value() * other.bottom.value())
+
   Fraction(@top.mul(other.top), @bottom.mul(other.bottom))
 }
 

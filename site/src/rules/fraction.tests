@@ -12,3 +12,14 @@ test "fractions that a float can't tell apart are still ordered" {
   expect nearly_one.is_below(ratio(1, 1)) and not nearly_one.is_one()
   expect not nearly_one.is_below(nearly_one)
 }
+
+// The page uses `==` to decide whether a chance has changed, and whether sources simply add up.
+test "equal fractions are `==`, however large their common factor" (
+  top: u32,
+  bottom: u32,
+  base: u32,
+) {
+  factor = nat(Int(base) + 2).pow(9)
+  expect Fraction(nat(top).mul(factor), nat(Int(bottom) + 1).mul(factor))
+    == ratio(top, Int(bottom) + 1)
+}

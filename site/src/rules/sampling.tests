@@ -40,3 +40,12 @@ test "a stack comes in every size of its range, and stacks of one item add up" {
   for _ in 0..100 { sizes.add(open_chest(chest, edit dice)["ruby"].copies) }
   expect sizes == Set.of([3, 4, 5])
 }
+
+test "the record keeps the chests that had an item apart from its copies" {
+  var dice = random.new(7), record = Record()
+  for chest in [item("Ruby", copies: 5), item("Opal"), item("Ruby", copies: 2)] {
+    record.add(open_chest(chest, edit dice))
+  }
+
+  expect record.rate("ruby") == ratio(2, 3) and record.average("ruby") == ratio(7, 3)
+}
