@@ -40,12 +40,5 @@ fn number_each(edit children: List<Entry>, edit next: Int) {
     children.sum(child => times_used(child, id)) == Int(old next <= id < next)
   }
 
-  for at in 0..children.size {
-    invariant next >= old next
-    invariant every id: Int {
-      children[..at].sum(child => times_used(child, id)) == Int(old next <= id < next)
-    }
-
-    number(edit children[at], edit next)
-  }
+  for at in 0..children.size { number(edit children[at], edit next) }
 }

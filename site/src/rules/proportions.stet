@@ -154,7 +154,6 @@ pub proof fn blend_lies_between(a: Mean, b: Mean, c: Mean, p: Int, q: Int) {
 
   opposite_signs(lean(a, b.value), lean(c, b.value), p, q)
   lean_gives_order(a, b.value)
-  lean_gives_order(c, b.value)
   prove if a.total == 0 and c.total == 0 { b.total == 0 }
 }
 
@@ -168,11 +167,6 @@ proof fn lean_gives_order(of: Mean, mark: Ratio) {
   claim if of.total == 0 { lean(of, mark) == 0 }
   claim if of.total > 0 and lean(of, mark) <= 0 { of.value.is_at_most(mark) }
   claim if of.total > 0 and lean(of, mark) >= 0 { mark.is_at_most(of.value) }
-
-  gap = mark.top * of.value.bottom - of.value.top * mark.bottom
-  if of.total > 0 {
-    opposite_signs(lean(of, mark), gap, of.value.bottom, of.total * of.sum.bottom)
-  }
 }
 
 proof fn opposite_signs(a: Int, b: Int, p: Int, q: Int) {

@@ -70,7 +70,6 @@ pub proof fn wins_by_weight(children: [Entry], at: Int) {
 
   spec from = total_weight(children[..at])
   spec to = total_weight(children[..at + 1])
-  count_same(tickets, ticket => holds_ticket(children, at, ticket), ticket => from <= ticket < to)
   count_of_span(total_weight(children), from, to)
 }
 

@@ -37,7 +37,7 @@ pub fn solve(outline: Outline, lever: Int, item: Str, target: Fraction) -> Answe
       and is_closest(outline.chest, lever, item, target, chance)
   }
 
-  // A target is out of reach only if it's beyond the best that any weight gives.
+  // A target is out of reach only if it's beyond the furthest that any weight goes.
   claim if result is :too_high(most) {
     not target.is_at_most(most) and is_ceiling(outline.chest, lever, item, most)
   }
@@ -71,6 +71,7 @@ pub fn solve(outline: Outline, lever: Int, item: Str, target: Fraction) -> Answe
 
   var short = worst, enough = best
   while (enough.weight.units - short.weight.units).abs() > 1 {
+    // The target stays between the two trials.
     invariant short.is_true_of(chest, lever, item) and not target.is_at_most(short.chance)
     invariant enough.is_true_of(chest, lever, item) and target.is_at_most(enough.chance)
 

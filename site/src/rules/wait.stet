@@ -154,7 +154,7 @@ proof fn bounds_multiply(a: Drought, b: Drought, joined: Drought, chance: Fracti
 
   claim joined.bounds(chance, scale)
 
-  // The products of the bounds bound the product, and rounding outward only widens them.
+  // The products of the bounds bound the product.
   products_keep_order(over(a.low, scale), a.exactly(chance), over(b.low, scale), b.exactly(chance))
   products_keep_order(
     a.exactly(chance),
@@ -162,6 +162,8 @@ proof fn bounds_multiply(a: Drought, b: Drought, joined: Drought, chance: Fracti
     b.exactly(chance),
     over(b.high, scale),
   )
+
+  // Rounding outward only widens them.
   order_carries_over(over(joined.low, scale), lowest, exact)
   order_carries_over(exact, highest, over(joined.high, scale))
 }

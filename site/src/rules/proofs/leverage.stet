@@ -153,7 +153,6 @@ proof fn drawing_keeps_order(a: [Int], b: [Int], draws: Int) {
   if draws <= 0 { return }
   drawing_keeps_order(a, b, draws - 1)
   draws_have_chests(a, draws - 1)
-  draws_have_chests(b, draws - 1)
   miss_of_paired(when_drawn(a, draws - 1), a)
   miss_of_paired(when_drawn(b, draws - 1), b)
   products_keep_order(
@@ -219,9 +218,6 @@ proof fn sums_blend(a: [Entry], b: [Entry], c: [Entry], p: Int, q: Int, count: I
   if count == 0 { return }
   at = count - 1
   sums_blend(a, b, c, p, q, at, item)
-  next_child(a, at, item)
-  next_child(b, at, item)
-  next_child(c, at, item)
   proportions.blend_grows(
     weighted_misses(a, at, item),
     weighted_misses(b, at, item),
@@ -247,6 +243,7 @@ proof fn blended_pick_lies_between(a: [Entry], b: [Entry], c: [Entry], p: Int, q
   require is_blend(a, b, c, p, q, item), p > 0, q > 0
   claim picked(b, b.size, item).is_between(picked(a, a.size, item), picked(c, c.size, item))
 
+  // Each pick is a weighted sum over a total weight, and both of those blend as the weights do.
   pick_is_a_mean(a, a.size, item)
   pick_is_a_mean(b, b.size, item)
   pick_is_a_mean(c, c.size, item)
@@ -266,8 +263,6 @@ pub proof fn unused_id_changes_nothing(entry: Entry, id: Int, weight: Weight) {
   prove every child in children { identical(with_weight(child, id, weight), child) } by {
     unused_id_changes_nothing(child, id, weight)
   }
-
-  prove identical(each_with_weight(children, id, weight), children)
 }
 
 // A weight only matters to the tables above it.
@@ -301,7 +296,6 @@ proof fn table_follows_its_pick(rule: Rule, a: [Entry], b: [Entry], item: Str) {
   :draw(draws) = rule else return
   if not picked(a, a.size, item).is_at_most(picked(b, b.size, item)) { return }
   pick_has_chests(a, item)
-  pick_has_chests(b, item)
   drawing_keeps_order(when_one_picked(a, a.size, item), when_one_picked(b, b.size, item), draws)
 }
 
@@ -366,7 +360,6 @@ proof fn table_follows_its_child(
       and (rule is :give_all or a[i].weight.units == b[i].weight.units)
   } by {
     effect_on(children[i], lever, x, item)
-    effect_on(children[i], lever, y, item)
   }
 
   table_keeps_order(rule, a, b, item)
@@ -399,8 +392,6 @@ proof fn own_table_moves_one_way(
       and proportions.blends(a[i].weight.units, b[i].weight.units, c[i].weight.units, p, q)
   } by {
     effect_on(children[i], lever, x, item)
-    effect_on(children[i], lever, y, item)
-    effect_on(children[i], lever, z, item)
   }
 
   blended_pick_lies_between(a, b, c, p, q, item)
@@ -416,6 +407,7 @@ proof fn miss_moves_one_way(entry: Entry, lever: Int, item: Str, x: Weight, y: W
     .is_between(miss_with(entry, lever, item, x), miss_with(entry, lever, item, z))
 
   if entry.id == lever or times_used(entry, lever) == 0 {
+    // None of the three weights changes this entry's misses.
     effect_on(entry, lever, x, item)
     effect_on(entry, lever, y, item)
     effect_on(entry, lever, z, item)
@@ -424,10 +416,9 @@ proof fn miss_moves_one_way(entry: Entry, lever: Int, item: Str, x: Weight, y: W
 
   :branch(rule, children) = entry.content else return
   at = children.find_where(child => times_used(child, lever) > 0) else return
+
+  // Two entries with the lever's id could pull in opposite directions.
   prove is_only_way(children, at, lever)
-  miss_of_table(entry, lever, item, x)
-  miss_of_table(entry, lever, item, y)
-  miss_of_table(entry, lever, item, z)
   if children[at].id == lever and rule is not :give_all {
     own_table_moves_one_way(rule, children, at, lever, item, x, y, z)
   } else {
@@ -439,14 +430,6 @@ proof fn miss_moves_one_way(entry: Entry, lever: Int, item: Str, x: Weight, y: W
   }
 }
 
-proof fn miss_of_table(entry: Entry, lever: Int, item: Str, weight: Weight) {
-  require entry.id != lever
-  claim if entry.content is :branch(rule, children) {
-    miss_with(entry, lever, item, weight)
-      == table_miss(rule, each_with_weight(children, lever, weight), item)
-  }
-}
-
 proof fn chance_is_the_rest(chest: Entry, lever: Int, item: Str, weight: Weight) {
   spec missed = miss_with(chest, lever, item, weight)
   claim chance_with(chest, lever, item, weight)
@@ -454,5 +437,4 @@ proof fn chance_is_the_rest(chest: Entry, lever: Int, item: Str, weight: Weight)
   claim chance_with(chest, lever, item, weight).is_valid()
 
   has_chests(with_weight(chest, lever, weight), item)
-  outcomes.each_hit_has_a_copy(outcomes_of(with_weight(chest, lever, weight), item))
 }

@@ -9,11 +9,6 @@ proof fn stands_in(chest: Entry, lever: Int, item: Str, tried: Trial, other: Rat
 
   claim actual.is_at_most(other) == exact(tried.chance).is_at_most(other)
   claim other.is_at_most(actual) == other.is_at_most(exact(tried.chance))
-
-  order_carries_over(actual, exact(tried.chance), other)
-  order_carries_over(exact(tried.chance), actual, other)
-  order_carries_over(other, actual, exact(tried.chance))
-  order_carries_over(other, exact(tried.chance), actual)
 }
 
 proof fn between_trials(chest: Entry, lever: Int, item: Str, a: Trial, weight: Weight, b: Trial) {
@@ -32,8 +27,6 @@ proof fn between_trials(chest: Entry, lever: Int, item: Str, a: Trial, weight: W
   chance_moves_one_way(chest, lever, item, a.weight, weight, b.weight)
   stands_in(chest, lever, item, a, chance)
   stands_in(chest, lever, item, b, chance)
-  order_carries_over(exact(a.chance), exact(b.chance), chance)
-  order_carries_over(chance, exact(a.chance), exact(b.chance))
 }
 
 proof fn equal_ends_are_flat(chest: Entry, lever: Int, item: Str, light: Trial, heavy: Trial) {
@@ -102,10 +95,7 @@ proof fn first_enough_is_closest(
   claim is_closest(chest, lever, item, target, enough.chance)
 
   low = chance_with(chest, lever, item, short.weight)
-  high = chance_with(chest, lever, item, enough.weight)
   stands_in(chest, lever, item, short, exact(target))
-  stands_in(chest, lever, item, enough, exact(target))
-  order_carries_over(exact(target), high, low)
 
   // Any weight is either past `short`, and falls short too, or past `enough`, and is no closer.
   prove every weight: Weight {
@@ -115,6 +105,5 @@ proof fn first_enough_is_closest(
     chance_moves_one_way(chest, lever, item, weight, short.weight, enough.weight)
     chance_moves_one_way(chest, lever, item, short.weight, enough.weight, weight)
     order_carries_over(exact(target), chance_with(chest, lever, item, weight), low)
-    stands_in(chest, lever, item, enough, chance_with(chest, lever, item, weight))
   }
 }
