@@ -38,32 +38,56 @@ Stet, whose pages are experimental and have been tried mostly in Chromium.
 
 **Proved,** for every calculation that finishes:
 
-- An item's chance is exactly the part of all equally likely chests that hold at least one copy,
-  however many branches list it. Its average is exactly the copies in those chests, divided by their
-  number. `rules/outcomes.stet` defines those chests, with no sampling.
-- A chance is never above 100%, or above the average count.
-- The wait is enough chests, and one fewer isn't. It's "never" just when the chance is 0.
-- When a weight is offered for a target, the chance that comes with it is at least the target.
-- A sample chest's weighted pick never lands on a weight of 0.
+- **Odds.** An item's chance is exactly the part of all equally likely chests that hold at least one
+  copy, however many branches list it. Its average is exactly the copies in those chests, divided by
+  their number. A chance is never above 100%, or above the average. `rules/outcomes.stet` defines
+  those chests, with no sampling. Which names count as the same item is only tested.
+- **Waits.** The wait is enough chests, and one fewer isn't. It's "never" just when the chance is 0.
+- **The report** has exactly one line for each item, and no others. Each has its own item's chance,
+  average, wait and number of listings.
+- **A comparison** has exactly one row for each item that's in either report, with that item's line
+  from each side. An item that one side lacks never drops there. A wait counts as longer or shorter
+  just when it is. Which two outlines the page compares is only tested.
+- **Every outline** is within the limits above, with no id used twice, whether it comes from an
+  edit, a link, a file or the browser's storage.
+- **A move** loses, repeats and alters no entry. The moved entry ends up in the chosen table, and
+  every other stays in its own. Any entry but the chest can go into any table outside itself, unless
+  that would pass a limit. The order within a table, and the reason that's given for a refusal, are
+  only tested.
+- **A target's** weight gives exactly the chance that comes with it, once that weight is set. That
+  chance is at least the target, and no allowed weight comes closer without falling short. A target
+  is out of reach only if it's beyond the highest or lowest chance that any weight gives, which is
+  the limit that's named. "No effect" means that every weight above 0 gives the same chance. Which
+  entries' weights are offered, and reading the typed percentage, are only tested.
+- **A sample's pick** rolls for one of all its table's tickets, and each child wins exactly as many
+  of those as its weight in hundredths, so a weight of 0 never wins. That the dice are fair rests on
+  Stet's `random`, and the rest of opening a chest is only tested.
+
+The proofs stop at the values that `rules/` returns. None covers the page's state or what it draws.
 
 **Checked on every call:** cancelling a fraction leaves no remainder.
 
-**Only tested:**
+**Also only tested:**
 
 - That the calculations finish, and that fractions are in their lowest terms.
-- Which names count as the same item.
-- That an offered weight gives the chance that's shown, that no weight comes closer, and that a
-  target which is called out of reach really is.
-- That a move loses and repeats nothing, and that the limits are kept.
+- What the other edits do, and that they're accepted when they should be. Adding, duplicating,
+  deleting, renaming and moving are compared with a flat model, in `rules/edit_model.tests`.
 - That samples come near the calculated odds, leave them alone, and go when the outline changes.
-- That rounding never shows a possible item as 0%, or an uncertain one as 100%.
-- The comparison, an item's sources, saving, sharing, and all that the page draws. Bars, the curve
-  and the order of rows use floats.
+- That figures are rounded correctly, and never show a possible item as 0%, or an uncertain one as
+  100%. A wait of more than 12 digits is cut to its first three, as in 6.93e12.
+- An item's sources, its average in the chests that have it, and each entry's share of its table.
+- Undo, saving, sharing, and all that the page draws. The page tests read back its figures, lists,
+  bars and curve against answers that were worked out by hand. Bars, the curve and the order of rows
+  use floats.
+
+Colors and icons are neither proved nor tested.
 
 ## The code
 
 In site/src, `rules/` has the plain functions and their claims, and `views/` draws the page. The
-state is in `workbench.stet`, `samples.stet` and `sharing.stet`.
+state is in `workbench.stet`, `samples.stet` and `sharing.stet`. In `rules/`, the files `outcomes`,
+`census`, `leverage` and `proportions` define the claims' terms, and `proofs/` has the longer proofs.
+None of those runs.
 
 It uses Stet's look, tree_view, data_table, undo, icons, dialog, toasts, tabs, menus, tooltips,
 shortcuts, combobox and uploads. It leaves out two parts that might have fitted:
