@@ -76,6 +76,9 @@ test "a folded table hides its entries, but they still drop" {
   tab = open_tab("/")
   choose(tab, "Supplies")
   tab.press("left")
+  choose(tab, "Legendary")
+  tab.click("Add table")
+  tab.click("Undo")
   expect tab.texts(css(".entry .name"))[2..4] == ["Supplies", "Main prize"]
   expect figures_of(tab, "Health potion") == "78.4% 1.2 2"
 

@@ -12,6 +12,7 @@ test "a new weight changes the entry and its siblings, and can be undone and red
   expect figures_of(tab, "Phoenix feather") == "4% 0.04 74"
   tab.click("Undo")
   expect figures_of(tab, "Dragon egg") == "2% 0.02 149" and tab.is_disabled("Undo")
+  expect tab.is_enabled("Redo")
   tab.press("ctrl+shift+z")
   expect figures_of(tab, "Dragon egg") == "1% 0.01 299"
 }
@@ -25,6 +26,7 @@ test "a field that's left for another entry is saved to the entry that it was ty
   choose(tab, "Gold")
   expect figures_of(tab, "Dragon egg") == "0% 0 never"
   expect figures_of(tab, "Steel sword") == "42% 0.42 6" and tab.value("Name") == "Gold"
+  expect caption(tab) == "Renamed Iron sword to Steel sword."
 }
 
 test "a value that makes no sense changes nothing" {
@@ -47,6 +49,7 @@ test "an item that's added under a name already in use joins that item" {
   tab.click("Add item")
   expect tab.is_focused("Name") and figures_of(tab, "New item") == "11.67% 0.117 25"
   tab.type("Name", "EGG")
+  expect tab.texts(css("[role=option]")) == ["Dragon egg"]
   tab.click(css("[role=option]", text: "Dragon egg"))
   expect figures_of(tab, "Dragon egg") == "13.67% 0.137 21"
 }
@@ -105,6 +108,7 @@ test "the fields show the selected entry's own values" {
   tab = open_tab("/")
   choose(tab, "Gold")
   expect tab.value("Fewest copies") == "20" and tab.value("Most copies") == "50"
+  expect tab.is_visible("Dragon's hoard gives everything, so this needs no weight.")
   enter(tab, "Most copies", "30")
   expect figures_of(tab, "Gold") == "100% 25 1"
   choose(tab, "Legendary")

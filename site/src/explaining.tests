@@ -7,6 +7,8 @@ with test_tabs
 test "an item in two places has one exact chance, which is less than their sum" {
   tab = open_tab("/")
   tab.click("Look at Ruby")
+  expect tab.value("Item to look at") == "ruby"
+  expect tab.texts(css("dt")) == ["Chance of 1 or more", "Average count"]
   expect tab.texts(css(".rounded")) == ["30.34%", "0.525"]
   expect tab.texts(css(".exact")) == ["exactly 38833/128000", "exactly 21/40"]
   expect tab.texts(css(".route"))
@@ -54,6 +56,11 @@ test "a long curve spans the wait of 99% of players, and marks the chosen luck's
   tab = open_tab("/")
   expect tab.texts(css("figcaption")) == ["95% of players have it within 149 chests."]
   expect tab.texts(css("figure text")) == ["0%", "50%", "100%", "149", "0", "228 chests"]
+  for at, height in ["160", "85", "10"] {
+    expect tab.attribute(css("line.grid:nth-of-type({at + 1})"), "y1") == height
+  }
+
+  expect tab.count(css("polyline.before")) == 0
 
   // Halfway along, 114 chests at 2% have served 90% of players.
   points = (tab.attribute(css("polyline.now"), "points") else "").words().map(point => "{point}")
@@ -75,4 +82,14 @@ test "the first item to be looked at is the rarest, and not the one with the few
   ]))
   expect tab.texts(css(".rounded")) == ["10%", "50"]
   expect tab.texts(css(".route")) == ["Gold (1/10)"] and tab.count(css(".combined")) == 0
+}
+
+test "a route shows an only child's draws, and no share where every weight is 0" {
+  pouch = branch("Pouch", 1, :draw(2), [item("Ruby")])
+  tab = open_with(branch("Chest", 1, :give_all, [
+    pouch,
+    branch("Dud", 1, :pick_one, [item("Ruby", weight: 0)]),
+  ]))
+  expect tab.texts(css(".route")) == ["Pouch › Ruby (1 in each of 2 draws)", "Dud › Ruby (0)"]
+  expect tab.texts(css(".sources b")) == ["100%", "0%"]
 }

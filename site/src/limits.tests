@@ -28,6 +28,7 @@ test "the rarest item isn't shown as impossible" {
   expect tab.texts(css(".exact"))[0]
     == "exactly 1/100000080000028000005600000700000056000002800000080000001"
   expect tab.attribute(css(".marker"), "cx") == "242"
+  expect tab.attribute(css("line.drop"), "y1")?.to_float()?.to_fixed(1) == "17.5"
 }
 
 test "an edit that passes a limit is refused with its reason, and its field goes back" {

@@ -36,6 +36,7 @@ test "a deleted item stays in the comparison until the next change" {
   expect tab.texts(css(".odds .longer")) == ["stops dropping"]
   expect tab.texts(css(".odds tbody tr")).last()
     == "Dragon egg removed 2% → 0% 0 149 → never stops dropping"
+  expect tab.is_disabled("Look at Dragon egg") and tab.value("Name") == "Legendary"
   tab.click("Add item")
   expect figures_of(tab, "Dragon egg") == "not listed"
   expect tab.texts(css(".odds .shorter")) == ["now drops"]
@@ -99,6 +100,13 @@ test "an entry is reordered within its table, which changes no wait" {
   tab.press("alt+shift+up")
   expect tab.texts(css(".entry .name"))[3..6] == ["Health potion", "Nothing", "Ruby"]
   expect tab.texts(css(".change-note p")) == ["Moved Nothing within Supplies. No wait changed."]
+}
+
+test "an entry that's moved out past the chest goes to the end of it" {
+  tab = open_tab("/")
+  choose(tab, "Supplies")
+  tab.press("alt+shift+left")
+  expect tab.texts(css("[aria-level='2'] .entry .name")) == ["Gold", "Main prize", "Supplies"]
 }
 
 test "a table moves with all that it holds, and isn't offered a place inside itself" {

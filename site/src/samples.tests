@@ -27,10 +27,13 @@ test "samples leave the odds alone, and go when the outline changes" {
   wait(1s)
   expect tab.texts(css(".told")) == ["Chest 1,000 held:"]
   expect figures_of(tab, "Ruby") == "30.34% 0.525 9"
+  tab.type("Wait for", "A typical player")
+  expect tab.texts(css(".told")) == ["Chest 1,000 held:"]
   tab.click("Open 1,000")
   tab.click("Move Dragon egg into Rare finds")
   wait(1s)
   expect tab.has_text(css(".told"), "Try your luck.") and tab.count(css(".rate")) == 0
+  expect tab.count(css(".prizes li")) == 0
 }
 
 test "a hunt stops at the first chest that has the item" {
@@ -64,6 +67,8 @@ test "the samples' own figures are near the calculated ones beside them" {
   tab.click("Open chests")
   tab.click("Open 1,000")
   wait(1s)
+  expect tab.texts(css(".tool thead th"))
+    == ["Item", "Chests that had it", "Calculated chance", "Copies per chest", "Calculated average"]
   chances = tab.texts(css(".tool tbody td:nth-child(3)"))
   expect chances == ["100%", "78.4%", "30.34%", "42%", "28%", "6.25%", "3%", "2%"]
   expect tab.texts(css(".tool tbody td:nth-child(5)"))
