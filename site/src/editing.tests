@@ -143,3 +143,15 @@ test "each step is described, and the next edit after a duplicate is to the copy
     expect caption(tab) == said
   }
 }
+
+test "a pasted name that looks like an item's joins that item, and an invisible one is refused" {
+  tab = open_tab("/")
+  choose(tab, "Oak shield")
+  enter(tab, "Name", "\u{200b}")
+  expect tab.is_visible("A name needs 1 to 40 characters.") and tab.is_disabled("Undo")
+  for pasted in ["Dragon\u{a0}egg", "Dragon egg\u{200b}"] {
+    enter(tab, "Name", pasted)
+    expect tab.texts(css(".odds .chance")).last() == "30%" and tab.count(css(".entry.studied")) == 2
+    tab.click("Undo")
+  }
+}
