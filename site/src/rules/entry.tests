@@ -23,3 +23,44 @@ test "an entry is found by its id" {
   expect chest().parent_of(0) is none
   expect chest().find(9) is none
 }
+
+// Every character that has this Unicode property.
+fn characters(property: Str) -> List<Char> {
+  bounds = unicode.property_ranges(property) else panic("not a property")
+  var found = List<Char>()
+  for range in bounds.chunks(2) {
+    for code in range[0]..=range[1] {
+      if Char.of(u32(code)) is some(character) { found.push(character) }
+    }
+  }
+
+  found
+}
+
+test "every kind of space is just a space" {
+  for space in characters("White_Space") {
+    expect Name("{space}Old{space} {space}brass{space}key{space}").key == Name("Old brass key").key
+    expect Name.read("{space}") is none
+  }
+}
+
+test "a character that can't be seen makes no name, and no other item" {
+  for unseen in characters("Default_Ignorable_Code_Point") + characters("Cc") {
+    expect Name.read("{unseen} {unseen}") is none
+    if unseen.is_space() or unseen is '\u{e0020}'..='\u{e007f}' { continue }
+    expect Name("{unseen} Br{unseen}ass {unseen} key{unseen}").key == Name("Brass key").key
+  }
+}
+
+test "names that look different are different items" {
+  // The flags of England and Scotland differ only in tag characters.
+  england = "🏴\u{e0067}\u{e0062}\u{e0065}\u{e006e}\u{e0067}\u{e007f}"
+  scotland = "🏴\u{e0067}\u{e0062}\u{e0073}\u{e0063}\u{e0074}\u{e007f}"
+  names = ["Rose", "Rosé", "Ro se", "Rose 2", "Rose!", "薔薇", "🌹", england, scotland]
+  expect Set.of(names.map(name => Name(name).key)).size == names.size
+}
+
+test "a name is the same item once it's been saved and read" (typed: Text) {
+  name = Name.read(typed) else return
+  expect json.try_decode<Name>(json.encode(name)) == name
+}
