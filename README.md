@@ -25,7 +25,9 @@ Stet, whose pages are experimental and have been tried mostly in Chromium.
   pity timer.
 - An unlucky player's wait is the fewest chests within which at least 95% of players have a copy.
   You can choose 50%, 90% or 99% instead.
-- Entries are the same item if their names differ only in case or in extra spaces.
+- Entries are the same item if their names differ only in case, in the kind or number of spaces
+  between words, or in characters that can't be seen. A name that's typed has to have something to
+  see. One in a saved outline, a link or a file needn't, so that the outline still opens.
 - A table that's empty, or picks among weights that are all 0, gives nothing. It still takes its
   share of its parent's picks. A moved entry keeps its weight.
 - Weights run from 0 to 100,000 in hundredths. The weight for a target is the one that comes

@@ -39,7 +39,7 @@ pub action open(count: Int, quarry: Name? = none) {
   for opened in 1..=count {
     @latest = open_chest(workbench.chest, edit dice)
     @record.add(@latest)
-    if quarry is some(name) and @latest.has(name.key) {
+    if quarry is some(name) and @latest.has(name.key()) {
       @verdict = "{name.shown} took {opened.with_noun("chest", "chests")} this time."
       return
     }

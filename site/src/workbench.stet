@@ -48,7 +48,7 @@ pub live studied: Line? =
 
 fn line_of_entry(id: Int?) -> Line? {
   entry = try @chest.find(try id)
-  @lines.first_where(line => line.name.key == entry.name.key)
+  @lines.first_where(line => line.name.key() == entry.name.key())
 }
 
 // The outline that the current one is compared with.

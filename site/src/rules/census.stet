@@ -8,7 +8,7 @@ pub spec fn entries_in(entry: Entry) -> [Entry] {
 
 // Whether this entry is the item with that key. A table of the same name isn't.
 pub spec fn is_listing_of(entry: Entry, item: Str) -> Bool {
-  entry.content is :item(_) and entry.name.key == item
+  entry.content is :item(_) and entry.name.key() == item
 }
 
 pub spec fn times_listed(entry: Entry, item: Str) -> Int {

@@ -47,22 +47,49 @@ pub Rule is Json
 pub Content is Json
 pub Entry is Json
 
-// Two entries are the same item if their keys match, so "Ruby" and " ruby" share one chance.
-pub type Name { pub readonly shown: Text, pub readonly key: Text }
+pub type Name { pub readonly shown: Text }
 
 pub Name is StandIn {
   fn stand_in(self) -> Text { copy @shown }
 
-  fn from_stand_in(take text: Text) -> Name? { Name.read(text) }
+  // A saved outline may have a name that looks blank, and mustn't be lost for that.
+  fn from_stand_in(take text: Text) -> Name? { Name.spelled(text) }
 }
 
-// Returns none for a name that's blank or too long.
+// Returns none for a name that looks blank or is too long.
 pub fn Name.read(typed: Str) -> Name? {
-  shown = unicode.trim(typed)
-  if not 1 <= shown.char_count() <= max_name_length { return none }
-  spaced_once = shown.words().list().join(" ")
-  Name { shown: spaced_once, key: unicode.name_key(spaced_once) }
+  if looks_blank(typed) { none } else { Name.spelled(typed) }
 }
+
+fn Name.spelled(text: Str) -> Name? {
+  shown = unicode.trim(text)
+  if not 1 <= shown.char_count() <= max_name_length { return none }
+  Name { shown: shown.words().list().join(" ") }
+}
+
+// Two entries are the same item if their keys match, so "Ruby" and " ruby" share one chance. So do
+// names that were pasted with no-break spaces or invisible characters.
+pub fn Name.key(self) -> Text {
+  // A report asks for thousands of keys, so plain names skip the Unicode tables.
+  if @shown.bytes.all(byte => byte is ' '..='~') { return @shown.lower_ascii() }
+  if looks_blank(@shown) { return @shown }
+  var seen = ""
+  for character in @shown.chars {
+    if not is_invisible(character) or tells_flags_apart(character) { seen.push_char(character) }
+  }
+
+  unicode.name_key(unicode.words(seen).join(" "))
+}
+
+fn looks_blank(text: Str) -> Bool { text.chars.all(it => it.is_space() or is_invisible(it)) }
+
+fn is_invisible(character: Char) -> Bool {
+  unicode.is_default_ignorable(character)
+    or (unicode.category(character) == :control and not character.is_space())
+}
+
+// These tag characters are all that differs between the flags of England and Scotland.
+fn tells_flags_apart(character: Char) -> Bool { character is '\u{e0020}'..='\u{e007f}' }
 
 // For a name that's written in the source.
 pub fn Name.new(text: Str) -> Name { Name.read(text) else panic("not a valid name") }
@@ -139,9 +166,9 @@ pub fn Entry.parent_of(self, id: Int) -> Entry? {
 
 // Each item once, spelled as it is where it's first listed.
 pub fn Entry.item_names(self) -> List<Name> {
-  claim result.all_distinct(name => name.key)
+  claim result.all_distinct(name => name.key())
   claim every item: Text {
-    result.any(name => name.key == item) == (times_listed(self, item) > 0)
+    result.any(name => name.key() == item) == (times_listed(self, item) > 0)
   }
 
   var names = Map<Text, Name>()
@@ -153,12 +180,12 @@ pub fn Entry.item_names(self) -> List<Name> {
   }
 
   for at, entry in entries {
-    invariant every item, name in names { name.key == item }
+    invariant every item, name in names { name.key() == item }
     invariant every item: Text {
       names.has(item) == (entries[..at].count(it => is_listing_of(it, item)) > 0)
     }
 
-    if entry.is_item() and not names.has(entry.name.key) { names[entry.name.key] = entry.name }
+    if entry.is_item() and not names.has(entry.name.key()) { names[entry.name.key()] = entry.name }
   }
 
   names.values()
@@ -168,15 +195,15 @@ pub fn Entry.item_names(self) -> List<Name> {
 pub fn Entry.listings(self, item: Str) -> List<Entry> {
   claim result.size == times_listed(self, item)
 
-  if @is_item() and @name.key == item { return [self] }
+  if @is_item() and @name.key() == item { return [self] }
   @children().flat_map(child => child.listings(item))
 }
 
 // Returns `stem`, with a number after it if an entry already has that name.
 pub fn Entry.unused_name(self, stem: Str) -> Text {
-  taken = @all().map(entry => entry.name.key)
+  taken = @all().map(entry => entry.name.key())
   var name: Text = stem, number = 1
-  while taken.has(Name(name).key) {
+  while taken.has(Name(name).key()) {
     number += 1
     name = "{stem} {number}"
   }

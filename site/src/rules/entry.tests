@@ -8,7 +8,7 @@ fn chest() -> Entry {
 test "an item is listed once however it's spelled, and a table of its name isn't an item" {
   expect chest().item_names().map(name => name.shown) == ["Ruby", "Gold"]
   expect chest().listings("ruby").map(entry => entry.id) == [1, 3]
-  expect Name("Épée  of fire").key == Name("ÉPÉE of Fire").key
+  expect Name("Épée  of fire").key() == Name("ÉPÉE of Fire").key()
 }
 
 test "a name can't be blank or too long" {
@@ -39,7 +39,8 @@ fn characters(property: Str) -> List<Char> {
 
 test "every kind of space is just a space" {
   for space in characters("White_Space") {
-    expect Name("{space}Old{space} {space}brass{space}key{space}").key == Name("Old brass key").key
+    expect Name("{space}Old{space} {space}brass{space}key{space}").key()
+      == Name("Old brass key").key()
     expect Name.read("{space}") is none
   }
 }
@@ -48,7 +49,7 @@ test "a character that can't be seen makes no name, and no other item" {
   for unseen in characters("Default_Ignorable_Code_Point") + characters("Cc") {
     expect Name.read("{unseen} {unseen}") is none
     if unseen.is_space() or unseen is '\u{e0020}'..='\u{e007f}' { continue }
-    expect Name("{unseen} Br{unseen}ass {unseen} key{unseen}").key == Name("Brass key").key
+    expect Name("{unseen} Br{unseen}ass {unseen} key{unseen}").key() == Name("Brass key").key()
   }
 }
 
@@ -57,7 +58,7 @@ test "names that look different are different items" {
   england = "🏴\u{e0067}\u{e0062}\u{e0065}\u{e006e}\u{e0067}\u{e007f}"
   scotland = "🏴\u{e0067}\u{e0062}\u{e0073}\u{e0063}\u{e0074}\u{e007f}"
   names = ["Rose", "Rosé", "Ro se", "Rose 2", "Rose!", "薔薇", "🌹", england, scotland]
-  expect Set.of(names.map(name => Name(name).key)).size == names.size
+  expect Set.of(names.map(name => Name(name).key())).size == names.size
 }
 
 test "a name is the same item once it's been saved and read" (typed: Text) {

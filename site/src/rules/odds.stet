@@ -52,7 +52,7 @@ fn tally_of(entry: Entry, item: Str) -> Tally {
   claim result.counted.all == outcomes_of(entry, item)
 
   match entry.content {
-    :item(quantity) if entry.name.key == item => certain(quantity)
+    :item(quantity) if entry.name.key() == item => certain(quantity)
     :item(_) | :nothing => impossible()
     :branch(:give_all, children) => all_of(children, item).reduced()
     :branch(:pick_one, children) => one_of(children, item).reduced()

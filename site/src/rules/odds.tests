@@ -60,7 +60,7 @@ test "a chance stays exact far beyond 64 bits" {
 // A second opinion, in floats: the chance of each number of copies, from none upward.
 fn spread(entry: Entry, gem: Str) -> List<F64> {
   match entry.content {
-    :item(Quantity { least, most }) if entry.name.key == gem =>
+    :item(Quantity { least, most }) if entry.name.key() == gem =>
       List.filled_by(most + 1, n => if n < least { 0.0 } else { 1.0 / F64(most - least + 1) })
     :item(_) | :nothing => [1.0]
     :branch(:give_all, children) => added_up(children.map(child => spread(child, gem)))

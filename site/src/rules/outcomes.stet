@@ -7,7 +7,7 @@ import ./entry { Entry }
 
 pub spec fn outcomes_of(entry: Entry, item: Str) -> [Int] {
   match entry.content {
-    :item(quantity) if entry.name.key == item => range_list(quantity.least, quantity.most + 1)
+    :item(quantity) if entry.name.key() == item => range_list(quantity.least, quantity.most + 1)
     :item(_) | :nothing => [0]
     :branch(:give_all, children) => when_all_given(children, children.size, item)
     :branch(:pick_one, children) => when_one_picked(children, children.size, item)

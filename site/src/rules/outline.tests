@@ -82,3 +82,8 @@ test "an outline that the first version saved still opens" {
   chest = branch("Chest", 1, :give_all, [item("Gold", copies: 2, up_to: 5), gems])
   expect json.try_decode<Outline>(saved) == Outline(chest)
 }
+
+test "an outline that was saved with an invisible name still opens" {
+  opened = json.try_decode<Outline>(small().to_json().replace("Ruby", "\u{200b}"))
+  expect opened.map(it => shape(it.chest)) == "Chest(Gold Gems(\u{200b} Opal))"
+}

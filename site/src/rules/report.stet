@@ -13,35 +13,45 @@ pub data Line { name: Name, odds: Odds, wait: Nat?, listings: Int }
 
 // Each item that the chest lists has exactly one line, and nothing else has any.
 pub fn report(chest: Entry, luck: Luck) -> List<Line> {
-  claim result.all_distinct(line => line.name.key)
+  claim result.all_distinct(line => line.name.key())
   claim every item: Text { has_item(result, item) == (times_listed(chest, item) > 0) }
   claim every line in result { line.is_true_of(chest, luck) }
 
-  chest.item_names().map(name => line_for(chest, name, luck))
+  names = chest.item_names()
+  var lines = List<Line>()
+  for at, name in names {
+    invariant lines.size == at
+    invariant every done in 0..at { lines[done].name == names[done] }
+    invariant every line in lines { line.is_true_of(chest, luck) }
+
+    lines.push(line_for(chest, name, luck))
+  }
+
+  lines
 }
 
 pub spec fn has_item(lines: [Line], item: Str) -> Bool {
-  any line in lines { line.name.key == item }
+  any line in lines { line.name.key() == item }
 }
 
 // Whether each figure is the exact one for the item that this line names.
 pub spec fn Line.is_true_of(self, chest: Entry, luck: Luck) -> Bool {
-  all = outcomes_of(chest, @name.key)
+  all = outcomes_of(chest, @name.key())
   @odds.chance.equals(hits_in(all), all.size)
     and @odds.average.equals(all.sum(), all.size)
     and is_the_wait(@wait, @odds.chance, luck)
-    and @listings == times_listed(chest, @name.key)
+    and @listings == times_listed(chest, @name.key())
 }
 
 fn line_for(chest: Entry, name: Name, luck: Luck) -> Line {
   claim result.name == name and result.is_true_of(chest, luck)
 
-  odds = odds_of(chest, name.key)
+  odds = odds_of(chest, name.key())
   Line {
     name,
     odds,
     wait: chests_needed(odds.chance, luck),
-    listings: chest.listings(name.key).size,
+    listings: chest.listings(name.key()).size,
   }
 }
 
@@ -53,28 +63,29 @@ pub type Trend = shorter | same | longer
 // Each item that's in either report. They keep their earlier order, so that rows don't jump about.
 pub fn compare(before: [Line], now: [Line]) -> List<Shift> {
   claim every item: Text {
-    result.any(shift => shift.now.name.key == item)
+    result.any(shift => shift.now.name.key() == item)
       == (has_item(before, item) or has_item(now, item))
   }
 
-  claim if before.all_distinct(line => line.name.key) and now.all_distinct(line => line.name.key) {
-    result.all_distinct(shift => shift.now.name.key)
+  claim if before.all_distinct(line => line.name.key())
+      and now.all_distinct(line => line.name.key()) {
+    result.all_distinct(shift => shift.now.name.key())
   }
 
   claim every shift in result {
-    shift.before.name.key == shift.now.name.key
+    shift.before.name.key() == shift.now.name.key()
       and shift.before.is_from(before)
       and shift.now.is_from(now)
   }
 
-  claim every at, line in before { result.get(at)?.now.name.key == line.name.key }
+  claim every at, line in before { result.get(at)?.now.name.key() == line.name.key() }
 
-  added = now.filter(line => before.all(other => other.name.key != line.name.key))
+  added = now.filter(line => before.all(other => other.name.key() != line.name.key()))
   lines = before + added
   var shifts = List<Shift>()
   for at, line in lines {
     invariant shifts.size == at
-    invariant every done in 0..at { shifts[done].now.name.key == lines[done].name.key }
+    invariant every done in 0..at { shifts[done].now.name.key() == lines[done].name.key() }
 
     shifts.push(Shift { before: look_up(before, line.name), now: look_up(now, line.name) })
   }
@@ -84,14 +95,14 @@ pub fn compare(before: [Line], now: [Line]) -> List<Shift> {
 
 // Whether this is one of those lines, or else says that an item which they lack never drops.
 pub spec fn Line.is_from(self, lines: [Line]) -> Bool {
-  if has_item(lines, @name.key) { return lines.has(self) }
+  if has_item(lines, @name.key()) { return lines.has(self) }
   @odds.chance.equals(0, 1) and @odds.average.equals(0, 1) and @wait is none and @listings == 0
 }
 
 fn look_up(lines: [Line], name: Name) -> Line {
-  claim result.name.key == name.key and result.is_from(lines)
+  claim result.name.key() == name.key() and result.is_from(lines)
 
-  if lines.first_where(line => line.name.key == name.key) is some(found) { return found }
+  if lines.first_where(line => line.name.key() == name.key()) is some(found) { return found }
   Line { name, odds: Odds { chance: ratio(0, 1), average: ratio(0, 1) }, wait: none, listings: 0 }
 }
 

@@ -19,7 +19,7 @@ fn give(entry: Entry, edit dice: Rng, edit haul: Haul) {
   match entry.content {
     :nothing => {}
     :item(quantity) => {
-      edit prize = haul.get_or_insert(entry.name.key, Prize { name: entry.name, copies: 0 })
+      edit prize = haul.get_or_insert(entry.name.key(), Prize { name: entry.name, copies: 0 })
       prize.copies += dice.between(quantity.least, quantity.most)
     }
     :branch(:give_all, children) => for child in children { give(child, edit dice, edit haul) }

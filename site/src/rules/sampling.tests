@@ -8,11 +8,11 @@ test "many chests come near the exact odds" {
   var dice = random.new(7), record = Record()
   for _ in 0..20_000 { record.add(open_chest(chest, edit dice)) }
   for name in chest.item_names() {
-    odds = odds_of(chest, name.key)
+    odds = odds_of(chest, name.key())
     (chance, average) = (odds.chance.to_float(), odds.average.to_float())
     four_deviations = 4.0 * (chance * (1.0 - chance) / 20_000.0).sqrt()
-    expect (record.rate(name.key).to_float() - chance).abs() <= four_deviations
-    expect (record.average(name.key).to_float() - average).abs() <= 0.045 * average.sqrt()
+    expect (record.rate(name.key()).to_float() - chance).abs() <= four_deviations
+    expect (record.average(name.key()).to_float() - average).abs() <= 0.045 * average.sqrt()
   }
 }
 

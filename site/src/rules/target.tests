@@ -41,7 +41,7 @@ test "the lightest and the heaviest weights can be offered, and nothing beyond t
 test "no other weight does better" (steps: List<Growth>, percent: Percent, other: Units) {
   (outline, target) = (grown(steps), ratio(percent, 100))
   listing = outline.chest.all().last_where(entry => entry.is_item()) else return
-  gem = listing.name.key
+  gem = listing.name.key()
   for lever in levers_for(outline.chest, listing.id) {
     rival = odds_of(outline.after(:set_weight(lever.id, Hundredths.units(other))).chest, gem).chance
     match solve(outline, lever.id, gem, target) {

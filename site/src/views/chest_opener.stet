@@ -59,7 +59,7 @@ view SampleTable() {
     column("copies", "Copies per chest", numeric: true, has_data: false),
     column("average", "Calculated average", numeric: true, has_data: false),
   ]
-  live rows = workbench.lines.map(line => Row { item: line.name.key })
+  live rows = workbench.lines.map(line => Row { item: line.name.key() })
   live table = data_table.table(@rows, row => row.item, @columns)
 
   <data_table.Table
@@ -69,7 +69,7 @@ view SampleTable() {
     class="figures"
   >
     view cell(row, field) {
-      if workbench.lines.first_where(it => it.name.key == row.item) is some(line) {
+      if workbench.lines.first_where(it => it.name.key() == row.item) is some(line) {
         <Cell line={line} field={field}/>
       }
     }
@@ -80,9 +80,9 @@ view SampleTable() {
 view Cell(line: Line, field: Str) {
   match field {
     "item" => <span><ItemIcon name={line.name}/>" {line.name.shown}"</span>
-    "rate" => <b class="rate">{figures.percent(samples.record.rate(line.name.key))}</b>
+    "rate" => <b class="rate">{figures.percent(samples.record.rate(line.name.key()))}</b>
     "chance" => <span class="muted">{figures.percent(line.odds.chance)}</span>
-    "copies" => <b class="copies">{figures.decimal(samples.record.average(line.name.key))}</b>
+    "copies" => <b class="copies">{figures.decimal(samples.record.average(line.name.key()))}</b>
     else => <span class="muted">{figures.decimal(line.odds.average)}</span>
   }
 }

@@ -71,9 +71,11 @@ view NameField(entry: Entry) {
 
 // Offering the items that are already listed keeps a typo from splitting one item into two.
 fn other_items(own: Name, typed: Str) -> List<Text> {
-  wanted = Name.read(typed)?.key else ""
+  wanted = Name.read(typed)?.key() else ""
   names = workbench.chest.item_names()
-  names.filter(name => name.key != own.key and name.key.contains(wanted)).map(name => name.shown)
+  names
+    .filter(name => name.key() != own.key() and name.key().contains(wanted))
+    .map(name => name.shown)
 }
 
 view QuantityFields(id: Int, quantity: Quantity) {

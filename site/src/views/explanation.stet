@@ -49,7 +49,7 @@ view Exact(label: Str, number: Fraction, rounded: Str) {
 }
 
 view Sources(line: Line) {
-  live sources = sources_of(workbench.chest, line.name.key)
+  live sources = sources_of(workbench.chest, line.name.key())
   live added = added_chances(@sources)
 
   <ul class="sources" aria-label="Where it comes from">

@@ -28,7 +28,7 @@ table Picture | words: Str                      | hue: Int            | drawing:
 
 // The last word that's known decides, since a "gold key" is a key.
 fn picture_for(name: Name) -> Picture? {
-  name.key.words().list().filter_map(word => picture_of_word(word)).last()
+  name.key().words().list().filter_map(word => picture_of_word(word)).last()
 }
 
 fn picture_of_word(word: Str) -> Picture? {
@@ -38,7 +38,7 @@ fn picture_of_word(word: Str) -> Picture? {
 
 pub view ItemIcon(name: Name) {
   live picture = picture_for(name)
-  live hue = @picture?.hue else (name.key.bytes.sum(byte => Int(byte)) * 47 % 360)
+  live hue = @picture?.hue else (name.key().bytes.sum(byte => Int(byte)) * 47 % 360)
 
   <span class="item-icon" style.--hue={@hue}>
     <Icon name={@picture?.drawing else icons.sparkles}/>

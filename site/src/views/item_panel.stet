@@ -31,11 +31,11 @@ pub view ItemPanel(line: Line) {
         <ItemIcon name={line.name}/>
         <select
           aria-label="Item to look at"
-          value={line.name.key}
+          value={line.name.key()}
           on.change={workbench.study(value)}
         >
-          for other in workbench.lines key other.name.key {
-            <option value={other.name.key}>{other.name.shown}</option>
+          for other in workbench.lines key other.name.key() {
+            <option value={other.name.key()}>{other.name.shown}</option>
           }
         </select>
       </div>

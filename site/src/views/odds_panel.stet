@@ -16,7 +16,7 @@ Row is fields.Fields
 fn row_for(shift: Shift) -> Row {
   line = shift.now
   Row {
-    item: line.name.key,
+    item: line.name.key(),
     chance: line.odds.chance.to_float(),
     average: line.odds.average.to_float(),
     wait: figures.wait_as_float(line.wait),
@@ -49,7 +49,7 @@ pub view OddsPanel() {
       empty="There are no items yet. Add one to the outline to see its odds."
     >
       view cell(row, field) {
-        if workbench.shifts.first_where(it => it.now.name.key == row.item) is some(shift) {
+        if workbench.shifts.first_where(it => it.now.name.key() == row.item) is some(shift) {
           <Cell shift={shift} field={field}/>
         }
       }
@@ -92,7 +92,7 @@ view ItemCell(line: Line) {
     aria-label="Look at {line.name.shown}"
     class.studied={workbench.studied?.name == line.name}
     disabled={line.listings == 0}
-    on.click={workbench.study(line.name.key)}
+    on.click={workbench.study(line.name.key())}
   >
     <ItemIcon name={line.name}/>
     <span class="name">{line.name.shown}</span>

@@ -79,7 +79,7 @@ view EntryRow(id: Int) {
 
   <span
     class="entry"
-    class.studied={entry.is_item() and entry.name.key == workbench.studied?.name.key}
+    class.studied={entry.is_item() and entry.name.key() == workbench.studied?.name.key()}
   >
     <Title entry={entry}/>
     if @parent is some(parent) {

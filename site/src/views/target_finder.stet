@@ -16,7 +16,7 @@ fn read_target(text: Str) -> Fraction? {
 }
 
 pub view TargetFinder(line: Line) {
-  live listings = workbench.chest.listings(line.name.key)
+  live listings = workbench.chest.listings(line.name.key())
   live chosen = @listings.first_where(it => it.id == workbench.studied_id) else @listings.first()
 
   listing = @chosen else return
@@ -70,7 +70,7 @@ view Levers(listing: Entry, target: Fraction) {
 }
 
 view Lever(lever: Entry, listing: Entry, target: Fraction) {
-  live answer = solve(workbench.current, lever.id, listing.name.key, target)
+  live answer = solve(workbench.current, lever.id, listing.name.key(), target)
 
   fn use_weight(weight: Weight) {
     workbench.select(listing.id)
