@@ -1,5 +1,6 @@
 import test_tabs { css, open_tab }
-import ./steps { figures_of }
+import ./rules/build { branch, item, nothing }
+import ./steps { figures_of, open_with }
 
 with test_tabs
 
@@ -64,4 +65,14 @@ test "certainty can be asked for, and an only child's weight is said to have no 
     "Every weight above 0 gives the same chance.",
     "Out of reach: this weight alone stops at just under 99.91%.",
   ]
+}
+
+test "an only child whose weight is 0 is offered a weight that reaches the target" {
+  bag = branch("Bag", 1, :pick_one, [item("Ruby", weight: 0)])
+  tab = open_with(branch("Chest", 1, :pick_one, [bag, nothing()]))
+  tab.click("Set a target")
+  tab.type("Target chance", "50")
+  expect tab.texts(css(".answer"))[0] == "Weight 0 → 0.01 gives exactly 50%."
+  tab.click("Use 0.01 for Ruby")
+  expect figures_of(tab, "Ruby") == "50% 0.5 5"
 }
