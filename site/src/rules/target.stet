@@ -116,12 +116,10 @@ spec fn is_floor(chest: Entry, lever: Int, item: Str, least: Fraction) -> Bool {
   }
 }
 
-// Whether every weight above 0 gives the same chance.
+// Whether every weight gives the same chance.
 spec fn is_flat(chest: Entry, lever: Int, item: Str) -> Bool {
   any chance: Fraction {
-    every weight: Weight {
-      weight.units == 0 or gives(chest, lever, item, weight, chance)
-    }
+    every weight: Weight { gives(chest, lever, item, weight, chance) }
   }
 }
 

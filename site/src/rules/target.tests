@@ -51,7 +51,7 @@ test "no other weight does better" (steps: List<Growth>, percent: Percent, other
       }
       :too_high(most) => expect most.is_below(target) and not most.is_below(rival)
       :too_low(least) => expect target.is_below(least) and not rival.is_below(least)
-      :no_effect => expect other == 0 or rival == trial(outline.chest, lever.id, gem, 100).chance
+      :no_effect => expect rival == odds_of(outline.chest, gem).chance
     }
   }
 }
