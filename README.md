@@ -60,8 +60,9 @@ Stet, whose pages are experimental and have been tried mostly in Chromium.
 - **A target's** weight gives exactly the chance that comes with it, once that weight is set. That
   chance is at least the target, and no allowed weight comes closer without falling short. A target
   is out of reach only if it's beyond the highest or lowest chance that any weight gives, which is
-  the limit that's named. "No effect" means that every weight above 0 gives the same chance. Which
-  entries' weights are offered, and reading the typed percentage, are only tested.
+  the limit that's named. A weight is said to make no difference only if every weight, 0 included,
+  gives the same chance. Which entries' weights are offered, whether an answer is in use already,
+  and reading the typed percentage, are only tested.
 - **A sample's pick** rolls for one of all its table's tickets, and each child wins exactly as many
   of those as its weight in hundredths, so a weight of 0 never wins. That the dice are fair rests on
   Stet's `random`, and the rest of opening a chest is only tested.

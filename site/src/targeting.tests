@@ -55,16 +55,19 @@ test "a table's weight can be used, and the wait at the target follows the chose
   expect tab.texts(css(".aim")) == ["Ruby is at 30.34% now. At 20%, the wait would be 4 chests."]
 }
 
-test "certainty can be asked for, and an only child's weight is said to have no effect" {
+test "certainty can be asked for, and an only child's weight is changed only if that helps" {
   tab = open_tab("/")
   tab.click("Move Dragon egg into Rare finds")
   tab.click("Look at Phoenix feather")
   tab.click("Set a target")
   tab.type("Target chance", "100")
   expect tab.texts(css(".answer")) == [
-    "Every weight above 0 gives the same chance.",
+    "Out of reach: this weight alone stops at exactly 5%.",
     "Out of reach: this weight alone stops at just under 99.91%.",
   ]
+  tab.type("Target chance", "4")
+  expect tab.texts(css(".answer"))[0] == "Weight 3 already comes closest, with exactly 5%."
+  expect tab.is_visible("In use") and tab.count(css(".tool li button")) == 1
 }
 
 test "an only child whose weight is 0 is offered a weight that reaches the target" {
@@ -72,7 +75,8 @@ test "an only child whose weight is 0 is offered a weight that reaches the targe
   tab = open_with(branch("Chest", 1, :pick_one, [bag, nothing()]))
   tab.click("Set a target")
   tab.type("Target chance", "50")
-  expect tab.texts(css(".answer"))[0] == "Weight 0 → 0.01 gives exactly 50%."
+  expect tab.texts(css(".answer"))
+    == ["Weight 0 → 0.01 gives exactly 50%.", "Every weight gives the same chance."]
   tab.click("Use 0.01 for Ruby")
   expect figures_of(tab, "Ruby") == "50% 0.5 5"
 }

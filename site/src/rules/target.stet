@@ -53,16 +53,14 @@ pub fn solve(outline: Outline, lever: Int, item: Str, target: Fraction) -> Answe
   claim if result is :no_effect { is_flat(outline.chest, lever, item) }
 
   chest = outline.chest
-  light = trial(chest, lever, item, 1)
+  zero = trial(chest, lever, item, 0)
   heavy = trial(chest, lever, item, heaviest)
-  rises = light.chance.is_below(heavy.chance)
-  if not rises and not heavy.chance.is_below(light.chance) {
-    proof equal_ends_are_flat(chest, lever, item, light, heavy)
+  rises = zero.chance.is_below(heavy.chance)
+  if not rises and not heavy.chance.is_below(zero.chance) {
+    proof equal_ends_are_flat(chest, lever, item, zero, heavy)
     return :no_effect
   }
 
-  zero = trial(chest, lever, item, 0)
-  proof ends_are_ordered(chest, lever, item, zero, light, heavy)
   (worst, best) = if rises { (zero, heavy) } else { (heavy, zero) }
   proof ends_bound_the_rest(chest, lever, item, worst, best)
   if best.chance.is_below(target) { return :too_high(best.chance) }

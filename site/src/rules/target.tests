@@ -26,8 +26,17 @@ test "another listing puts a floor under the chance" {
   expect solve(diluted(), 3, "ruby", ratio(1, 2)) == :found(0, ratio(1, 2))
 }
 
-test "an only child's weight has no effect" {
+test "an only child's weight can only turn it on or off" {
   chest = Outline(branch("Chest", 1, :pick_one, [item("Ruby")]))
+  expect solve(chest, 1, "ruby", ratio(1, 2)) == :found(0.01, ratio(1, 1))
+
+  bag = branch("Bag", 1, :pick_one, [item("Ruby")])
+  twice = Outline(branch("Chest", 1, :pick_one, [item("Ruby"), bag]))
+  expect solve(twice, 3, "ruby", ratio(1, 2)) == :found(0, ratio(1, 2))
+}
+
+test "a weight has no effect if its siblings give the item just as often" {
+  chest = Outline(branch("Chest", 1, :pick_one, [item("Ruby"), item("Ruby")]))
   expect solve(chest, 1, "ruby", ratio(1, 2)) == :no_effect
 }
 

@@ -48,11 +48,13 @@ pub view TargetFinder(line: Line) {
         }
       </p>
     </div>
-    if @wanted is some(chance) { <Levers listing={listing} target={chance}/> }
+    if @wanted is some(chance) {
+      <Levers listing={listing} now={line.odds.chance} target={chance}/>
+    }
   </div>
 }
 
-view Levers(listing: Entry, target: Fraction) {
+view Levers(listing: Entry, now: Fraction, target: Fraction) {
   live levers = levers_for(workbench.chest, listing.id)
 
   if @levers.is_empty() {
@@ -62,14 +64,16 @@ view Levers(listing: Entry, target: Fraction) {
       <p class="muted">"Change any one of these weights:"</p>
       <ul>
         for lever in @levers {
-          <Lever lever={lever} listing={listing} target={target}/>
+          <Lever lever={lever} listing={listing} now={now} target={target}/>
         }
       </ul>
     </div>
   }
 }
 
-view Lever(lever: Entry, listing: Entry, target: Fraction) {
+// An only child gives the same chance at any weight above 0, so an answer is in use if its chance
+// is the one that the item has `now`.
+view Lever(lever: Entry, listing: Entry, now: Fraction, target: Fraction) {
   live answer = solve(workbench.current, lever.id, listing.name.key(), target)
 
   fn use_weight(weight: Weight) {
@@ -82,6 +86,9 @@ view Lever(lever: Entry, listing: Entry, target: Fraction) {
       <b class="lever">{lever.name.shown}</b>
       <small class="answer">
         match @answer {
+          :found(_, chance)
+            if chance
+              == now => "Weight {figures.weight(lever.weight)} already comes closest, with {figures.careful_percent(chance)}."
           :found(
             weight, chance,
           ) => "Weight {figures.weight(lever.weight)} → {figures.weight(weight)} gives {figures.careful_percent(chance)}."
@@ -89,12 +96,12 @@ view Lever(lever: Entry, listing: Entry, target: Fraction) {
             | :too_low(
               limit
             ) => "Out of reach: this weight alone stops at {figures.careful_percent(limit)}."
-          :no_effect => "Every weight above 0 gives the same chance."
+          :no_effect => "Every weight gives the same chance."
         }
       </small>
     </div>
-    if @answer is :found(weight, _) {
-      if weight == lever.weight {
+    if @answer is :found(weight, chance) {
+      if chance == now {
         <span class="badge success">"In use"</span>
       } else {
         <button

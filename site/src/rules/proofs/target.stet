@@ -29,39 +29,15 @@ proof fn between_trials(chest: Entry, lever: Int, item: Str, a: Trial, weight: W
   stands_in(chest, lever, item, b, chance)
 }
 
-proof fn equal_ends_are_flat(chest: Entry, lever: Int, item: Str, light: Trial, heavy: Trial) {
+proof fn equal_ends_are_flat(chest: Entry, lever: Int, item: Str, zero: Trial, heavy: Trial) {
   require times_used(chest, lever) <= 1
-  require light.is_true_of(chest, lever, item), heavy.is_true_of(chest, lever, item)
-  require light.weight.units == 1, heavy.weight.units == heaviest
-  require light.chance.is_at_most(heavy.chance), heavy.chance.is_at_most(light.chance)
+  require zero.is_true_of(chest, lever, item), heavy.is_true_of(chest, lever, item)
+  require zero.weight.units == 0, heavy.weight.units == heaviest
+  require zero.chance.is_at_most(heavy.chance), heavy.chance.is_at_most(zero.chance)
   claim is_flat(chest, lever, item)
 
-  prove every weight: Weight {
-    weight.units == 0 or gives(chest, lever, item, weight, light.chance)
-  } by {
-    between_trials(chest, lever, item, light, weight, heavy)
-  }
-}
-
-proof fn ends_are_ordered(
-  chest: Entry,
-  lever: Int,
-  item: Str,
-  zero: Trial,
-  light: Trial,
-  heavy: Trial,
-) {
-  require times_used(chest, lever) <= 1, zero.is_true_of(chest, lever, item)
-  require light.is_true_of(chest, lever, item), heavy.is_true_of(chest, lever, item)
-  require zero.weight.units == 0, heavy.weight.units == heaviest
-  claim if not heavy.chance.is_at_most(light.chance) { zero.chance.is_at_most(heavy.chance) }
-  claim if not light.chance.is_at_most(heavy.chance) { heavy.chance.is_at_most(zero.chance) }
-
-  stands_in(chest, lever, item, light, exact(heavy.chance))
-  if zero.chance.is_at_most(heavy.chance) {
-    between_trials(chest, lever, item, zero, light.weight, heavy)
-  } else {
-    between_trials(chest, lever, item, heavy, light.weight, zero)
+  prove every weight: Weight { gives(chest, lever, item, weight, zero.chance) } by {
+    between_trials(chest, lever, item, zero, weight, heavy)
   }
 }
 
