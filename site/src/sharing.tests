@@ -65,3 +65,15 @@ test "a downloaded file opens again, and a damaged file or link changes nothing"
   wait(100ms)
   expect figures_of(tab, "Dragon egg") == "1% 0.01 299"
 }
+
+test "work that's replaced in one tab can be brought back after an edit in another" {
+  tab = open_tab("/")
+  tab.click("Move Dragon egg into Rare finds")
+  other = open_tab("/")
+  for button in ["Examples", "Card booster", "Replace"] { other.click(button) }
+  tab.click("Add item")
+  expect other.is_enabled("Undo")
+  for _ in 0..2 { other.click("Undo") }
+  expect figures_of(other, "Dragon egg") == "8.33% 0.0833 35"
+  expect figures_of(tab, "Dragon egg") == "8.33% 0.0833 35"
+}
