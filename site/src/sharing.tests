@@ -1,4 +1,4 @@
-import test_tabs { css, open_tab, wait }
+import test_tabs { BrowserTab, css, open_tab, wait }
 import ./steps { choose, figures_of }
 
 with test_tabs
@@ -76,4 +76,47 @@ test "work that's replaced in one tab can be brought back after an edit in anoth
   for _ in 0..2 { other.click("Undo") }
   expect figures_of(other, "Dragon egg") == "8.33% 0.0833 35"
   expect figures_of(tab, "Dragon egg") == "8.33% 0.0833 35"
+}
+
+type Deed = add | replace | erase_storage
+data Turn { is_first_tab: Bool, deed: Deed }
+type Turns = List<Turn> where it.size <= 4
+
+fn take_turn(tab: BrowserTab, deed: Deed) {
+  match deed {
+    :add => tab.click("Add empty slot")
+    :replace => {
+      for button in ["Examples", "An empty chest"] { tab.click(button) }
+      if tab.is_visible("Replace") { tab.click("Replace") }
+    }
+    :erase_storage => tab.store(:local, "outline", none)
+  }
+
+  wait(100ms)
+}
+
+test "whatever two tabs do, Undo in either goes back through every outline, and Redo returns" (
+  turns: Turns,
+  is_undone_in_first: Bool,
+) {
+  set_time_limit(120s)
+  (first, second) = (open_tab("/"), open_tab("/"))
+  entries = css(".entry")
+  var shown: List<List<Text>> = [first.texts(entries)]
+  for turn in turns {
+    take_turn(if turn.is_first_tab { first } else { second }, turn.deed)
+    expect first.texts(entries) == second.texts(entries)
+    if first.texts(entries) != shown.last() { shown.push(first.texts(entries)) }
+  }
+
+  (tab, other) = if is_undone_in_first { (first, second) } else { (second, first) }
+  for (button, outlines) in [("Undo", shown.reversed()), ("Redo", shown)] {
+    for outline in outlines[1..] {
+      expect tab.is_enabled(button)
+      tab.click(button)
+      expect tab.texts(entries) == outline and other.texts(entries) == outline
+    }
+
+    expect tab.is_disabled(button)
+  }
 }
