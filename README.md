@@ -17,7 +17,9 @@ Stet, whose pages are experimental and have been tried mostly in Chromium.
   item's wait is then shown before and after. Pin "before" to compare across several changes.
 - **Choose an item** to see its exact fraction and where it comes from, to find the weight for a
   target chance, or to open sample chests until it drops.
-- The outline is saved in the browser, and can be shared as a link or a file. Ctrl+Z undoes.
+- The outline is saved in the browser, and can be shared as a link or a file. Ctrl+Z undoes the
+  last 200 changes, until the page is left. All tabs show the same outline, and a change in one is a
+  step that each of them can undo.
 
 ## What the brief left open
 

@@ -18,7 +18,8 @@ pub action offer(outline: Outline) {
   if outline == workbench.current { return }
   is_own_work = Example.all.all(example => example.outline() != workbench.current)
   question = "Open {outline.chest.name.shown}?"
-  detail = "It replaces your outline. Undo can bring yours back until you leave this page."
+  detail = "It replaces your outline in every tab. Undo can go back {workbench.history.max_steps} "
+    + "changes, but only until you leave this page. To keep yours, download it from Share first."
   if is_own_work and not await dialog.confirm(question, detail: detail, accept: "Replace") {
     return
   }

@@ -1,3 +1,4 @@
+import random
 import test_tabs { BrowserTab, css, open_tab, wait }
 import ./steps { choose, figures_of }
 
@@ -10,7 +11,12 @@ test "work outlasts a reload, and reaches another tab" {
   tab.click("Delete")
   tab.reload()
   expect figures_of(tab, "Dragon egg") == "5% 0.05 59" and figures_of(tab, "New item") == "100% 1 1"
-  expect figures_of(other, "Dragon egg") == "5% 0.05 59" and other.is_disabled("Undo")
+  expect figures_of(other, "Dragon egg") == "5% 0.05 59"
+
+  // Undo there takes back the latest change, and no more.
+  other.click("Undo")
+  expect figures_of(tab, "Dragon egg") == "2% 0.02 149"
+    and figures_of(tab, "New item") == "100% 1 1"
 }
 
 test "an example replaces someone's work only if they agree, and that can be undone" {
@@ -79,8 +85,6 @@ test "work that's replaced in one tab can be brought back after an edit in anoth
 }
 
 type Deed = add | replace | erase_storage
-data Turn { is_first_tab: Bool, deed: Deed }
-type Turns = List<Turn> where it.size <= 4
 
 fn take_turn(tab: BrowserTab, deed: Deed) {
   match deed {
@@ -95,21 +99,21 @@ fn take_turn(tab: BrowserTab, deed: Deed) {
   wait(100ms)
 }
 
-test "whatever two tabs do, Undo in either goes back through every outline, and Redo returns" (
-  turns: Turns,
-  is_undone_in_first: Bool,
-) {
+// A run takes seconds in Chromium, so there are a few long ones.
+test "whatever two tabs do, Undo in either goes back through every outline, and Redo returns" {
   set_time_limit(120s)
+  seed = each(0..6)
   (first, second) = (open_tab("/"), open_tab("/"))
   entries = css(".entry")
   var shown: List<List<Text>> = [first.texts(entries)]
-  for turn in turns {
-    take_turn(if turn.is_first_tab { first } else { second }, turn.deed)
+  var dice = random.new(u64(seed))
+  for _ in 0..8 {
+    take_turn(if dice.below(2) == 0 { first } else { second }, Deed.all[dice.below(Deed.all.size)])
     expect first.texts(entries) == second.texts(entries)
     if first.texts(entries) != shown.last() { shown.push(first.texts(entries)) }
   }
 
-  (tab, other) = if is_undone_in_first { (first, second) } else { (second, first) }
+  (tab, other) = if seed % 2 == 0 { (first, second) } else { (second, first) }
   for (button, outlines) in [("Undo", shown.reversed()), ("Redo", shown)] {
     for outline in outlines[1..] {
       expect tab.is_enabled(button)

@@ -139,10 +139,12 @@ pub fn load(outline: Outline) {
   start_afresh()
 }
 
-// Undo would erase the other tab's work, so the history goes.
+// Another tab's change is a step here too. Undo then never jumps over that tab's work, and can bring
+// back whatever it replaced.
 fn follow_other_tab() {
+  if @saved.value == @current { return }
+  @history.record(@current)
   @current = @saved.value
-  @history.clear()
   start_afresh()
 }
 
