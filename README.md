@@ -20,6 +20,8 @@ Stet, whose pages are experimental and have been tried mostly in Chromium.
 - The outline is saved in the browser, and can be shared as a link or a file. Ctrl+Z undoes the
   last 200 changes, until the page is left. All tabs show the same outline, and a change in one is a
   step that each of them can undo.
+- If the saved outline can't be read, the page says so, and offers its text as a file until you
+  discard it.
 
 ## What the brief left open
 

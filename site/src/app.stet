@@ -9,6 +9,7 @@ import ./workbench
 import ./views/item_panel { ItemPanel }
 import ./views/odds_panel { OddsPanel }
 import ./views/outline_panel { OutlinePanel }
+import ./views/unreadable_note { UnreadableNote }
 
 type Shortcut = undo | redo
 
@@ -36,6 +37,7 @@ view Page() {
       </hgroup>
       <Toolbar/>
     </header>
+    if workbench.unreadable is some(saved) { <UnreadableNote saved={saved}/> }
     <main>
       <div class="editing">
         <OutlinePanel/>

@@ -1,5 +1,5 @@
 // The page with saved text that it can't read.
-import test_tabs { BrowserTab, css, open_blank_tab }
+import test_tabs { BrowserTab, css, open_blank_tab, open_tab, wait }
 import ./rules/examples { Example }
 
 with test_tabs
@@ -31,11 +31,9 @@ fn damaged(fault: Fault) -> Text {
   }
 }
 
-test "unreadable text can be downloaded whole, whatever is done after it" (
-  fault: Fault,
-  sequel: Sequel,
-) {
+test "unreadable text can be downloaded whole, whatever is done after it" {
   set_time_limit(120s)
+  (fault, sequel) = (each(Fault.all), each(Sequel.all))
   tab = open_with_text(damaged(fault))
   match sequel {
     :nothing => {}
@@ -49,4 +47,30 @@ test "unreadable text can be downloaded whole, whatever is done after it" (
     expect tab.downloads().last()?.text() == damaged(fault)
     tab.reload()
   }
+}
+
+test "unreadable text goes only if its owner agrees" {
+  is_edited = each(false, true)
+  tab = open_with_text("Épée")
+  if is_edited { tab.click("Add item") }
+  for answer in ["Cancel", "Discard"] {
+    expect tab.has_text(css("body"), warning)
+    for button in ["Discard it", answer] { tab.click(button) }
+    expect tab.has_text(css("body"), warning) == (answer == "Cancel")
+    tab.reload()
+  }
+
+  expect not tab.has_text(css("body"), warning) and tab.stored_keys(:local) == ["outline"]
+  expect tab.count(css(".entry")) == if is_edited { 17 } else { 16 }
+}
+
+test "a tab keeps its outline if another saves one that it can't read, and offers that too" {
+  tab = open_tab("/")
+  tab.click("Add item")
+  expect not tab.has_text(css("body"), warning)
+  tab.store(:local, "outline", damaged(:from_a_later_version))
+  wait(100ms)
+  tab.click("Download its text")
+  expect tab.downloads()[0].text() == damaged(:from_a_later_version)
+  expect tab.count(css(".entry")) == 17
 }

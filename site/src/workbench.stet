@@ -9,12 +9,32 @@ import ./rules/outline { Edit, Outline }
 import ./rules/report { Line, compare, report }
 import ./rules/wait { Luck }
 
+const saved_key = "outline"
+
+// When the slot saves over text that it can't read, it copies that here.
+const unread_key = "outline.unread"
+
 live saved = storage.slot(
-  "outline",
+  saved_key,
   Example.hoard.outline(),
   to_text: Outline.to_json,
   on.outside_change: follow_other_tab(),
 )
+
+// Saved text that's damaged, or that a later version of the page wrote.
+pub var unreadable: Text? = none
+
+task find_unreadable {
+  restart on @saved.is_unreadable
+
+  @unreadable = Storage.get(:local, if @saved.is_unreadable { saved_key } else { unread_key })
+}
+
+pub fn discard_unreadable() {
+  // The slot wouldn't save an outline that it takes to be unchanged.
+  if @saved.is_unreadable { _ = Storage.set(:local, saved_key, @current.to_json()) }
+  if Storage.set(:local, unread_key, none) { @unreadable = none }
+}
 
 pub var current: Outline = @saved.value
 pub var luck = Luck.one_in_20
