@@ -100,3 +100,14 @@ test "a file that's past a limit is refused, and one that repeats an id gets new
   enter(tab, "Weight", "3")
   expect tab.texts(css(".entry")) == ["Chest pick one", "Ruby 1 25%", "Opal 3 75%"]
 }
+
+// The bag counts as 20 entries for each ruby, and one more.
+fn heavy_bag(rubies: Int) -> Entry {
+  branch("Bag", 1, :draw(20), List.filled(rubies, item("Ruby")))
+}
+
+test "a table can be set to draw twice, though three times would be too many" {
+  tab = open_with(branch("Chest", 1, :pick_one, [heavy_bag(40)]))
+  tab.click("Draw")
+  expect tab.texts(css(".entry"))[0] == "Chest draw 2"
+}
