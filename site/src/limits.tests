@@ -111,3 +111,16 @@ test "a table can be set to draw twice, though three times would be too many" {
   tab.click("Draw")
   expect tab.texts(css(".entry"))[0] == "Chest draw 2"
 }
+
+test "a table can be given any number of draws that the limits allow, and no more" {
+  // These lie on each side of the sizes at which four, three and two draws stop fitting.
+  rubies = each(24, 25, 33, 34, 49, 50)
+  tab = open_with(branch("Chest", 1, :give_all, [heavy_bag(rubies)]))
+  tab.click("Draw")
+  expect tab.is_visible("Draws")
+  for draws in 1..=4 {
+    enter(tab, "Draws", "{draws}")
+    fits = 1 + draws * (1 + 20 * rubies) <= 2_000
+    expect (tab.texts(css(".entry"))[0] == "Chest draw {draws}") == fits
+  }
+}
