@@ -5,7 +5,7 @@ import ./census {
   are_alike, entries_beyond, entries_in, has_distinct_ids, times_anywhere, times_inside,
   times_reached, times_used, times_used_by_ends,
 }
-import ./entry { Entry, Name, Quantity, Rule, Weight }
+import ./entry { Draws, Entry, Name, Quantity, Rule, Weight }
 import ./leverage { with_weight }
 
 // These limits keep the exact fractions small enough to work out after every edit.
@@ -105,6 +105,16 @@ pub fn Outline.after(self, change: Edit) -> Outline fails Refusal {
   }
 
   checked(chest)
+}
+
+// A table that's set to draw starts with three draws, or as many as the limits allow.
+pub fn Outline.first_draws(self, id: Int) -> Draws {
+  for draws in reverse 2..=3 {
+    _ = @after(:set_rule(id, :draw(draws))) catch _ { continue }
+    return draws
+  }
+
+  1
 }
 
 // Nothing is lost, repeated or altered. The entry with that id is now in `parent`, and every other

@@ -98,7 +98,7 @@ view QuantityFields(id: Int, quantity: Quantity) {
 }
 
 view RuleFields(id: Int, rule: Rule) {
-  live draws: Draws = if rule is :draw(count) { count } else { 3 }
+  live draws: Draws = if rule is :draw(count) { count } else { workbench.current.first_draws(id) }
   live choices = [
     ("Pick one", Rule.pick_one),
     ("Give all", Rule.give_all),
