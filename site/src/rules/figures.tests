@@ -46,3 +46,8 @@ test "a percentage is read exactly, or not at all" {
     expect read_percent(typed) is none
   }
 }
+
+test "a long wait is rounded up" {
+  expect wait(nat(6_939_000_000_000)) == "6.94e12"
+  expect wait(nat(9_990_000_000_001)) == "1.00e13"
+}
