@@ -51,3 +51,18 @@ test "a long wait is rounded up" {
   expect wait(nat(6_939_000_000_000)) == "6.94e12"
   expect wait(nat(9_990_000_000_001)) == "1.00e13"
 }
+
+test "the wait that's shown is always enough, and at most 1% more" (
+  front: u64,
+  zeros: u8,
+  back: u8,
+) {
+  count = Nat.from_u64(front).mul(nat(10).pow(Int(zeros) % 50)).add(nat(back))
+  shown = wait(count)
+  (digits, exponent) = shown.cut('e')
+  places = if exponent is some(power) { (power.to_int() else 0) - 2 } else { 0 }
+  written = digits.replace(",", "").replace(".", "") + "0".repeat(places)
+  read_back = Nat.parse_decimal(written) else panic("not a number")
+  expect count.compare(read_back) <= 0
+  expect read_back.mul(nat(100)).compare(count.mul(nat(101))) <= 0
+}
