@@ -82,7 +82,7 @@ The proofs stop at the values that `rules/` returns. None covers the page's stat
   deleting, renaming and moving are compared with a flat model, in `rules/edit_model.tests`.
 - That samples come near the calculated odds, leave them alone, and go when the outline changes.
 - That figures are rounded correctly, and never show a possible item as 0%, or an uncertain one as
-  100%. A wait of more than 12 digits is cut to its first three, as in 6.93e12.
+  100%. A wait of more than 12 digits is rounded up to three, as in 6.94e12.
 - An item's sources, its average in the chests that have it, and each entry's share of its table.
 - Undo, saving, sharing, and all that the page draws. The page tests read back its figures, lists,
   bars and curve against answers that were worked out by hand. Bars, the curve and the order of rows

@@ -23,8 +23,8 @@ fn largest() -> Entry {
 test "the rarest item isn't shown as impossible" {
   tab = open_with(shaft(8))
 
-  // The wait is about ln 20 × 10^56.
-  expect figures_of(tab, "Relic") == "<0.000001% <0.000001 2.99e56"
+  // The wait is about ln 20 × 10^56, or 2.996e56.
+  expect figures_of(tab, "Relic") == "<0.000001% <0.000001 3.00e56"
   expect tab.texts(css(".exact"))[0]
     == "exactly 1/100000080000028000005600000700000056000002800000080000001"
   expect tab.attribute(css(".marker"), "cx") == "242"

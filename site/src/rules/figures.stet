@@ -51,8 +51,13 @@ pub fn rounded(number: Fraction, places: Size) -> Text {
 
 // A number of chests, where none is a wait with no end.
 pub fn wait(count: Nat?) -> Text {
-  digits = count?.decimal() else return "never"
-  if digits.size <= 12 { grouped(digits) } else { "{digits[..1]}.{digits[1..3]}e{digits.size - 1}" }
+  chests = count else return "never"
+  digits = chests.decimal()
+  if digits.size <= 12 { return grouped(digits) }
+
+  // Only three digits are shown, and they're rounded up so that they're still enough chests.
+  raised = chests.to_integer().add(nat(10).pow(digits.size - 3).to_integer()).sub_int(1).decimal()
+  "{raised[..1]}.{raised[1..3]}e{raised.size - 1}"
 }
 
 pub fn chests(count: Nat?) -> Text {
