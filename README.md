@@ -49,7 +49,8 @@ Stet, whose pages are experimental and have been tried mostly in Chromium.
   their number. A chance is never above 100%, or above the average. `rules/outcomes.stet` defines
   those chests, with no sampling. Which names count as the same item is only tested.
 - **Waits.** The wait is enough chests, and one fewer isn't. It's "never" just when the chance is 0.
-  The percentage that each kind of luck stands for is only tested.
+  The percentage of players that's named with it is exactly the one that it's worked out for. The
+  labels in the list of lucks are only tested.
 - **The report** has exactly one line for each item, and no others. Each has its own item's chance,
   average, wait and number of listings.
 - **A comparison** has exactly one row for each item that's in either report, with that item's line

@@ -29,6 +29,14 @@ test "the waits follow the chosen luck" {
   expect tab.has_text(css(".odds .footnote"), "50% of players")
 }
 
+test "each unlucky player's label goes with its own percentage and wait" {
+  tab = open_tab("/")
+  for (one_in, percent, chests) in [(10, 90, 114), (100, 99, 228), (20, 95, 149)] {
+    tab.type("Wait for", "An unlucky player, 1 in {one_in}")
+    expect tab.texts(css("figcaption")) == ["{percent}% of players have it within {chests} chests."]
+  }
+}
+
 test "waits are sorted as numbers" {
   tab = open_tab("/")
   tab.click("Chests to wait")

@@ -159,8 +159,8 @@ pub fn load(outline: Outline) {
   start_afresh()
 }
 
-// Another tab's change is a step here too. Undo then never jumps over that tab's work, and can bring
-// back whatever it replaced.
+// Another tab's change is a step here too. Undo then never jumps over that tab's work, and can
+// bring back whatever it replaced.
 fn follow_other_tab() {
   if @saved.value == @current { return }
   @history.record(@current)

@@ -15,7 +15,11 @@ pub table Luck | one_in: Int | label: Str {
 }
 
 // The percentage of players who wait no longer than this one.
-pub fn Luck.percent_served(self) -> Int { 100 - 100 / @one_in }
+pub fn Luck.percent_served(self) -> Int {
+  claim (100 - result) * @one_in == 100
+
+  100 - 100 / @one_in
+}
 
 // Whether at most one player in `luck.one_in` has missed in every one of that many chests.
 pub spec fn is_enough(chests: Int, chance: Fraction, luck: Luck) -> Bool {
