@@ -9,6 +9,17 @@ Stet, whose pages are experimental and have been tried mostly in Chromium.
     stet prove
     stet release        # writes the site to site/dist
 
+## Open questions
+
+- **Should the page keep more than one outline?** It keeps one. Opening another asks first, and
+  once the page is left, the one that was replaced is gone unless it was downloaded or linked. The
+  alternative is a list of saved outlines.
+- **Should the last minute of edits outlast a browser that's killed?** They may not. Stet's
+  `:unsent` storage would keep them, but outlines would have to move there, and an earlier version
+  of the page wouldn't find them.
+- **Should a field be saved as it's typed in?** It's saved at Enter or when it's left, so a reload
+  before that loses it. The alternative works out all the odds at each key.
+
 ## Using it
 
 - **Build a chest** from items, empty slots and tables. A table picks one child by weight, gives
@@ -36,9 +47,11 @@ Stet, whose pages are experimental and have been tried mostly in Chromium.
   share of its parent's picks. A moved entry keeps its weight.
 - Weights run from 0 to 100,000 in hundredths. The weight for a target is the one that comes
   closest without falling short.
+- A table that's set to draw starts with three draws, or as many as the limits allow.
 - To keep exact fractions quick, an outline has at most 150 entries, 8 levels and 20 draws to a
   table, and at most 2,000 entries when each is counted once for every draw that could reach it.
-  Near those limits, an edit or a target can take a second or two.
+  Near those limits, an edit can take a second or two, and each key typed in a target about five.
+  The page doesn't respond meanwhile.
 
 ## Its rules
 
@@ -85,9 +98,9 @@ The proofs stop at the values that `rules/` returns. None covers the page's stat
 - That figures are rounded correctly, and never show a possible item as 0%, or an uncertain one as
   100%. A wait of more than 12 digits is rounded up to three, as in 6.94e12.
 - An item's sources, its average in the chests that have it, and each entry's share of its table.
-- Undo, saving, sharing, and all that the page draws. The page tests read back its figures, lists,
-  bars and curve against answers that were worked out by hand. Bars, the curve and the order of rows
-  use floats.
+- Undo, saving, sharing, several tabs, unreadable saves, and all that the page draws. The page tests
+  read back its figures, lists, bars and curve against answers that were worked out by hand. Bars,
+  the curve and the order of rows use floats.
 
 Colors and icons are neither proved nor tested.
 
