@@ -9,17 +9,6 @@ Stet, whose pages are experimental and have been tried mostly in Chromium.
     stet prove
     stet release        # writes the site to site/dist
 
-## Open questions
-
-- **Should the page keep more than one outline?** It keeps one. Opening another asks first, and
-  once the page is left, the one that was replaced is gone unless it was downloaded or linked. The
-  alternative is a list of saved outlines.
-- **Should the last minute of edits outlast a browser that's killed?** They may not. Stet's
-  `:unsent` storage would keep them, but outlines would have to move there, and an earlier version
-  of the page wouldn't find them.
-- **Should a field be saved as it's typed in?** It's saved at Enter or when it's left, so a reload
-  before that loses it. The alternative works out all the odds at each key.
-
 ## Using it
 
 - **Build a chest** from items, empty slots and tables. A table picks one child by weight, gives
@@ -28,16 +17,49 @@ Stet, whose pages are experimental and have been tried mostly in Chromium.
   item's wait is then shown before and after. Pin "before" to compare across several changes.
 - **Choose an item** to see its exact fraction and where it comes from, to find the weight for a
   target chance, or to open sample chests until it drops.
+- **Guarantee an item** by a certain chest, in the field below the outline, to try a pity timer.
 - The outline is saved in the browser, and can be shared as a link or a file. Ctrl+Z undoes the
   last 200 changes, until the page is left. All tabs show the same outline, and a change in one is a
   step that each of them can undo.
 - If the saved outline can't be read, the page says so, and offers its text as a file until you
   discard it.
 
+## Guarantees
+
+Any item can have one guarantee, "by chest N", where N is a whole number from 1 to 1,000. It counts
+the chests in a row without a copy. If the Nth rolls none either, one copy is added on top of what it
+rolled. Any copy restarts the count. These always hold:
+
+- No player, calculated or sampled, opens N chests in a row without a copy.
+- A guarantee changes no rolled chance or average, and no figure of any other item.
+- Waits and long-run figures follow exactly from the rule, and never from samples.
+
+And this is how the page treats one:
+
+- **Figures.** Beside its rolled figures, the item shows its chance and average in the long run, and
+  the share of players whose first copy is an added one. Its wait is never more than N, and the page
+  says if the guarantee doesn't shorten it. The table of odds is sorted by the rolled figures.
+- **The curve** ends at the wait of 99% of players, so a guarantee that's later than that is off it.
+- **A target** is for the rolled chance until you choose the long-run one. Each weight that's
+  offered, for any item, comes with the wait that it gives.
+- **Samples** are one player's chests. The counts carry on until the samples are cleared, which any
+  edit does too. An added copy is marked, and the samples are set beside the long-run figures.
+- **It belongs to the item,** and not to a listing. Renaming the only listing takes it along, unless
+  the new name is another item's, which keeps what it had. It goes with the item's last listing, and
+  the page says so. Emptying its field removes it.
+- **It's saved** with the outline. An outline is damaged if a guarantee is out of range, is for
+  something that isn't one of its items, or is an item's second.
+
+## Limits
+
+- The page keeps one outline. Opening another asks first, and once the page is left, the one that
+  was replaced is gone unless it was downloaded or linked.
+- A browser that's killed may lose the last minute of edits.
+- A field is saved at Enter or when it's left, so a reload before that loses it.
+
 ## What the brief left open
 
-- Each draw is a fresh pick, so a child can repeat. There's no drawing without replacement, and no
-  pity timer.
+- Each draw is a fresh pick, so a child can repeat. There's no drawing without replacement.
 - An unlucky player's wait is the fewest chests within which at least 95% of players have a copy.
   You can choose 50%, 90% or 99% instead.
 - Entries are the same item if their names differ only in case, in the kind or number of spaces
