@@ -10,6 +10,9 @@ pub fn caption_for(change: Edit, chest: Entry) -> Text {
     :set_weight(id, weight) => "Set the weight of {name_of(chest, id)} to {figures.weight(weight)}."
     :set_quantity(id, quantity) => "Set {name_of(chest, id)} to {figures.quantity(quantity)}."
     :set_rule(id, rule) => "Set {name_of(chest, id)} to {rule.label()}."
+    :set_guarantee(id, some(deadline)) =>
+      "Guaranteed {name_of(chest, id)} by chest {deadline.with_commas()}."
+    :set_guarantee(id, none) => "Removed the guarantee on {name_of(chest, id)}."
     :add(parent, entry) => "Added {entry.name.shown} to {name_of(chest, parent)}."
     :duplicate(id) => "Duplicated {name_of(chest, id)}."
     :remove(id) => "Deleted {name_of(chest, id)}."

@@ -12,6 +12,8 @@ pub spec fn is_listing_of(entry: Entry, item: Str) -> Bool {
 }
 
 pub spec fn times_listed(entry: Entry, item: Str) -> Int {
+  claim result >= 0
+
   :branch(_, children) = entry.content else return Int(is_listing_of(entry, item))
   children.sum(child => times_listed(child, item))
 }

@@ -155,6 +155,10 @@ pub fn Entry.address_of(self, id: Int) -> Text {
 }
 
 pub fn Entry.find(self, id: Int) -> Entry? {
+  claim if result is some(found) {
+    every item: Text { times_listed(found, item) <= times_listed(self, item) }
+  }
+
   if @id == id { return self }
   (try @children().first_where(child => child.holds(id))).find(id)
 }

@@ -1,11 +1,13 @@
 // A whole outline, and the edits that can be made to it.
-import json
+import format { Flat }
+import json { Json }
 import ./build { numbered }
 import ./census {
   are_alike, entries_beyond, entries_in, has_distinct_ids, times_anywhere, times_inside,
-  times_reached, times_used, times_used_by_ends,
+  times_listed, times_reached, times_used, times_used_by_ends,
 }
 import ./entry { Draws, Entry, Name, Quantity, Rule, Weight }
+import ./guarantee { Deadline, Guarantee, Guarantees, carried_by_rename, still_listed }
 import ./leverage { with_weight }
 
 // These limits keep the exact fractions small enough to work out after every edit.
@@ -17,6 +19,8 @@ pub table Refusal | reason: Str {
   missing         | "That entry is no longer in the outline."
   is_the_chest    | "The chest itself has to stay at the top."
   not_a_table     | "Only a table can hold other entries."
+  not_an_item     | "Only an item can have a guarantee."
+  bad_guarantee   | "Each guarantee has to be for a different item in the outline."
   inside_itself   | "A table can't go inside itself."
   too_many        | "An outline can have up to 150 entries."
   too_deep        | "Entries can be nested up to 8 levels deep."
@@ -28,15 +32,19 @@ pub type Edit =
   | set_weight(id: Int, weight: Weight)
   | set_quantity(id: Int, quantity: Quantity)
   | set_rule(id: Int, rule: Rule)
+  | set_guarantee(id: Int, deadline: Deadline?)
   | add(parent: Int, entry: Entry)
   | duplicate(id: Int)
   | remove(id: Int)
   | move(id: Int, parent: Int, before: Int?)
 
 // `chest` is the table at the top.
-pub type Outline { pub readonly chest: Entry }
+pub type Outline { pub readonly chest: Entry, pub readonly guarantees: Guarantees }
   claim is_allowed(@chest)
   claim has_distinct_ids(@chest)
+  claim every item, deadline in @guarantees {
+    times_listed(@chest, item) > 0 and 1 <= deadline <= 1_000
+  }
 
 // The limits are written out again, as README.md gives them, so that a slip in a constant shows.
 pub spec fn is_allowed(chest: Entry) -> Bool {
@@ -46,16 +54,33 @@ pub spec fn is_allowed(chest: Entry) -> Bool {
     and times_reached(chest) <= 2_000
 }
 
-// Gives the entries new ids.
-pub fn Outline.new(take chest: Entry) -> Outline fails Refusal { checked(numbered(chest)) }
+// Gives the entries new ids. Each guarantee has to be for a different one of the chest's items.
+pub fn Outline.new(take chest: Entry, guarantees: [Guarantee] = []) -> Outline fails Refusal {
+  outline = checked(numbered(chest), Map.of(guarantees, it => (it.item.key(), it.by_chest)))
+  if outline.guarantees.size != guarantees.size { fail Refusal.bad_guarantee }
+  outline
+}
+
+// An outline with no guarantees is written as just its chest, as it was before there were any.
+data Written { chest: Flat<Entry>, guarantees: List<Guarantee>? = none }
+pub Written is Json
 
 // An outline that's read from storage, a link or a file gets the same checks as any other.
 pub Outline is StandIn {
-  fn stand_in(self) -> Entry { copy @chest }
-
-  fn from_stand_in(take chest: Entry) -> Outline? {
-    Outline(chest) catch _ { return none }
+  fn stand_in(self) -> Written {
+    guarantees = if @guarantees.is_empty() { none } else { @named_guarantees() }
+    Written { chest: Flat(copy @chest), guarantees }
   }
+
+  fn from_stand_in(take written: Written) -> Outline? {
+    Outline(written.chest.value, guarantees: written.guarantees else []) catch _ { return none }
+  }
+}
+
+// In the order of the items' first listings.
+pub fn Outline.named_guarantees(self) -> List<Guarantee> {
+  @chest.item_names()
+    .filter_map(item => Guarantee { item, by_chest: try @guarantees.get(item.key()) })
 }
 
 pub fn Outline.to_json(self) -> Text {
@@ -90,10 +115,47 @@ pub fn Outline.after(self, change: Edit) -> Outline fails Refusal {
     identical(result.chest, with_weight(@chest, id, weight))
   }
 
-  var chest = copy @chest
+  // Setting a guarantee changes nothing that's rolled, and no other item's guarantee.
+  claim if change is :set_guarantee(id, deadline) {
+    succeeds == (@item_at(id) is not none)
+      and if succeeds {
+        identical(result.chest, @chest) and every item: Text {
+          result.guarantees.get(item)
+            == if @item_at(id) == item { deadline } else { @guarantees.get(item) }
+        }
+      }
+  }
+
+  // Through any other edit, an item keeps what it had for as long as it's listed. Only a rename can
+  // give a new item a guarantee.
+  claim if change is not :set_guarantee(_, _) and succeeds {
+    every item: Text {
+      if times_listed(result.chest, item) > 0
+          and (times_listed(@chest, item) > 0 or change is not :rename(_, _)) {
+        result.guarantees.get(item) == @guarantees.get(item)
+      }
+    }
+  }
+
+  var chest = copy @chest, guarantees = copy @guarantees
   match change {
-    :rename(id, _) | :set_weight(id, _) | :set_quantity(id, _) | :set_rule(id, _) =>
+    :rename(id, name) => {
+      if carried_by_rename(chest, id, name) is some(item)
+          and @guarantees.get(item) is some(deadline) {
+        guarantees[name.key()] = deadline
+      }
+
       update(edit chest, id, change)
+    }
+    :set_weight(id, _) | :set_quantity(id, _) | :set_rule(id, _) => update(edit chest, id, change)
+    :set_guarantee(id, chosen) => {
+      item = @item_at(id) else fail Refusal.not_an_item
+      if chosen is some(deadline) {
+        guarantees[item] = deadline
+      } else {
+        _ = guarantees.swap_remove(item)
+      }
+    }
     :add(parent, entry) => insert(edit chest, numbered(entry, first: @next_id()), parent, none)
     :duplicate(id) => {
       (parent, at) = place_of(chest, id)
@@ -104,7 +166,15 @@ pub fn Outline.after(self, change: Edit) -> Outline fails Refusal {
     :move(id, parent, before) => chest = with_move(chest, id, parent, before)
   }
 
-  checked(chest)
+  checked(chest, guarantees)
+}
+
+// The key of the item that this entry lists, if it lists one.
+fn Outline.item_at(self, id: Int) -> Text? {
+  claim if result is some(item) { times_listed(@chest, item) > 0 }
+
+  entry = try @chest.find(id)
+  if entry.is_item() { entry.name.key() } else { none }
 }
 
 // A table that's set to draw starts with three draws, or as many as the limits allow.
@@ -153,16 +223,23 @@ spec fn can_move(chest: Entry, id: Int, parent: Int) -> Bool {
     and times_used(moved, parent) == 0
 }
 
-fn checked(take chest: Entry) -> Outline fails Refusal {
+// An item that the chest doesn't list loses its guarantee.
+fn checked(take chest: Entry, take guarantees: Guarantees) -> Outline fails Refusal {
   proved require has_distinct_ids(chest)
   claim succeeds == is_allowed(old chest)
   claim if succeeds { identical(result.chest, old chest) }
+  claim if succeeds {
+    every item: Text {
+      result.guarantees.get(item)
+        == if times_listed(old chest, item) > 0 { (old guarantees).get(item) } else { none }
+    }
+  }
 
   if not chest.is_table() { fail Refusal.not_a_table }
   if is_deeper_than(chest, max_levels) { fail Refusal.too_deep }
   if chest.all().size > max_entries { fail Refusal.too_many }
   if unrolled_size(chest) > max_unrolled { fail Refusal.too_many_draws }
-  Outline { chest }
+  Outline { guarantees: still_listed(guarantees, chest), chest }
 }
 
 fn is_deeper_than(entry: Entry, levels: Int) -> Bool {
