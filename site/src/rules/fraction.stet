@@ -1,5 +1,6 @@
 // Exact fractions of any size. Nested draws soon outgrow 64 bits.
 import big { Nat }
+import ./proportions { Ratio }
 
 pub type Fraction { pub readonly top: Nat, pub readonly bottom: Nat }
   claim @bottom.value() > 0
@@ -36,6 +37,8 @@ pub fn ratio(top: Int, bottom: Int) -> Fraction {
   Fraction(nat(top), nat(bottom))
 }
 
+pub spec fn Fraction.exact(self) -> Ratio { Ratio { top: @top.value(), bottom: @bottom.value() } }
+
 pub spec fn Fraction.equals(self, top: Int, bottom: Int) -> Bool {
   @top.value() * bottom == top * @bottom.value()
 }
@@ -69,7 +72,7 @@ pub fn Fraction.times(self, other: Fraction) -> Fraction {
   Fraction(@top.mul(other.top), @bottom.mul(other.bottom))
 }
 
-// The nearest float, for placing marks and sorting rows. No figure is worked out from it.
+// The nearest float, for placing marks, sorting rows and starting a search. No figure rests on it.
 pub fn Fraction.to_float(self) -> F64 {
   @top.to_integer().divide_to_float(@bottom.to_integer()) else F64.infinity()
 }

@@ -48,6 +48,12 @@ pub spec fn Ratio.equals(self, other: Ratio) -> Bool {
   @is_at_most(other) and other.is_at_most(self)
 }
 
+// It's -1, 0 or 1, as this is below, at or above `other`.
+pub spec fn Ratio.side_of(self, other: Ratio) -> Int {
+  (own, others) = (@top * other.bottom, other.top * @bottom)
+  Int(own > others) - Int(own < others)
+}
+
 pub spec fn Ratio.is_between(self, a: Ratio, b: Ratio) -> Bool {
   (a.is_at_most(self) and @is_at_most(b)) or (b.is_at_most(self) and @is_at_most(a))
 }

@@ -81,12 +81,8 @@ pub fn solve(outline: Outline, lever: Int, item: Str, target: Fraction) -> Answe
   :found(enough.weight, enough.chance)
 }
 
-spec fn exact(number: Fraction) -> Ratio {
-  Ratio { top: number.top.value(), bottom: number.bottom.value() }
-}
-
 spec fn gives(chest: Entry, lever: Int, item: Str, weight: Weight, chance: Fraction) -> Bool {
-  chance_with(chest, lever, item, weight).equals(exact(chance))
+  chance_with(chest, lever, item, weight).equals(chance.exact())
 }
 
 spec fn is_closest(
@@ -98,19 +94,19 @@ spec fn is_closest(
 ) -> Bool {
   every weight: Weight {
     rival = chance_with(chest, lever, item, weight)
-    if exact(target).is_at_most(rival) { exact(chance).is_at_most(rival) }
+    if target.exact().is_at_most(rival) { chance.exact().is_at_most(rival) }
   }
 }
 
 spec fn is_ceiling(chest: Entry, lever: Int, item: Str, most: Fraction) -> Bool {
   every weight: Weight {
-    chance_with(chest, lever, item, weight).is_at_most(exact(most))
+    chance_with(chest, lever, item, weight).is_at_most(most.exact())
   }
 }
 
 spec fn is_floor(chest: Entry, lever: Int, item: Str, least: Fraction) -> Bool {
   every weight: Weight {
-    exact(least).is_at_most(chance_with(chest, lever, item, weight))
+    least.exact().is_at_most(chance_with(chest, lever, item, weight))
   }
 }
 

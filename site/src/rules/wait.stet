@@ -4,6 +4,8 @@
 // millions. So this keeps it between two bounds, and tightens those until they settle the answer.
 import big { Nat, power }
 import ./fraction { Fraction, nat }
+import ./guarantee { Deadline }
+import ./pity
 import ./proportions { Ratio, order_carries_over, products_keep_order }
 
 // A player is this unlucky if no more than one player in `one_in` waits longer.
@@ -45,6 +47,26 @@ pub fn chests_needed(chance: Fraction, luck: Luck) -> Nat? {
   loop {
     if settle(chance, luck, scale) is some(chests) { return chests }
     scale = scale.mul(scale)
+  }
+}
+
+// Returns -1, 0 or 1, as the chance of that many misses in a row is below, at or above
+// `top / bottom`.
+pub fn compare_drought(chance: Fraction, chests: Deadline, top: Nat, bottom: Nat) -> Int {
+  require not bottom.is_zero()
+  claim result == pity.rescued_share(chance.exact(), chests).side_of(over(top, bottom))
+
+  // Bounds could take millions of digits to tell a tiny chance from none at all.
+  if top.is_zero() { return Int(not chance.is_one()) }
+  var scale = nat(1).shl(128)
+  loop {
+    drought = one_miss(chance, scale).repeated(chests, chance, scale)
+    mark = top.mul(scale)
+    side = drought.low.mul(bottom).compare(mark)
+    if side == drought.high.mul(bottom).compare(mark) { return side }
+
+    // With a scale that's a multiple of `bottom`, an exact tie is never rounded.
+    scale = scale.mul(scale).mul(bottom)
   }
 }
 
@@ -125,6 +147,15 @@ fn Drought.followed_by(self, other: Drought, chance: Fraction, scale: Nat) -> Dr
   proof chances_multiply(self, other, joined, chance)
   proof bounds_multiply(self, other, joined, chance, scale)
   joined
+}
+
+fn Drought.repeated(self, times: Int, chance: Fraction, scale: Nat) -> Drought {
+  proved require times >= 1, @bounds(chance, scale)
+  claim result.bounds(chance, scale) and result.chests.value() == @chests.value() * times
+
+  if times == 1 { return self }
+  even = @followed_by(self, chance, scale).repeated(times / 2, chance, scale)
+  if times % 2 == 0 { even } else { even.followed_by(self, chance, scale) }
 }
 
 fn quotient(number: Nat, divisor: Nat) -> Nat {

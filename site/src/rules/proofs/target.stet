@@ -7,8 +7,8 @@ proof fn stands_in(chest: Entry, lever: Int, item: Str, tried: Trial, other: Rat
 
   require tried.is_true_of(chest, lever, item)
 
-  claim actual.is_at_most(other) == exact(tried.chance).is_at_most(other)
-  claim other.is_at_most(actual) == other.is_at_most(exact(tried.chance))
+  claim actual.is_at_most(other) == tried.chance.exact().is_at_most(other)
+  claim other.is_at_most(actual) == other.is_at_most(tried.chance.exact())
 }
 
 proof fn between_trials(chest: Entry, lever: Int, item: Str, a: Trial, weight: Weight, b: Trial) {
@@ -21,7 +21,7 @@ proof fn between_trials(chest: Entry, lever: Int, item: Str, a: Trial, weight: W
 
   claim if a.weight.units <= weight.units <= b.weight.units
       or b.weight.units <= weight.units <= a.weight.units {
-    exact(a.chance).is_at_most(chance) and chance.is_at_most(exact(b.chance))
+    a.chance.exact().is_at_most(chance) and chance.is_at_most(b.chance.exact())
   }
 
   chance_moves_one_way(chest, lever, item, a.weight, weight, b.weight)
@@ -50,7 +50,7 @@ proof fn ends_bound_the_rest(chest: Entry, lever: Int, item: Str, worst: Trial, 
 
   prove every weight: Weight {
     chance = chance_with(chest, lever, item, weight)
-    exact(worst.chance).is_at_most(chance) and chance.is_at_most(exact(best.chance))
+    worst.chance.exact().is_at_most(chance) and chance.is_at_most(best.chance.exact())
   } by {
     between_trials(chest, lever, item, worst, weight, best)
   }
@@ -71,15 +71,15 @@ proof fn first_enough_is_closest(
   claim is_closest(chest, lever, item, target, enough.chance)
 
   low = chance_with(chest, lever, item, short.weight)
-  stands_in(chest, lever, item, short, exact(target))
+  stands_in(chest, lever, item, short, target.exact())
 
   // Any weight is either past `short`, and falls short too, or past `enough`, and is no closer.
   prove every weight: Weight {
-    not exact(target).is_at_most(chance_with(chest, lever, item, weight))
-      or exact(enough.chance).is_at_most(chance_with(chest, lever, item, weight))
+    not target.exact().is_at_most(chance_with(chest, lever, item, weight))
+      or enough.chance.exact().is_at_most(chance_with(chest, lever, item, weight))
   } by {
     chance_moves_one_way(chest, lever, item, weight, short.weight, enough.weight)
     chance_moves_one_way(chest, lever, item, short.weight, enough.weight, weight)
-    order_carries_over(exact(target), chance_with(chest, lever, item, weight), low)
+    order_carries_over(target.exact(), chance_with(chest, lever, item, weight), low)
   }
 }
