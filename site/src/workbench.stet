@@ -59,7 +59,7 @@ pub var newcomer: Int? = none
 var is_sliding = false
 
 pub live chest: Entry = @current.chest
-pub live lines = report(@chest, @luck)
+pub live lines = report(@current, @luck)
 pub live selected: Entry = @chest.find(@selected_id) else @chest
 
 // The item that gets a closer look. It's the rarest one until someone chooses another.
@@ -74,7 +74,7 @@ fn line_of_entry(id: Int?) -> Line? {
 // The outline that the current one is compared with.
 pub live baseline: Outline? = if @is_pinned { @pinned } else { @previous }
 pub live is_pinned = @pinned is not none
-live baseline_lines = @baseline.map(earlier => report(earlier.chest, @luck))
+live baseline_lines = @baseline.map(earlier => report(earlier, @luck))
 pub live shifts = compare(@baseline_lines else @lines, @lines)
 
 // The table that new entries go into.

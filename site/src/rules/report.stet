@@ -1,30 +1,40 @@
 // The figures for every item in a chest, and how they differ between two chests.
 import big { Nat }
 import ./census { times_listed }
-import ./entry { Entry, Name }
+import ./entry { Name }
 import ./figures
 import ./fraction { Fraction, ratio }
+import ./guarantee { Deadline }
+import ./long_run { LongRun, long_run }
 import ./odds { Odds, odds_of }
 import ./outcomes { hits_in, outcomes_of }
-import ./wait { Luck, chests_needed, is_the_wait }
+import ./outline { Outline }
+import ./wait { Luck, chests_needed_by, is_enough, is_late, is_the_wait_by }
 
-// `wait` is none for an item that never drops, and `listings` is how many entries name it.
-pub data Line { name: Name, odds: Odds, wait: Nat?, listings: Int }
+// `odds` are as rolled, `wait` is none for an item that never drops, and `listings` is how many
+// entries name it.
+pub data Line { name: Name, odds: Odds, wait: Nat?, listings: Int, pity: Pity? = none }
+
+// What an item's guarantee does for it.
+pub data Pity { deadline: Deadline, long_run: LongRun, shortens_wait: Bool }
 
 // Each item that the chest lists has exactly one line, and nothing else has any.
-pub fn report(chest: Entry, luck: Luck) -> List<Line> {
+pub fn report(outline: Outline, luck: Luck) -> List<Line> {
   claim result.all_distinct(line => line.name.key())
-  claim every item: Text { has_item(result, item) == (times_listed(chest, item) > 0) }
-  claim every line in result { line.is_true_of(chest, luck) }
+  claim every item: Text {
+    has_item(result, item) == (times_listed(outline.chest, item) > 0)
+  }
 
-  names = chest.item_names()
+  claim every line in result { line.is_true_of(outline, luck) }
+
+  names = outline.chest.item_names()
   var lines = List<Line>()
   for at, name in names {
     invariant lines.size == at
     invariant every done in 0..at { lines[done].name == names[done] }
-    invariant every line in lines { line.is_true_of(chest, luck) }
+    invariant every line in lines { line.is_true_of(outline, luck) }
 
-    lines.push(line_for(chest, name, luck))
+    lines.push(line_for(outline, name, luck))
   }
 
   lines
@@ -34,24 +44,39 @@ pub spec fn has_item(lines: [Line], item: Str) -> Bool {
   any line in lines { line.name.key() == item }
 }
 
-// Whether each figure is the exact one for the item that this line names.
-pub spec fn Line.is_true_of(self, chest: Entry, luck: Luck) -> Bool {
-  all = outcomes_of(chest, @name.key())
+// Whether each figure is the exact one for the item that this line names. No other item's
+// guarantee comes into it, and the item's own has no part in its odds.
+pub spec fn Line.is_true_of(self, outline: Outline, luck: Luck) -> Bool {
+  all = outcomes_of(outline.chest, @name.key())
+  guarantee = outline.guarantees.get(@name.key())
   @odds.chance.equals(hits_in(all), all.size)
     and @odds.average.equals(all.sum(), all.size)
-    and is_the_wait(@wait, @odds.chance, luck)
-    and @listings == times_listed(chest, @name.key())
+    and is_the_wait_by(@wait, @odds.chance, luck, guarantee)
+    and @listings == times_listed(outline.chest, @name.key())
+    and @pity?.deadline == guarantee
+    and if @pity is some(pity) { pity.is_true_of(@odds, luck) }
 }
 
-fn line_for(chest: Entry, name: Name, luck: Luck) -> Line {
-  claim result.name == name and result.is_true_of(chest, luck)
+spec fn Pity.is_true_of(self, odds: Odds, luck: Luck) -> Bool {
+  @long_run.is_true_of(odds, @deadline)
+    and @shortens_wait == not is_enough(@deadline, odds.chance, luck)
+}
 
-  odds = odds_of(chest, name.key())
+fn line_for(outline: Outline, name: Name, luck: Luck) -> Line {
+  claim result.name == name and result.is_true_of(outline, luck)
+
+  odds = odds_of(outline.chest, name.key())
+  guarantee = outline.guarantees.get(name.key())
   Line {
     name,
     odds,
-    wait: chests_needed(odds.chance, luck),
-    listings: chest.listings(name.key()).size,
+    wait: chests_needed_by(odds.chance, luck, guarantee),
+    listings: outline.chest.listings(name.key()).size,
+    pity: guarantee.map(deadline => Pity {
+      deadline,
+      long_run: long_run(odds, deadline),
+      shortens_wait: is_late(odds.chance, luck, deadline),
+    }),
   }
 }
 
@@ -96,7 +121,11 @@ pub fn compare(before: [Line], now: [Line]) -> List<Shift> {
 // Whether this is one of those lines, or else says that an item which they lack never drops.
 pub spec fn Line.is_from(self, lines: [Line]) -> Bool {
   if has_item(lines, @name.key()) { return lines.has(self) }
-  @odds.chance.equals(0, 1) and @odds.average.equals(0, 1) and @wait is none and @listings == 0
+  @odds.chance.equals(0, 1)
+    and @odds.average.equals(0, 1)
+    and @wait is none
+    and @listings == 0
+    and @pity is none
 }
 
 fn look_up(lines: [Line], name: Name) -> Line {

@@ -1,9 +1,11 @@
 import ./build { branch, item }
+import ./entry { Entry }
 import ./examples { Example }
 import ./figures
+import ./growing { Growth, grown }
 
 test "the hoard's ruby has one line for its two listings" {
-  lines = report(Example.hoard.outline().chest, :one_in_20)
+  lines = report(Example.hoard.outline(), :one_in_20)
   [ruby] = lines.filter(line => line.name.key() == "ruby") else panic("one line")
 
   // It's missed in (19/20)^3 × 13/16 of the chests, and averages 3/20 + 3/16 × 2.
@@ -12,7 +14,7 @@ test "the hoard's ruby has one line for its two listings" {
 }
 
 test "each example has a report" {
-  expect Example.all.map(it => report(it.outline().chest, :typical).size) == [8, 8, 8, 3, 0]
+  expect Example.all.map(it => report(it.outline(), :typical).size) == [8, 8, 8, 3, 0]
 }
 
 test "each example's suggested move changes the wait for some other item" {
@@ -20,13 +22,13 @@ test "each example's suggested move changes the wait for some other item" {
     outline = example.outline()
     (entry, home) = examples.suggested_move(outline) else panic("no suggestion")
     after = outline.after(:move(entry.id, home.id, none))
-    shifts = compare(report(outline.chest, :one_in_20), report(after.chest, :one_in_20))
+    shifts = compare(report(outline, :one_in_20), report(after, :one_in_20))
     expect shifts.any(shift => shift.now.name != entry.name and shift.trend() != :same)
   }
 }
 
 test "a wait that doubles or halves is a change of the same size" {
-  [line, ..] = report(Example.hoard.outline().chest, :typical) else panic("no lines")
+  [line, ..] = report(Example.hoard.outline(), :typical) else panic("no lines")
   doubled = Line { ..line, wait: fraction.nat(2) }
   expect Shift { before: line, now: doubled }.size() == 0.5
   expect Shift { before: doubled, now: line }.size() == 0.5
@@ -34,8 +36,8 @@ test "a wait that doubles or halves is a change of the same size" {
 
 fn shifts_between(before: List<Entry>, now: List<Entry>) -> List<Shift> {
   compare(
-    report(branch("Chest", 1, :pick_one, before), :typical),
-    report(branch("Chest", 1, :pick_one, now), :typical),
+    report(Outline(branch("Chest", 1, :pick_one, before)), :typical),
+    report(Outline(branch("Chest", 1, :pick_one, now)), :typical),
   )
 }
 
@@ -52,4 +54,22 @@ test "items are paired by name, though they're reordered, respelled, added and r
   expect summary(shifts[..1]) == "1 wait got shorter."
   expect summary(shifts[1..3]) == "2 waits got longer."
   expect summary(shifts[..3]) == "2 waits got longer and 1 got shorter."
+}
+
+test "a guarantee changes only its own item's wait, and never makes that longer" (
+  steps: List<Growth>,
+  deadline: Deadline,
+  luck: Luck,
+) {
+  outline = grown(steps)
+  listing = outline.chest.all().last_where(entry => entry.is_item()) else return
+  guarded = outline.after(:set_guarantee(listing.id, deadline))
+  for shift in compare(report(outline, luck), report(guarded, luck)) {
+    if shift.now.name.key() == listing.name.key() {
+      expect shift.now.odds == shift.before.odds and shift.trend() != :longer
+      expect shift.now.pity?.shortens_wait == (shift.trend() == :shorter)
+    } else {
+      expect shift.now == shift.before
+    }
+  }
 }

@@ -50,6 +50,29 @@ pub fn chests_needed(chance: Fraction, luck: Luck) -> Nat? {
   }
 }
 
+// Nobody is still waiting at a guarantee's deadline, and until then it helps no one.
+pub spec fn is_the_wait_by(wait: Nat?, chance: Fraction, luck: Luck, guarantee: Deadline?) -> Bool {
+  deadline = guarantee else return is_the_wait(wait, chance, luck)
+  chests = wait else return false
+  chests.value() <= deadline
+    and (chests.value() == deadline or is_enough(chests.value(), chance, luck))
+    and not is_enough(chests.value() - 1, chance, luck)
+}
+
+pub fn chests_needed_by(chance: Fraction, luck: Luck, guarantee: Deadline?) -> Nat? {
+  claim is_the_wait_by(result, chance, luck, guarantee)
+
+  if guarantee is some(deadline) and is_late(chance, luck, deadline) { return nat(deadline) }
+  chests_needed(chance, luck)
+}
+
+// Whether rolls alone would leave this player still waiting after that many chests.
+pub fn is_late(chance: Fraction, luck: Luck, chests: Deadline) -> Bool {
+  claim result == not is_enough(chests, chance, luck)
+
+  compare_drought(chance, chests, nat(1), nat(luck.one_in)) > 0
+}
+
 // Returns -1, 0 or 1, as the chance of that many misses in a row is below, at or above
 // `top / bottom`.
 pub fn compare_drought(chance: Fraction, chests: Deadline, top: Nat, bottom: Nat) -> Int {

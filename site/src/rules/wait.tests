@@ -40,3 +40,25 @@ test "it matches counting chests one at a time" (hits: Small, misses: Small, luc
 
   expect needed(ratio(hits, hits + misses), luck) == "{chests}"
 }
+
+test "with a guarantee, it matches counting too" (
+  hits: Small,
+  misses: Small,
+  deadline: Small,
+  luck: Luck,
+) {
+  chance = ratio(hits - 1, hits - 1 + misses)
+  var chests = 0, still_waiting = ratio(1, 1)
+  while ratio(1, luck.one_in).is_below(still_waiting) {
+    chests += 1
+    still_waiting =
+      still_waiting.times(ratio(if chests == deadline { 0 } else { misses }, hits - 1 + misses))
+  }
+
+  expect chests_needed_by(chance, luck, deadline) == nat(chests)
+}
+
+test "a guarantee at the very chest that rolls would take doesn't come first" {
+  expect is_late(ratio(1, 50), :one_in_20, 148) and not is_late(ratio(1, 50), :one_in_20, 149)
+  expect not is_late(ratio(9, 10), :one_in_100, 2)
+}
