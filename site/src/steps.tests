@@ -27,3 +27,11 @@ pub fn enter(tab: BrowserTab, field: Str, text: Str) {
 
 // What the page says that the last step did.
 pub fn caption(tab: BrowserTab) -> Text { tab.texts(css(".change-note b")).join("") }
+
+pub fn guarantee(tab: BrowserTab, name: Str, deadline: Str) {
+  tab.click("Look at {name}")
+  enter(tab, "Guarantee by chest", deadline)
+}
+
+// The guarantees and their long-run chances, as the table of odds shows them.
+pub fn guarantees(tab: BrowserTab) -> List<Text> { tab.texts(css(".odds .guarantee, .odds .long-run")) }

@@ -2,7 +2,7 @@
 import storage
 import extra/undo { History }
 import widgets/toasts
-import ./rules/captions { caption_for }
+import ./rules/captions { caption_for, loss_between }
 import ./rules/entry { Entry, Weight }
 import ./rules/examples { Example }
 import ./rules/outline { Edit, Outline }
@@ -76,6 +76,9 @@ pub live baseline: Outline? = if @is_pinned { @pinned } else { @previous }
 pub live is_pinned = @pinned is not none
 live baseline_lines = @baseline.map(earlier => report(earlier, @luck))
 pub live shifts = compare(@baseline_lines else @lines, @lines)
+
+// What the last step did to guarantees without being asked to.
+pub live loss: Text? = if @previous is some(earlier) { loss_between(earlier, @current) } else { none }
 
 // The table that new entries go into.
 pub live open_table: Entry = if @selected.is_table() {

@@ -1,7 +1,7 @@
 // Says in a sentence what an edit does.
-import ./entry { Entry }
+import ./entry { Entry, Name }
 import ./figures
-import ./outline { Edit }
+import ./outline { Edit, Outline }
 
 // `chest` is as it was before the edit.
 pub fn caption_for(change: Edit, chest: Entry) -> Text {
@@ -21,6 +21,26 @@ pub fn caption_for(change: Edit, chest: Entry) -> Text {
       "Moved {name_of(chest, id)} {where_to} {name_of(chest, parent)}."
     }
   }
+}
+
+// Says which guarantees went with their items' last listings, if any did.
+pub fn loss_between(before: Outline, now: Outline) -> Text? {
+  lost = before.named_guarantees()
+    .filter(it => not now.guarantees.has(it.item.key()) and is_gone(it.item, before, now))
+    .map(it => it.item.shown)
+  match lost {
+    [] => none
+    [name] => "The guarantee on {name} has gone with its last listing."
+    else => "The guarantees on {lost.join(", ")} have gone with their last listings."
+  }
+}
+
+// Whether the item is no longer listed, and didn't take its guarantee to a new name.
+fn is_gone(item: Name, before: Outline, now: Outline) -> Bool {
+  if not now.chest.listings(item.key()).is_empty() { return false }
+  listing = before.chest.listings(item.key()).first() else panic("a guaranteed item is listed")
+  new_name = now.chest.find(listing.id)?.name.key() else return true
+  before.guarantees.has(new_name) or not now.guarantees.has(new_name)
 }
 
 fn name_of(chest: Entry, id: Int) -> Text { chest.find(id)?.name.shown else "an entry" }

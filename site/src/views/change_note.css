@@ -11,4 +11,5 @@
 }
 
 p { flex: 1 1 14rem; margin: 0; overflow-wrap: anywhere }
+.loss { display: block; color: var(--destructive) }
 [aria-pressed="true"] { color: var(--primary-foreground); background: var(--primary) }

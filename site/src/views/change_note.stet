@@ -17,6 +17,7 @@ pub view ChangeNote() {
           if workbench.is_pinned { "Since the pinned outline:" } else { {workbench.caption} }
         </b>
         " {summary(workbench.shifts)}"
+        if workbench.loss is some(loss) { " "<strong class="loss">{loss}</strong> }
       }
     </p>
     if workbench.baseline is not none {

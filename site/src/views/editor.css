@@ -18,3 +18,5 @@
 .line label input { width: 6rem }
 .line [type="range"], .line .place, .place select { flex: 1; min-width: 0 }
 .line .place { gap: 1.1rem }
+.line .guarantee { width: auto }
+.line .guarantee input { width: 4.5rem }

@@ -3,6 +3,7 @@ import icons { Icon }
 import widgets/combobox { Combobox }
 import widgets/toasts
 import ../rules/entry { Draws, Entry, Name, Quantity, Rule, Weight, max_name_length }
+import ../rules/guarantee { max_deadline, read_deadline }
 import ../workbench
 
 // The slider's stops are spaced by ratio, since that's what a weight means.
@@ -29,6 +30,7 @@ pub view Editor(entry: Entry) {
       } else {
         <p class="whole muted">"{parent.name.shown} gives everything, so this needs no weight."</p>
       }
+      if entry.is_item() { <GuaranteeFields entry={entry}/> }
       <PlaceFields entry={entry} parent={parent.id}/>
     } else {
       <p class="whole muted">
@@ -145,6 +147,38 @@ view WeightFields(id: Int, weight: Weight) {
       on.change={workbench.end_slide()}
       on.blur={workbench.end_slide()}
     />
+  </div>
+}
+
+view GuaranteeFields(entry: Entry) {
+  live deadline = workbench.current.guarantees.get(entry.name.key())
+  live shown: Text = @deadline?.with_commas() else ""
+
+  fn remove() { workbench.apply(:set_guarantee(entry.id, none)) }
+
+  fn set(typed: Str) {
+    if typed.is_blank() {
+      remove()
+    } else if read_deadline(typed) is some(chosen) {
+      workbench.apply(:set_guarantee(entry.id, chosen))
+    } else {
+      toasts.show(
+        "A guarantee needs a whole number of chests, from 1 to {max_deadline.with_commas()}.",
+        kind: :warning,
+      )
+    }
+  }
+
+  <div class="whole line">
+    <label class="guarantee">
+      "Guarantee by chest"
+      <input inputmode="numeric" placeholder="none" value={@shown} on.change={set(value)}/>
+    </label>
+    if @deadline is none {
+      <small class="muted">"A pity timer for this item."</small>
+    } else {
+      <button class="ghost small" aria-label="Remove the guarantee" on.click={remove()}>"Remove"</button>
+    }
   </div>
 }
 

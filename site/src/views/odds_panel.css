@@ -8,6 +8,7 @@
 .item, .measured { display: inline-flex; align-items: center; gap: 0.5rem; vertical-align: middle }
 .item { max-width: none; white-space: nowrap }
 .name { max-width: 11rem; overflow: hidden; text-overflow: ellipsis }
+.note { display: block; font-size: 0.78rem; line-height: 1.3; white-space: normal }
 .bar { width: 3rem; height: 0.45rem; overflow: hidden; border-radius: 1rem; background: var(--secondary) }
 .bar span { display: block; height: 100%; background: var(--gold); transition: width 0.25s }
 

@@ -4,7 +4,7 @@ import extra/data_table { column }
 import ../rules/figures
 import ../rules/fraction { Fraction }
 import ./change_note { ChangeNote }
-import ../rules/report { Line, Shift }
+import ../rules/report { Line, Pity, Shift }
 import ../rules/wait { Luck }
 import ../workbench
 import ./item_icon { ItemIcon }
@@ -59,6 +59,9 @@ pub view OddsPanel() {
     }
     <p class="footnote">
       "{workbench.luck.percent_served()}% of players have their first copy within the wait shown."
+      if not workbench.current.guarantees.is_empty() {
+        " Averages are as rolled. A long-run chance also counts the chests where a guarantee adds a copy."
+      }
     </p>
   </section>
 }
@@ -74,8 +77,14 @@ view LuckChoice() {
 
 view Cell(shift: Shift, field: Str) {
   match field {
-    "item" => <ItemCell line={shift.now}/>
-    "chance" => <ChanceCell before={shift.before.odds.chance} now={shift.now.odds.chance}/>
+    "item" => {
+      <ItemCell line={shift.now}/>
+      <GuaranteeNote before={shift.before.pity} now={shift.now.pity}/>
+    }
+    "chance" => {
+      <ChanceCell before={shift.before.odds.chance} now={shift.now.odds.chance} is_guaranteed={shift.now.pity is not none}/>
+      if shift.now.pity is some(pity) { <LongRunNote before={shift.before} now={pity}/> }
+    }
     "average" => <span class="average">{figures.decimal(shift.now.odds.average)}</span>
     "wait" => <WaitCell shift={shift}/>
     else => if workbench.baseline is none {
@@ -101,8 +110,36 @@ view ItemCell(line: Line) {
   </button>
 }
 
-view ChanceCell(before: Fraction, now: Fraction) {
+view GuaranteeNote(before: Pity?, now: Pity?) {
+  live was = before?.deadline
+
+  if now is some(pity) {
+    <small class="note guarantee">
+      "guaranteed by chest "
+      if @was is some(earlier) and earlier != pity.deadline {
+        <span class="muted">"{earlier.with_commas()} → "</span>
+      }
+      <b>{pity.deadline.with_commas()}</b>
+    </small>
+  } else if @was is some(earlier) {
+    <small class="note guarantee muted">"was guaranteed by chest {earlier.with_commas()}"</small>
+  }
+}
+
+// With no guarantee, an item's long-run chance is its rolled one.
+view LongRunNote(before: Line, now: Pity) {
+  live was = before.pity?.long_run.chance else before.odds.chance
+
+  <small class="note long-run">
+    "long run "
+    if @was != now.long_run.chance { <span class="muted">"{figures.percent(@was)} → "</span> }
+    <b>{figures.percent(now.long_run.chance)}</b>
+  </small>
+}
+
+view ChanceCell(before: Fraction, now: Fraction, is_guaranteed: Bool) {
   <span class="measured">
+    if is_guaranteed { <small>"rolled "</small> }
     if before != now {
       <small class="muted"><span class="old-chance">{figures.percent(before)}</span>" →"</small>
     }
@@ -120,6 +157,9 @@ view WaitCell(shift: Shift) {
     }
     <b class="wait">{figures.wait(shift.now.wait)}</b>
   </span>
+  if shift.now.pity?.shortens_wait == false {
+    <small class="note unhelped muted">"guarantee doesn't shorten it"</small>
+  }
 }
 
 view ChangeCell(shift: Shift) {
