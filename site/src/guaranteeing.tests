@@ -113,3 +113,16 @@ test "a guarantee is lost, and said to be, if its item joins one that has its ow
   enter(tab, "Name", "ruby")
   expect tab.value(field) == "4" and tab.has_text(css(".loss"), "The guarantee on Dragon egg")
 }
+
+test "the page fits a phone with guarantees too" {
+  tab = open_tab("/")
+  tab.resize(390, 800)
+  guarantee(tab, "Ruby", "1000")
+  guarantee(tab, "Dragon egg", "60")
+  tab.type("Inside", "Main prize › Rare finds")
+  for button in ["Why this chance", "Set a target", "Open chests", "Open a chest"] {
+    tab.click(button)
+    expect not tab.overflows_horizontally(css("html"))
+    expect not tab.overflows_horizontally(css(".odds .figures"))
+  }
+}

@@ -105,9 +105,9 @@ view ItemCell(line: Line) {
   >
     <ItemIcon name={line.name}/>
     <span class="name">{line.name.shown}</span>
-    if line.listings > 1 { <small class="muted">"in {line.listings} places"</small> }
-    if line.listings == 0 { <small class="muted">"removed"</small> }
   </button>
+  if line.listings > 1 { " "<small class="places muted">"in {line.listings} places"</small> }
+  if line.listings == 0 { " "<small class="places muted">"removed"</small> }
 }
 
 view GuaranteeNote(before: Pity?, now: Pity?) {
@@ -128,12 +128,13 @@ view GuaranteeNote(before: Pity?, now: Pity?) {
 
 // With no guarantee, an item's long-run chance is its rolled one.
 view LongRunNote(before: Line, now: Pity) {
-  live was = before.pity?.long_run.chance else before.odds.chance
+  live was = figures.percent(before.pity?.long_run.chance else before.odds.chance)
+  live chance = figures.percent(now.long_run.chance)
 
   <small class="note long-run">
     "long run "
-    if @was != now.long_run.chance { <span class="muted">"{figures.percent(@was)} → "</span> }
-    <b>{figures.percent(now.long_run.chance)}</b>
+    if @was != @chance { <span class="muted">"{@was} → "</span> }
+    <b>{@chance}</b>
   </small>
 }
 
