@@ -1,6 +1,6 @@
-import test_tabs { css, open_tab }
-import ./rules/build { branch, item }
-import ./steps { choose, open_with }
+import test_tabs { BrowserTab, css, open_tab }
+import ./rules/build { branch, item, nothing }
+import ./steps { choose, figures_of, guarantee, open_with }
 
 with test_tabs
 
@@ -92,4 +92,71 @@ test "a route shows an only child's draws, and no share where every weight is 0"
   ]))
   expect tab.texts(css(".route")) == ["Pouch › Ruby (1 in each of 2 draws)", "Dud › Ruby (0)"]
   expect tab.texts(css(".sources b")) == ["100%", "0%"]
+}
+
+test "a guaranteed item has its rolled figures, and then its long-run ones" {
+  tab = open_tab("/")
+  guarantee(tab, "Dragon egg", "60")
+  expect tab.texts(css("dt")) == [
+    "Rolled chance",
+    "Rolled average",
+    "Long-run chance",
+    "Long-run average",
+    "Players whose first copy comes from the guarantee",
+  ]
+  expect tab.texts(css(".rounded")) == ["2%", "0.02", "2.85%", "0.0285", "29.76%"]
+  guarantee(tab, "Ruby", "4")
+  expect tab.texts(css(".rounded")) == ["30.34%", "0.525", "39.68%", "0.618", "23.55%"]
+  expect tab.texts(css(".when-found")) == ["A chest that rolls any holds 1.73 on average."]
+}
+
+test "a guarantee adds one copy, however many a roll gives" {
+  tab = open_with(branch("Chest", 1, :pick_one, [item("Gem", up_to: 3), nothing()]))
+  guarantee(tab, "Gem", "3")
+  expect tab.texts(css(".rounded")) == ["50%", "1", "57.14%", "1.07", "12.5%"]
+  expect tab.texts(css(".old-wait, .wait")) == ["5", "3"]
+  guarantee(tab, "Gem", "1")
+  expect tab.texts(css(".rounded")) == ["50%", "1", "100%", "1.5", "50%"]
+  expect figures_of(tab, "Gem") == "50% 1 1"
+}
+
+test "the wait is set beside the one that there would be with no guarantee" {
+  tab = open_tab("/")
+  guarantee(tab, "Dragon egg", "200")
+  expect tab.texts(css(".saving")) == ["The guarantee by chest 200 doesn't shorten this wait."]
+  tab.type("Wait for", "An unlucky player, 1 in 100")
+  expect tab.texts(css("figcaption b")) == ["200 chests"]
+  expect tab.texts(css(".saving"))
+    == ["Without the guarantee by chest 200, this wait would be 228 chests."]
+}
+
+fn curve(tab: BrowserTab, which: Str) -> List<Text> {
+  (tab.attribute(css("polyline.{which}"), "points") else "").words().map(point => "{point}")
+}
+
+test "the curve jumps to 100% at a guarantee, and so does the earlier one" {
+  tab = open_tab("/")
+  guarantee(tab, "Dragon egg", "60")
+
+  // 59 chests at 2% serve 69.6% of players, and 60 would serve 70.2%.
+  expect curve(tab, "now")[59..] == ["344.8,55.5", "350.0,10.0"]
+  expect curve(tab, "before")[59..] == ["344.8,55.5", "350.0,54.6"]
+  expect tab.texts(css("figure text")) == ["0%", "50%", "100%", "60", "0", "60 chests"]
+  expect tab.attribute(css(".marker"), "cx") == "350"
+    and tab.attribute(css(".marker"), "cy") == "10"
+
+  // The axis now has 228 chests, and its points would miss the 60th.
+  tab.click("Remove the guarantee")
+  expect curve(tab, "before")[26..29] == ["120.2,55.5", "121.6,10.0", "124.3,10.0"]
+  expect curve(tab, "now").size == 101
+}
+
+test "an item that's never rolled waits for its guarantee, and isn't said never to drop" {
+  tab = open_with(branch("Chest", 1, :pick_one, [item("Rock"), item("Gem", weight: 0)]))
+  expect tab.has_text(css("body"), "never drops")
+  guarantee(tab, "Gem", "10")
+  expect figures_of(tab, "Gem") == "0% 0 10" and not tab.has_text(css("body"), "never drops")
+  expect tab.texts(css(".rounded")) == ["0%", "0", "10%", "0.1", "100%"]
+  expect tab.has_text(css(".saving"), "Gem is never rolled")
+  expect curve(tab, "now")[9..] == ["319.0,160.0", "350.0,10.0"]
 }

@@ -1,41 +1,47 @@
 // One item's exact odds, and where they come from.
 import ../rules/figures
 import ../rules/fraction { Fraction }
-import ../rules/report { Line }
+import ../rules/report { Line, Pity }
 import ../rules/sources { Source, Step, added_chances, sources_of }
+import ../rules/wait { chests_needed }
 import ../workbench
 import ./wait_curve { WaitCurve }
 
 pub view Explanation(line: Line) {
-  live before = workbench.shifts.first_where(shift => shift.now == line)?.before.odds.chance
+  live before = workbench.shifts.first_where(shift => shift.now == line)?.before
+  live is_guaranteed = line.pity is not none
 
   <div class="halves">
     <div class="stack">
       <dl>
         <Exact
-          label="Chance of 1 or more"
+          label={if @is_guaranteed { "Rolled chance" } else { "Chance of 1 or more" }}
           number={line.odds.chance}
           rounded={figures.percent(line.odds.chance)}
         />
         <Exact
-          label="Average count"
+          label={if @is_guaranteed { "Rolled average" } else { "Average count" }}
           number={line.odds.average}
           rounded={figures.decimal(line.odds.average)}
         />
+        if line.pity is some(pity) { <LongRunFigures pity={pity}/> }
       </dl>
       <Sources line={line}/>
       if line.odds.average_when_found() is some(count) {
         <p class="when-found muted">
-          "A chest that has any holds {figures.decimal(count)} on average."
+          "A chest that {if @is_guaranteed { "rolls" } else { "has" }} any holds {figures.decimal(count)} on average."
         </p>
       }
     </div>
-    if line.odds.chance.is_zero() {
+    if line.wait is none {
       <p class="alert warning">
         "{line.name.shown} never drops, because every way to it has a weight of 0."
       </p>
     } else {
-      <WaitCurve line={line} before={@before else line.odds.chance} luck={workbench.luck}/>
+      <div class="stack">
+        <WaitCurve line={line} before={@before else line} luck={workbench.luck}/>
+        if line.pity is some(pity) { <Saving line={line} pity={pity}/> }
+      </div>
     }
   </div>
 }
@@ -46,6 +52,39 @@ view Exact(label: Str, number: Fraction, rounded: Str) {
     <dd class="rounded">{rounded}</dd>
     <dd class="exact">"exactly {number}"</dd>
   </div>
+}
+
+view LongRunFigures(pity: Pity) {
+  <div>
+    <dt>"Long-run chance"</dt>
+    <dd class="rounded">{figures.percent(pity.long_run.chance)}</dd>
+    <dd class="hint">"of all chests hold it"</dd>
+  </div>
+  <div>
+    <dt>"Long-run average"</dt>
+    <dd class="rounded">{figures.decimal(pity.long_run.average)}</dd>
+    <dd class="hint">"with the added copies"</dd>
+  </div>
+  <div class="whole">
+    <dt>"Players whose first copy comes from the guarantee"</dt>
+    <dd class="rounded">{figures.percent(pity.long_run.rescued)}</dd>
+  </div>
+}
+
+// What the guarantee does to the wait.
+view Saving(line: Line, pity: Pity) {
+  live unaided = chests_needed(line.odds.chance, workbench.luck)
+  live deadline = pity.deadline.with_commas()
+
+  <p class="saving">
+    if @unaided is none {
+      "{line.name.shown} is never rolled, so every copy comes from the guarantee by chest {@deadline}."
+    } else if pity.shortens_wait {
+      "Without the guarantee by chest {@deadline}, this wait would be {figures.chests(@unaided)}."
+    } else {
+      "The guarantee by chest {@deadline} doesn't shorten this wait."
+    }
+  </p>
 }
 
 view Sources(line: Line) {

@@ -1,9 +1,9 @@
 // A chart of how many players have an item as the chests go by. The lines are drawn with floats,
 // and the wait that's marked is the exact one.
 import ../rules/figures
-import ../rules/fraction { Fraction }
+import ../rules/guarantee { Deadline }
 import ../rules/report { Line }
-import ../rules/wait { Luck, chests_needed }
+import ../rules/wait { Luck, chests_needed_by }
 
 const left = 40.0
 const right = 350.0
@@ -11,16 +11,18 @@ const top = 10.0
 const bottom = 160.0
 const most_points = 100
 
-pub view WaitCurve(line: Line, before: Fraction, luck: Luck) {
-  live last_chest = chests_needed(line.odds.chance, :one_in_100)
+pub view WaitCurve(line: Line, before: Line, luck: Luck) {
+  live deadline = line.pity?.deadline
+  live has_changed = before.odds.chance != line.odds.chance or before.pity?.deadline != @deadline
+  live last_chest = chests_needed_by(line.odds.chance, :one_in_100, @deadline)
   live span = figures.wait_as_float(@last_chest)
   live mark_x = x_of(figures.wait_as_float(line.wait), @span)
-  live mark_y = y_of(share_served(line.odds.chance.to_float(), figures.wait_as_float(line.wait)))
+  live mark_y = y_of(share_served(line.odds.chance.to_float(), @deadline, figures.wait_as_float(line.wait)))
 
   <figure>
     <figcaption>
       "{luck.percent_served()}% of players have it within "<b>{figures.chests(line.wait)}</b>"."
-      if before != line.odds.chance { <span class="muted">" Dashed: before."</span> }
+      if @has_changed { <span class="muted">" Dashed: before."</span> }
     </figcaption>
     <svg viewBox="0 0 360 182" role="img" aria-label="Players who have it, by chests opened">
       for percent in [0, 50, 100] {
@@ -28,9 +30,9 @@ pub view WaitCurve(line: Line, before: Fraction, luck: Luck) {
         <line class="grid" x1={left} x2={right} y1={y} y2={y}/>
         <text x={left - 6.0} y={y + 4.0} text-anchor="end">"{percent}%"</text>
       }
-      <polygon class="area" points="{points(line.odds.chance, @span)} {right},{bottom}"/>
-      if before != line.odds.chance { <polyline class="before" points={points(before, @span)}/> }
-      <polyline class="now" points={points(line.odds.chance, @span)}/>
+      <polygon class="area" points="{points(line, @span)} {right},{bottom}"/>
+      if @has_changed { <polyline class="before" points={points(before, @span)}/> }
+      <polyline class="now" points={points(line, @span)}/>
       <line class="drop" x1={@mark_x} x2={@mark_x} y1={@mark_y} y2={bottom}/>
       <circle class="marker" cx={@mark_x.round()} cy={@mark_y.round()} r="4.5"/>
       <text class="marked" x={@mark_x - 6.0} y={bottom - 7.0} text-anchor="end">
@@ -44,20 +46,29 @@ pub view WaitCurve(line: Line, before: Fraction, luck: Luck) {
   </figure>
 }
 
-// Each point is at a whole number of chests.
-fn points(chance: Fraction, span: F64) -> Text {
+// Each point is at a whole number of chests, and there's one on each side of a guarantee's jump.
+fn points(line: Line, span: F64) -> Text {
   count = span.to_int_clamped(1, most_points)
-  per_chest = chance.to_float()
-  List
-    .filled_by(count + 1, step => {
-      chests = (span * F64(step) / F64(count)).round()
-      "{x_of(chests, span).to_fixed(1)},{y_of(share_served(per_chest, chests)).to_fixed(1)}"
+  (per_chest, guarantee) = (line.odds.chance.to_float(), line.pity?.deadline)
+  var stops = List.filled_by(count + 1, step => (span * F64(step) / F64(count)).round())
+  if guarantee is some(deadline) {
+    for chests in [F64(deadline - 1), F64(deadline)] {
+      at = stops.find_where(stop => stop >= chests) else break
+      if stops[at] != chests { stops.insert(at, chests) }
+    }
+  }
+
+  stops
+    .map(chests => {
+      share = share_served(per_chest, guarantee, chests)
+      "{x_of(chests, span).to_fixed(1)},{y_of(share).to_fixed(1)}"
     })
     .join(" ")
 }
 
-// This is 1 - (1 - chance)^chests, in a form that doesn't lose a tiny chance.
-fn share_served(chance: F64, chests: F64) -> F64 {
+// Until a guarantee, this is 1 - (1 - chance)^chests, in a form that doesn't lose a tiny chance.
+fn share_served(chance: F64, guarantee: Deadline?, chests: F64) -> F64 {
+  if guarantee is some(deadline) and chests >= F64(deadline) { return 1.0 }
   if chests == 0.0 { 0.0 } else { -(chests * (-chance).log1p()).expm1() }
 }
 
