@@ -1,6 +1,6 @@
 import test_tabs { css, open_tab }
 import ./rules/build { branch, item, nothing }
-import ./steps { figures_of, open_with }
+import ./steps { figures_of, guarantee, guarantees, open_with }
 
 with test_tabs
 
@@ -79,4 +79,51 @@ test "an only child whose weight is 0 is offered a weight that reaches the targe
     == ["Weight 0 → 0.01 gives exactly 50%.", "Every weight gives the same chance."]
   tab.click("Use 0.01 for Ruby")
   expect figures_of(tab, "Ruby") == "50% 0.5 5"
+}
+
+test "an offered weight shows the wait that it gives, and not the target's" {
+  tab = open_with(branch("Chest", 1, :pick_one, [item("Gem"), item("Rock")]))
+  tab.click("Set a target")
+  tab.type("Target chance", "0.1")
+  expect tab.texts(css(".answer")) == ["Weight 1 → 0.01 gives just over 0.99%."]
+  expect tab.texts(css(".real-wait")) == ["Wait at that weight: 302 chests"]
+  expect not tab.is_visible("Long-run chance")
+  tab.type("Wait for", "A typical player")
+  expect tab.texts(css(".real-wait")) == ["Wait at that weight: 70 chests"]
+}
+
+test "a guaranteed item's target can be its long-run chance" {
+  tab = open_tab("/")
+  guarantee(tab, "Dragon egg", "60")
+  for button in ["Set a target", "Long-run chance"] { tab.click(button) }
+  tab.type("Target chance", "1")
+  expect tab.texts(css(".aim"))
+    == ["Dragon egg is at 2.85% in the long run now. The guarantee alone gives just under 1.67%."]
+  expect tab.texts(css(".answer"))
+    == List.filled(2, "Out of reach: this weight alone stops at just under 1.67% in the long run.")
+  tab.type("Target chance", "2")
+  expect tab.texts(css(".answer")) == [
+    "Weight 2 → 0.44 gives just over 2% in the long run.",
+    "Weight 5 → 1.54 gives just over 2% in the long run.",
+  ]
+  expect tab.texts(css(".real-wait")) == List.filled(2, "Wait at that weight: 60 chests")
+  tab.click("Use 0.44 for Dragon egg")
+  expect guarantees(tab)[1] == "long run 2.85% → 2%" and tab.is_visible("In use")
+
+  // The choice means nothing to an item with no guarantee.
+  tab.type("Item to look at", "Spell scroll")
+  expect tab.has_text(css(".aim"), "is at 6.25% now.")
+    and not tab.has_text(css(".tool"), "long run")
+}
+
+test "or its rolled chance, whose waits still allow for the guarantee" {
+  tab = open_tab("/")
+  guarantee(tab, "Dragon egg", "60")
+  for button in ["Set a target", "Long-run chance", "Rolled chance"] { tab.click(button) }
+  tab.type("Target chance", "2")
+  expect tab.count(css(".badge", text: "In use")) == 2
+  expect tab.has_text(css(".aim"), "At 2%, the wait would be 60 chests.")
+  expect tab.texts(css(".real-wait")) == List.filled(2, "Wait at that weight: 60 chests")
+  tab.type("Target chance", "20")
+  expect tab.texts(css(".real-wait")) == ["Wait at that weight: 14 chests"]
 }

@@ -2,9 +2,12 @@
 import ./census { times_used }
 import ./entry { Entry, Hundredths, Weight, max_weight }
 import ./fraction { Fraction }
+import ./guarantee { Deadline }
 import ./leverage { chance_moves_one_way, chance_with, with_weight }
+import ./long_run { compare_long_run }
 import ./odds { odds_of }
 import ./outline { Outline }
+import ./pity
 import ./proportions { Ratio, order_carries_over }
 
 part proofs/target
@@ -14,6 +17,10 @@ const heaviest = max_weight * 100
 // A weight, counted in hundredths.
 type Units = Int where 0 <= it <= heaviest
 
+// With a guarantee, `chance` is a long-run chance. With none, it's a rolled one.
+pub data Target { chance: Fraction, guarantee: Deadline? = none }
+
+// Its chances are rolled ones, whichever kind the target is.
 pub type Answer =
   | found(weight: Weight, chance: Fraction)
   | too_high(most: Fraction)
@@ -29,29 +36,32 @@ pub fn levers_for(chest: Entry, listing: Int) -> List<Entry> {
 
 // A chance only ever moves one way as a weight grows, so the two extremes bound it. That way can
 // be down, if the entry's siblings give the item more often than it does.
-pub fn solve(outline: Outline, lever: Int, item: Str, target: Fraction) -> Answer {
+pub fn solve(outline: Outline, lever: Int, item: Str, target: Target) -> Answer {
   // The weight gives that chance, and no weight that reaches the target comes closer to it.
   claim if result is :found(weight, chance) {
     gives(outline.chest, lever, item, weight, chance)
-      and target.is_at_most(chance)
+      and target.is_reached_by(chance.exact())
       and is_closest(outline.chest, lever, item, target, chance)
   }
 
   // A target is out of reach only if it's beyond the furthest that any weight goes.
   claim if result is :too_high(most) {
-    not target.is_at_most(most) and is_ceiling(outline.chest, lever, item, most)
+    not target.is_reached_by(most.exact()) and is_ceiling(outline.chest, lever, item, most)
   }
 
   claim if result is :too_low(least) {
-    not least.is_at_most(target) and is_floor(outline.chest, lever, item, least)
+    not target.counted(least.exact()).is_at_most(target.chance.exact())
+      and is_floor(outline.chest, lever, item, least)
   }
 
   claim if result is :too_high(limit) | :too_low(limit) {
     any weight: Weight { gives(outline.chest, lever, item, weight, limit) }
   }
 
-  claim if result is :no_effect { is_flat(outline.chest, lever, item) }
+  claim if result is :no_effect { target.guarantee == 1 or is_flat(outline.chest, lever, item) }
 
+  // In the long run, every chest then holds the item.
+  if target.guarantee == 1 { return :no_effect }
   chest = outline.chest
   zero = trial(chest, lever, item, 0)
   heavy = trial(chest, lever, item, heaviest)
@@ -63,38 +73,52 @@ pub fn solve(outline: Outline, lever: Int, item: Str, target: Fraction) -> Answe
 
   (worst, best) = if rises { (zero, heavy) } else { (heavy, zero) }
   proof ends_bound_the_rest(chest, lever, item, worst, best)
-  if best.chance.is_below(target) { return :too_high(best.chance) }
-  if target.is_below(worst.chance) { return :too_low(worst.chance) }
-  if not worst.chance.is_below(target) { return :found(worst.weight, worst.chance) }
+  if target.compare(best.chance) < 0 { return :too_high(best.chance) }
+  if target.compare(worst.chance) > 0 { return :too_low(worst.chance) }
+  if target.compare(worst.chance) == 0 { return :found(worst.weight, worst.chance) }
 
   var short = worst, enough = best
   while (enough.weight.units - short.weight.units).abs() > 1 {
     // The target stays between the two trials.
-    invariant short.is_true_of(chest, lever, item) and not target.is_at_most(short.chance)
-    invariant enough.is_true_of(chest, lever, item) and target.is_at_most(enough.chance)
+    invariant short.is_true_of(chest, lever, item)
+      and not target.is_reached_by(short.chance.exact())
+    invariant enough.is_true_of(chest, lever, item) and target.is_reached_by(enough.chance.exact())
 
     middle = trial(chest, lever, item, (short.weight.units + enough.weight.units) / 2)
-    if middle.chance.is_below(target) { short = middle } else { enough = middle }
+    if target.compare(middle.chance) < 0 { short = middle } else { enough = middle }
   }
 
   proof first_enough_is_closest(chest, lever, item, target, short, enough)
   :found(enough.weight, enough.chance)
 }
 
+// Returns -1, 0 or 1, as an item with that rolled chance is below, at or above the target.
+fn Target.compare(self, rolled: Fraction) -> Int {
+  claim result == @counted(rolled.exact()).side_of(@chance.exact())
+
+  if @guarantee is some(deadline) { return compare_long_run(rolled, deadline, @chance) }
+  Int(@chance.is_below(rolled)) - Int(rolled.is_below(@chance))
+}
+
+// The kind of chance that this target is for, of an item with that rolled chance.
+spec fn Target.counted(self, rolled: Ratio) -> Ratio {
+  if @guarantee is some(deadline) { pity.long_run_chance(rolled, deadline) } else { rolled }
+}
+
+spec fn Target.is_reached_by(self, rolled: Ratio) -> Bool {
+  @chance.exact().is_at_most(@counted(rolled))
+}
+
 spec fn gives(chest: Entry, lever: Int, item: Str, weight: Weight, chance: Fraction) -> Bool {
   chance_with(chest, lever, item, weight).equals(chance.exact())
 }
 
-spec fn is_closest(
-  chest: Entry,
-  lever: Int,
-  item: Str,
-  target: Fraction,
-  chance: Fraction,
-) -> Bool {
+spec fn is_closest(chest: Entry, lever: Int, item: Str, target: Target, chance: Fraction) -> Bool {
   every weight: Weight {
     rival = chance_with(chest, lever, item, weight)
-    if target.exact().is_at_most(rival) { chance.exact().is_at_most(rival) }
+    if target.is_reached_by(rival) {
+      target.counted(chance.exact()).is_at_most(target.counted(rival))
+    }
   }
 }
 

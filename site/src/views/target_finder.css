@@ -4,4 +4,5 @@
 ul { margin: 0.25rem 0 0; padding: 0; list-style: none }
 li { display: flex; align-items: center; justify-content: space-between; gap: 1rem; margin: 0; padding-block: 0.5rem; border-bottom: 1px solid var(--border) }
 li button { flex: none }
-.answer { display: block; font-size: inherit }
+.segmented { align-self: start }
+.answer, .real-wait { display: block; font-size: inherit }

@@ -2,12 +2,14 @@
 import ../rules/entry { Entry, Weight }
 import ../rules/figures
 import ../rules/fraction { Fraction, ratio }
+import ../rules/long_run { long_run_chance }
 import ../rules/report { Line }
-import ../rules/target { levers_for, solve }
-import ../rules/wait { chests_needed }
+import ../rules/target { Target, levers_for, solve }
+import ../rules/wait { chests_needed_by }
 import ../workbench
 
 var typed = "4"
+var is_for_long_run = false
 live wanted = read_target(@typed)
 
 fn read_target(text: Str) -> Fraction? {
@@ -18,6 +20,7 @@ fn read_target(text: Str) -> Fraction? {
 pub view TargetFinder(line: Line) {
   live listings = workbench.chest.listings(line.name.key())
   live chosen = @listings.first_where(it => it.id == workbench.studied_id) else @listings.first()
+  live counted = if @is_for_long_run { line.pity } else { none }
 
   listing = @chosen else return
 
@@ -30,6 +33,12 @@ pub view TargetFinder(line: Line) {
           <span>"%"</span>
         </span>
       </label>
+      if line.pity is not none {
+        <div class="segmented" role="group" aria-label="Which chance the target is for">
+          <button aria-pressed={not @is_for_long_run} on.click={@is_for_long_run = false}>"Rolled chance"</button>
+          <button aria-pressed={@is_for_long_run} on.click={@is_for_long_run = true}>"Long-run chance"</button>
+        </div>
+      }
       if @listings.size > 1 {
         <label>
           "Listing to change"
@@ -42,19 +51,33 @@ pub view TargetFinder(line: Line) {
       }
       <p class="aim" role="status">
         if @wanted is some(chance) {
-          "{line.name.shown} is at {figures.percent(line.odds.chance)} now. At {figures.percent(chance)}, the wait would be {figures.chests(chests_needed(chance, workbench.luck))}."
+          if @counted is some(pity) {
+            "{line.name.shown} is at {figures.percent(pity.long_run.chance)} in the long run now. The guarantee alone gives {figures.careful_percent(ratio(1, pity.deadline))}."
+          } else {
+            "{line.name.shown} is at {figures.percent(line.odds.chance)} now. At {figures.percent(chance)}, the wait would be {wait_at(chance, line)}."
+          }
         } else {
           <span class="danger">"Type a percentage above 0 and up to 100, such as 2.5."</span>
         }
       </p>
     </div>
     if @wanted is some(chance) {
-      <Levers listing={listing} now={line.odds.chance} target={chance}/>
+      <Levers listing={listing} line={line} target={Target { chance, guarantee: @counted?.deadline }}/>
     }
   </div>
 }
 
-view Levers(listing: Entry, now: Fraction, target: Fraction) {
+fn wait_at(rolled: Fraction, line: Line) -> Text {
+  figures.chests(chests_needed_by(rolled, workbench.luck, line.pity?.deadline))
+}
+
+// The kind of chance that the target is for, of an item with that rolled chance.
+fn chance_text(rolled: Fraction, target: Target) -> Text {
+  deadline = target.guarantee else return figures.careful_percent(rolled)
+  "{figures.careful_percent(long_run_chance(rolled, deadline))} in the long run"
+}
+
+view Levers(listing: Entry, line: Line, target: Target) {
   live levers = levers_for(workbench.chest, listing.id)
 
   if @levers.is_empty() {
@@ -64,7 +87,7 @@ view Levers(listing: Entry, now: Fraction, target: Fraction) {
       <p class="muted">"Change any one of these weights:"</p>
       <ul>
         for lever in @levers {
-          <Lever lever={lever} listing={listing} now={now} target={target}/>
+          <Lever lever={lever} listing={listing} line={line} target={target}/>
         }
       </ul>
     </div>
@@ -73,7 +96,8 @@ view Levers(listing: Entry, now: Fraction, target: Fraction) {
 
 // An only child gives the same chance at any weight above 0, so an answer is in use if its chance
 // is the one that the item has `now`.
-view Lever(lever: Entry, listing: Entry, now: Fraction, target: Fraction) {
+view Lever(lever: Entry, listing: Entry, line: Line, target: Target) {
+  live now = line.odds.chance
   live answer = solve(workbench.current, lever.id, listing.name.key(), target)
 
   fn use_weight(weight: Weight) {
@@ -88,20 +112,23 @@ view Lever(lever: Entry, listing: Entry, now: Fraction, target: Fraction) {
         match @answer {
           :found(_, chance)
             if chance
-              == now => "Weight {figures.weight(lever.weight)} already comes closest, with {figures.careful_percent(chance)}."
+              == @now => "Weight {figures.weight(lever.weight)} already comes closest, with {chance_text(chance, target)}."
           :found(
             weight, chance,
-          ) => "Weight {figures.weight(lever.weight)} → {figures.weight(weight)} gives {figures.careful_percent(chance)}."
+          ) => "Weight {figures.weight(lever.weight)} → {figures.weight(weight)} gives {chance_text(chance, target)}."
           :too_high(limit)
             | :too_low(
               limit
-            ) => "Out of reach: this weight alone stops at {figures.careful_percent(limit)}."
+            ) => "Out of reach: this weight alone stops at {chance_text(limit, target)}."
           :no_effect => "Every weight gives the same chance."
         }
       </small>
+      if @answer is :found(_, chance) {
+        <small class="real-wait muted">"Wait at that weight: {wait_at(chance, line)}"</small>
+      }
     </div>
     if @answer is :found(weight, chance) {
-      if chance == now {
+      if chance == @now {
         <span class="badge success">"In use"</span>
       } else {
         <button

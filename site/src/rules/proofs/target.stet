@@ -60,26 +60,27 @@ proof fn first_enough_is_closest(
   chest: Entry,
   lever: Int,
   item: Str,
-  target: Fraction,
+  target: Target,
   short: Trial,
   enough: Trial,
 ) {
   require times_used(chest, lever) <= 1
   require short.is_true_of(chest, lever, item), enough.is_true_of(chest, lever, item)
-  require not target.is_at_most(short.chance), target.is_at_most(enough.chance)
+  require not target.is_reached_by(short.chance.exact()),
+    target.is_reached_by(enough.chance.exact())
   require (enough.weight.units - short.weight.units).abs() <= 1
   claim is_closest(chest, lever, item, target, enough.chance)
 
   low = chance_with(chest, lever, item, short.weight)
-  stands_in(chest, lever, item, short, target.exact())
+  stands_in(chest, lever, item, short, target.chance.exact())
 
   // Any weight is either past `short`, and falls short too, or past `enough`, and is no closer.
   prove every weight: Weight {
-    not target.exact().is_at_most(chance_with(chest, lever, item, weight))
+    not target.chance.exact().is_at_most(chance_with(chest, lever, item, weight))
       or enough.chance.exact().is_at_most(chance_with(chest, lever, item, weight))
   } by {
     chance_moves_one_way(chest, lever, item, weight, short.weight, enough.weight)
     chance_moves_one_way(chest, lever, item, short.weight, enough.weight, weight)
-    order_carries_over(target.exact(), chance_with(chest, lever, item, weight), low)
+    order_carries_over(target.chance.exact(), chance_with(chest, lever, item, weight), low)
   }
 }
