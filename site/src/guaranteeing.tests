@@ -126,3 +126,15 @@ test "the page fits a phone with guarantees too" {
     expect not tab.overflows_horizontally(css(".odds .figures"))
   }
 }
+
+test "a click lands, though the guarantee that it saves moves what was clicked" {
+  tab = open_tab("/")
+  tab.resize(1280, 1000)
+  tab.click("Look at Ruby")
+  tab.type(field, "900")
+  tab.click("Look at Iron sword")
+  expect tab.value("Name") == "Iron sword"
+  tab.type(field, "900")
+  tab.click("Set a target")
+  expect tab.is_visible("Long-run chance")
+}

@@ -1,13 +1,15 @@
 // The sample chests that have been opened from the current outline.
 import random
 import ./rules/entry { Name }
-import ./rules/sampling { Haul, Record, open_chest }
+import ./rules/player { Player }
+import ./rules/sampling { Haul, Record }
 import ./workbench
 
 // A hunt for one item gives up after this many chests.
 const longest_hunt = 10_000
 const chests_per_frame = 50
 
+var player = Player(workbench.current)
 pub var record = Record()
 pub var latest = Haul()
 
@@ -23,6 +25,7 @@ task forget_on_change {
 
 pub fn clear() {
   open.stop()
+  @player = Player(workbench.current)
   @record = Record()
   @latest = Haul()
   @verdict = ""
@@ -37,7 +40,7 @@ pub action open(count: Int, quarry: Name? = none) {
   @verdict = ""
   var dice = random.new(Random.bytes(8).load_le64(0))
   for opened in 1..=count {
-    @latest = open_chest(workbench.chest, edit dice)
+    @latest = @player.open(workbench.chest, edit dice)
     @record.add(@latest)
     if quarry is some(name) and @latest.has(name.key()) {
       @verdict = "{name.shown} took {opened.with_noun("chest", "chests")} this time."

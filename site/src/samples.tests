@@ -1,6 +1,6 @@
-import test_tabs { css, open_tab, wait }
+import test_tabs { BrowserTab, css, open_tab, wait }
 import ./rules/build { branch, item, nothing }
-import ./steps { choose, figures_of, open_with }
+import ./steps { choose, figures_of, guarantee, open_with }
 
 with test_tabs
 
@@ -106,4 +106,64 @@ test "an item that never drops can't be hunted, and the count can be started ove
       and tab.count(css(".stage svg.open")) == 1
     tab.click("Start over")
   }
+}
+
+fn open_with_unrolled_items() -> BrowserTab {
+  tab = open_with(branch("Chest", 1, :pick_one, [
+    item("Rock"),
+    item("Gem", weight: 0),
+    item("Key", weight: 0),
+  ]))
+  guarantee(tab, "Key", "5")
+  guarantee(tab, "Gem", "10")
+  tab.click("Open chests")
+  tab
+}
+
+test "the samples are one player's, whose counts carry on from press to press" {
+  tab = open_with_unrolled_items()
+  for chest in 1..=7 {
+    tab.click("Open a chest")
+    expect tab.texts(css(".prizes li")).join(", ")
+      == if chest == 5 { "Rock ×1, Key ×1 added by guarantee" } else { "Rock ×1" }
+  }
+
+  tab.click("Open until it drops")
+  expect tab.texts(css(".told")) == ["Gem took 3 chests this time. Chest 10 held:"]
+  expect tab.texts(css(".prizes li"))
+    == ["Rock ×1", "Gem ×1 added by guarantee", "Key ×1 added by guarantee"]
+  for button in ["Start over", "Open 1,000"] { tab.click(button) }
+  wait(1s)
+  expect tab.texts(css(".tool tbody tr")) == [
+    "Rock 100% 100% 1 1",
+    "Gem 10% long run 10% 0.1 long run 0.1",
+    "Key 20% long run 20% 0.2 long run 0.2",
+  ]
+}
+
+test "the counts restart when the samples are cleared, by hand or by an edit" {
+  tab = open_with_unrolled_items()
+  for _ in 0..3 { tab.click("Open a chest") }
+  is_edited = each(false, true)
+  if is_edited { guarantee(tab, "Gem", "2") } else { tab.click("Start over") }
+  tab.click("Open until it drops")
+  expect tab.has_text(css(".told"), "Gem took {if is_edited { 2 } else { 10 }} chests this time.")
+}
+
+test "a guarantee that's changed in another tab stops a run of samples, and holds for the next" {
+  tab = open_with_unrolled_items()
+  other = open_tab("/")
+  tab.click("Open 1,000")
+  guarantee(other, "Gem", "3")
+  wait(1s)
+  expect tab.has_text(css(".told"), "Try your luck.")
+  tab.click("Open until it drops")
+  expect tab.texts(css(".told")) == ["Gem took 3 chests this time. Chest 3 held:"]
+}
+
+test "a guarantee that's typed just before a press holds for that press" {
+  tab = open_with_unrolled_items()
+  tab.type("Guarantee by chest", "1")
+  tab.click("Open a chest")
+  expect tab.texts(css(".prizes li")) == ["Rock ×1", "Gem ×1 added by guarantee"]
 }

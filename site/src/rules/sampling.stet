@@ -4,7 +4,8 @@ import ./entry { Entry, Name }
 import ./fraction { Fraction, ratio }
 import ./outcomes { total_weight }
 
-pub data Prize { name: Name, copies: Int }
+// A copy that `is_added` came from a guarantee.
+pub data Prize { name: Name, copies: Int, is_added: Bool = false }
 
 // What one chest held, by each item's key.
 pub type Haul = Map<Text, Prize>

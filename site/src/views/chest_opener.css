@@ -24,6 +24,8 @@
   background: rgb(255 255 255 / 0.08);
 }
 
+.added { padding: 0 0.5em; border-radius: 1em; color: #241a10; background: #f2bd4b }
+
 @media (prefers-reduced-motion: no-preference) {
   .settled li { animation: spill 0.3s cubic-bezier(0.3, 1.4, 0.6, 1) backwards }
   .settled li:nth-child(2) { animation-delay: 0.07s }

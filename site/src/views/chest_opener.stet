@@ -13,7 +13,7 @@ pub view ChestOpener(line: Line) {
     <div class="row">
       <button class="primary" on.click={samples.open(1)}>"Open a chest"</button>
       <button on.click={samples.open(1000)}>"Open 1,000"</button>
-      <button disabled={line.odds.chance.is_zero()} on.click={samples.hunt(line.name)}>
+      <button disabled={line.wait is none} on.click={samples.hunt(line.name)}>
         "Open until it drops"
       </button>
       <button class="ghost end" disabled={samples.record.opened == 0} on.click={samples.clear()}>
@@ -41,7 +41,10 @@ view Stage() {
       </p>
       <ul class="prizes" class.settled={not samples.open.running} key={@opened}>
         for _, prize in samples.latest {
-          <li><ItemIcon name={prize.name}/>"{prize.name.shown} ×{prize.copies.with_commas()}"</li>
+          <li>
+            <ItemIcon name={prize.name}/>"{prize.name.shown} ×{prize.copies.with_commas()}"
+            if prize.is_added { " "<small class="added">"added by guarantee"</small> }
+          </li>
         }
       </ul>
     </div>
@@ -78,11 +81,14 @@ view SampleTable() {
 }
 
 view Cell(line: Line, field: Str) {
+  live long_run = line.pity?.long_run
+  live kind = if @long_run is none { "" } else { "long run " }
+
   match field {
     "item" => <span><ItemIcon name={line.name}/>" {line.name.shown}"</span>
     "rate" => <b class="rate">{figures.percent(samples.record.rate(line.name.key()))}</b>
-    "chance" => <span class="muted">{figures.percent(line.odds.chance)}</span>
+    "chance" => <span class="muted">"{@kind}{figures.percent(@long_run?.chance else line.odds.chance)}"</span>
     "copies" => <b class="copies">{figures.decimal(samples.record.average(line.name.key()))}</b>
-    else => <span class="muted">{figures.decimal(line.odds.average)}</span>
+    else => <span class="muted">"{@kind}{figures.decimal(@long_run?.average else line.odds.average)}"</span>
   }
 }

@@ -1,0 +1,51 @@
+import ./examples { Example }
+import ./growing { Growth, grown }
+import ./report { report }
+import ./sampling { Record }
+
+type Soon = Int where 1 <= it <= 6
+
+test "a copy is added just where the last chests had none, and all else is as rolled" (
+  steps: List<Growth>,
+  deadlines: List<Soon?>,
+  seed: u32,
+) {
+  var outline = grown(steps)
+  for at, listing in outline.chest.all().filter(entry => entry.is_item()) {
+    outline = outline.after(:set_guarantee(listing.id, deadlines.get(at) else 3))
+  }
+
+  var player = Player(outline), dice = random.new(seed), same_dice = random.new(seed)
+  var hauls = List<Haul>()
+  for opened in 1..=30 {
+    var expected = open_chest(outline.chest, edit same_dice)
+    for guarantee in outline.named_guarantees() {
+      item = guarantee.item.key()
+      if opened < guarantee.by_chest or expected.has(item) { continue }
+      if hauls[opened - guarantee.by_chest..].all(haul => not haul.has(item)) {
+        expected[item] = Prize { name: guarantee.item, copies: 1, is_added: true }
+      }
+    }
+
+    hauls.push(player.open(outline.chest, edit dice))
+    expect hauls.last() == expected
+  }
+}
+
+test "one player's many chests come near the long-run figures" {
+  hoard = Example.hoard.outline()
+  var outline = hoard
+  for (item, deadline) in [("ruby", 4), ("dragon egg", 20), ("iron sword", 2)] {
+    outline = outline.after(:set_guarantee(hoard.chest.listings(item)[0].id, deadline))
+  }
+
+  var player = Player(outline), dice = random.new(7), record = Record()
+  for _ in 0..20_000 { record.add(player.open(outline.chest, edit dice)) }
+  for line in report(outline, :typical) {
+    long_run = line.pity?.long_run else continue
+    (chance, average) = (long_run.chance.to_float(), long_run.average.to_float())
+    four_deviations = 4.0 * (chance * (1.0 - chance) / 20_000.0).sqrt()
+    expect (record.rate(line.name.key()).to_float() - chance).abs() <= four_deviations
+    expect (record.average(line.name.key()).to_float() - average).abs() <= 0.045 * average.sqrt()
+  }
+}
