@@ -138,3 +138,16 @@ test "a click lands, though the guarantee that it saves moves what was clicked" 
   tab.click("Set a target")
   expect tab.is_visible("Long-run chance")
 }
+
+test "one example has a guarantee that helps, beside an item without one and one that's late" {
+  tab = open_tab("/")
+  for button in ["Examples", "What a pity timer costs"] { tab.click(button) }
+  expect figures_of(tab, "Sky crown") == "1% 0.01 90"
+    and figures_of(tab, "Star blade") == "1% 0.01 299"
+  expect figures_of(tab, "Silver bow") == "9% 0.09 32" and tab.count(css(".odds .unhelped")) == 1
+
+  // These are 1% / (1 - 0.99^90) and 9% / (1 - 0.91^40).
+  expect guarantees(tab)
+    == ["guaranteed by chest 90", "long run 1.68%", "guaranteed by chest 40", "long run 9.21%"]
+  expect tab.value("Item to look at") == "sky crown"
+}

@@ -1,6 +1,7 @@
 // Outlines to start from.
 import ./build { branch, item, nothing }
-import ./entry { Entry }
+import ./entry { Entry, Name }
+import ./guarantee { Guarantee }
 import ./outline { Outline }
 
 pub table Example | title: Str {
@@ -8,6 +9,7 @@ pub table Example | title: Str {
   booster         | "Card booster"
   ten_pull        | "Ten-pull banner"
   two_halves      | "Why 50% + 50% isn't 100%"
+  pity_timer      | "What a pity timer costs"
   empty           | "An empty chest"
 }
 
@@ -17,10 +19,12 @@ pub fn Example.outline(self) -> Outline {
     :booster => booster()
     :ten_pull => ten_pull()
     :two_halves => two_halves()
+    :pity_timer => pity_timer()
     :empty => branch("New chest", 1, :pick_one, [])
   }
 
-  Outline(chest) catch _ { panic("each example is within the limits") }
+  guarantees = if self == :pity_timer { pity_guarantees() } else { [] }
+  Outline(chest, guarantees: guarantees) catch _ { panic("each example is within the limits") }
 }
 
 // A move that's worth trying first in an example, as the names of an entry and of its new table.
@@ -29,6 +33,7 @@ table first_move(example: Example) -> (Str, Str)? {
   :booster    => ("Moon queen", "Rares")
   :ten_pull   => ("Star captain", "Standard heroes")
   :two_halves => ("Apple", "Left pouch")
+  :pity_timer => ("Sky crown", "Rare wishes")
   :empty      => none
 }
 
@@ -108,4 +113,21 @@ fn two_halves() -> Entry {
     branch("Left pouch", 1, :pick_one, [item("Brass key"), item("Old bone")]),
     branch("Right pouch", 1, :pick_one, [item("Brass key"), item("Apple")]),
   ])
+}
+
+// The crown and the blade are rolled equally often, so all that differs is the crown's guarantee.
+// The bow's comes too late to help most players.
+fn pity_timer() -> Entry {
+  branch("Wishing well", 1, :pick_one, [
+    branch("Mythic wishes", 2, :pick_one, [item("Sky crown"), item("Star blade")]),
+    branch("Rare wishes", 18, :pick_one, [item("Silver bow"), item("Frost wand")]),
+    item("Copper coin", weight: 80, copies: 5, up_to: 10),
+  ])
+}
+
+fn pity_guarantees() -> List<Guarantee> {
+  [
+    Guarantee { item: Name("Sky crown"), by_chest: 90 },
+    Guarantee { item: Name("Silver bow"), by_chest: 40 },
+  ]
 }

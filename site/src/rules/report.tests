@@ -14,7 +14,7 @@ test "the hoard's ruby has one line for its two listings" {
 }
 
 test "each example has a report" {
-  expect Example.all.map(it => report(it.outline(), :typical).size) == [8, 8, 8, 3, 0]
+  expect Example.all.map(it => report(it.outline(), :typical).size) == [8, 8, 8, 3, 5, 0]
 }
 
 test "each example's suggested move changes the wait for some other item" {
