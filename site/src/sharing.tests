@@ -1,6 +1,8 @@
+import codec
+import json
 import random
-import test_tabs { BrowserTab, css, open_tab, wait }
-import ./steps { choose, figures_of }
+import test_tabs { BrowserTab, css, open_blank_tab, open_tab, wait }
+import ./steps { choose, figures_of, guarantee, guarantees }
 
 with test_tabs
 
@@ -123,4 +125,64 @@ test "whatever two tabs do, Undo in either goes back through every outline, and 
 
     expect tab.is_disabled(button)
   }
+}
+
+test "a guarantee outlasts a reload, and reaches another tab, a link and a file" {
+  (tab, other) = (open_tab("/"), open_tab("/"))
+  guarantee(tab, "Dragon egg", "60")
+  for button in ["Share", "Copy a link", "Share", "Download a file"] { tab.click(button) }
+  link = tab.copied() else ""
+  by_link = open_tab("/#{link.cut('#').1 else ""}", browser: "link")
+  by_file = open_tab("/", browser: "file")
+  by_file.add_file("hoard.json", "application/json", tab.downloads()[0].body)
+  by_file.type("Open a file", "hoard.json")
+  tab.reload()
+  wait(100ms)
+  for reader in [tab, other, by_link, by_file] {
+    expect figures_of(reader, "Dragon egg") == "2% 0.02 60"
+    expect reader.texts(css(".rounded")) == ["2%", "0.02", "2.85%", "0.0285", "29.76%"]
+  }
+}
+
+type Route = storage | link | file
+
+fn open_by(route: Route, text: Str) -> BrowserTab {
+  tab = open_blank_tab()
+  if route == :storage { tab.store(:local, "outline", text) }
+  tab.visit(if route == :link { "/#{codec.base64_url(text)}" } else { "/" })
+  if route == :file {
+    tab.add_file("outline.json", "application/json", json.pretty(text).bytes)
+    tab.type("Open a file", "outline.json")
+  }
+
+  wait(100ms)
+  tab
+}
+
+// The last version that had no guarantees wrote this.
+const old_text = `{"id":0,"name":"Two pouches","weight":1.00,"content":{"branch":["give_all",[`
+  + `{"id":1,"name":"Left pouch","weight":1.00,"content":{"branch":["pick_one",[`
+  + `{"id":2,"name":"Brass key","weight":1.00,"content":{"item":{"least":1,"most":1}}},`
+  + `{"id":3,"name":"Old bone","weight":1.00,"content":{"item":{"least":1,"most":1}}}]]}},`
+  + `{"id":4,"name":"Right pouch","weight":1.00,"content":{"branch":["pick_one",[`
+  + `{"id":5,"name":"Brass key","weight":1.00,"content":{"item":{"least":1,"most":1}}},`
+  + `{"id":6,"name":"Apple","weight":1.00,"content":{"item":{"least":1,"most":1}}}]]}}]]}}`
+
+test "an outline from before there were guarantees opens with none, and with its figures" {
+  tab = open_by(each(Route.all), old_text)
+  expect tab.texts(css(".odds tbody tr"))
+    == ["Brass key in 2 places 75% 1 3 –", "Old bone 50% 0.5 5 –", "Apple 50% 0.5 5 –"]
+  expect guarantees(tab).is_empty()
+}
+
+test "an outline with an impossible guarantee is treated as damaged" {
+  (route, deadline) = (each(Route.all), each(1000, 1001))
+  ending = `,"guarantees":[{"item":"Apple","by_chest":N}]}`.replace("N", "{deadline}")
+  tab = open_by(route, old_text[..old_text.size - 1] + ending)
+  is_refused = tab.has_text(
+    css("body"),
+    if route == :storage { "can't be read" } else { "no outline that can be read" },
+  )
+  expect is_refused == (deadline == 1001)
+  expect figures_of(tab, "Apple") == if is_refused { "not listed" } else { "50% 0.5 5" }
 }
