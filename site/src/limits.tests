@@ -1,10 +1,11 @@
 // The page with outlines that are as large as they may be.
 import json
-import test_tabs { css, open_tab, wait }
+import test_tabs { css, open_blank_tab, open_tab, wait }
 import ./rules/build { branch, item, nothing }
 import ./rules/entry { Entry }
+import ./rules/guarantee { Guarantee }
 import ./rules/outline { Outline }
-import ./steps { choose, enter, figures_of, guarantee, open_with }
+import ./steps { choose, enter, figures_of, open_with }
 
 with test_tabs
 
@@ -146,9 +147,9 @@ test "the table of odds fits a window 1,280 pixels wide, whatever its figures" {
 
   // A scroll bar can take 17 of those.
   tab.resize(each(1280, 1263), 800)
-  guarantee(tab, "Moth", "999")
+  steps.guarantee(tab, "Moth", "999")
   tab.click("Pin “before”")
-  guarantee(tab, "Coin", "1000")
+  steps.guarantee(tab, "Coin", "1000")
   choose(tab, "Nook")
   enter(tab, "Weight", "0.04")
   expect tab.texts(css(".old-wait"))[0].size == "999,999,999,999".size
@@ -156,4 +157,23 @@ test "the table of odds fits a window 1,280 pixels wide, whatever its figures" {
   expect not tab.overflows_horizontally(css(".odds .figures"))
   (table, box) = (tab.bounding_box(css(".odds table")), tab.bounding_box(css(".odds .figures")))
   expect table.width <= box.width
+}
+
+test "every item of the largest outline can have the latest guarantee, however rare it is" {
+  trinkets = branch("Trinkets", 0.01, :give_all, List.filled_by(135, at => item("Trinket {at}")))
+  var chest = trinkets
+  for _ in 0..6 {
+    chest = branch("Level", 0.01, :pick_one, [chest, nothing(weight: 99_999.99)])
+  }
+
+  chest = branch("Vault", 1, :draw(13), [chest])
+  latest = chest.item_names().map(item => Guarantee { item, by_chest: 1_000 })
+  tab = open_blank_tab()
+  tab.store(:local, "outline", Outline(chest, guarantees: latest).to_json())
+  tab.visit("/")
+  expect figures_of(tab, "Trinket 0") == "<0.000001% <0.000001 1,000"
+  expect tab.texts(css(".rounded"))[2..] == ["0.1%", "0.001", ">99.99%"]
+  for button in ["Open chests", "Open until it drops"] { tab.click(button) }
+  wait(1s)
+  expect tab.has_text(css(".told"), "took 1,000 chests") and tab.count(css(".added")) == 135
 }

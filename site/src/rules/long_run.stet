@@ -53,6 +53,9 @@ pub fn long_run_chance(chance: Fraction, deadline: Deadline) -> Fraction {
 pub fn compare_long_run(chance: Fraction, deadline: Deadline, mark: Fraction) -> Int {
   claim result == pity.long_run_chance(chance.exact(), deadline).side_of(mark.exact())
 
+  // This is always a tie with 100%, and a tie between long fractions is slow to settle.
+  if deadline == 1 { return mark.bottom.compare(mark.top) }
+
   // A chest that has a copy added had rolled none, so this grows just as an average would.
   compare_topped_up(chance, chance, deadline, mark)
 }

@@ -88,8 +88,9 @@ pub fn compare_drought(chance: Fraction, chests: Deadline, top: Nat, bottom: Nat
     side = drought.low.mul(bottom).compare(mark)
     if side == drought.high.mul(bottom).compare(mark) { return side }
 
-    // With a scale that's a multiple of `bottom`, an exact tie is never rounded.
-    scale = scale.mul(scale).mul(bottom)
+    // With a scale that's a multiple of `bottom`, an exact tie is never rounded. But that can have
+    // thousands of digits, so smaller scales are tried first.
+    scale = scale.mul(if scale.compare(bottom) < 0 { scale } else { bottom.shl(64) })
   }
 }
 
