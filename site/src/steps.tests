@@ -34,4 +34,6 @@ pub fn guarantee(tab: BrowserTab, name: Str, deadline: Str) {
 }
 
 // The guarantees and their long-run chances, as the table of odds shows them.
-pub fn guarantees(tab: BrowserTab) -> List<Text> { tab.texts(css(".odds .guarantee, .odds .long-run")) }
+pub fn guarantees(tab: BrowserTab) -> List<Text> {
+  tab.texts(css(".odds .guarantee, .odds .long-run"))
+}

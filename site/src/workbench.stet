@@ -78,7 +78,11 @@ live baseline_lines = @baseline.map(earlier => report(earlier, @luck))
 pub live shifts = compare(@baseline_lines else @lines, @lines)
 
 // What the last step did to guarantees without being asked to.
-pub live loss: Text? = if @previous is some(earlier) { loss_between(earlier, @current) } else { none }
+pub live loss: Text? = if @previous is some(earlier) {
+  loss_between(earlier, @current)
+} else {
+  none
+}
 
 // The table that new entries go into.
 pub live open_table: Entry = if @selected.is_table() {

@@ -51,6 +51,8 @@ pub fn Fraction.is_zero(self) -> Bool { @top.is_zero() }
 
 pub fn Fraction.is_one(self) -> Bool { @top.compare(@bottom) == 0 }
 
+pub fn Fraction.is_chance(self) -> Bool { @top.compare(@bottom) <= 0 }
+
 pub fn Fraction.is_below(self, other: Fraction) -> Bool {
   claim result == not other.is_at_most(self)
 

@@ -7,8 +7,10 @@ import ./fraction { Fraction, nat, ratio }
 import ./guarantee { Deadline }
 import ./odds { Odds }
 import ./pity
-import ./proportions { Ratio }
+import ./proportions { Ratio, sides_agree }
 import ./wait { compare_drought }
+
+part proofs/long_run
 
 // Every value at which one of `figures`' texts changes is a whole number of these parts of 1.
 const grains = 100_000_000_000
@@ -33,6 +35,7 @@ pub spec fn stands_for(shown: Fraction, figure: Ratio) -> Bool {
 }
 
 pub fn long_run(odds: Odds, deadline: Deadline) -> LongRun {
+  require odds.chance.is_chance()
   claim result.is_true_of(odds, deadline)
 
   LongRun {
@@ -44,6 +47,7 @@ pub fn long_run(odds: Odds, deadline: Deadline) -> LongRun {
 
 // For an item with that rolled chance.
 pub fn long_run_chance(chance: Fraction, deadline: Deadline) -> Fraction {
+  require chance.is_chance()
   claim stands_for(result, pity.long_run_chance(chance.exact(), deadline))
 
   stand_in(:chance, Odds { chance, average: chance }, deadline)
@@ -51,7 +55,15 @@ pub fn long_run_chance(chance: Fraction, deadline: Deadline) -> Fraction {
 
 // Returns -1, 0 or 1, as the long-run chance is below, at or above `mark`.
 pub fn compare_long_run(chance: Fraction, deadline: Deadline, mark: Fraction) -> Int {
+  require chance.is_chance()
   claim result == pity.long_run_chance(chance.exact(), deadline).side_of(mark.exact())
+
+  proof pity.count_crowd(chance.exact(), deadline)
+  proof sides_agree(
+    pity.long_run_chance(chance.exact(), deadline),
+    pity.long_run_average(chance.exact(), chance.exact(), deadline),
+    mark.exact(),
+  )
 
   // This is always a tie with 100%, and a tie between long fractions is slow to settle.
   if deadline == 1 { return mark.bottom.compare(mark.top) }
@@ -72,15 +84,24 @@ spec fn exactly(figure: Figure, odds: Odds, deadline: Deadline) -> Ratio {
 
 // The figure itself if that's a whole number of grains, or else the middle of the grain it's in.
 fn stand_in(figure: Figure, odds: Odds, deadline: Deadline) -> Fraction {
+  proved require odds.chance.is_chance()
   claim stands_for(result, exactly(figure, odds, deadline))
 
+  proof pity.count_crowd(odds.chance.exact(), deadline)
   var count =
     (estimate(figure, odds, deadline) * F64(grains)).to_int() else panic("a figure is finite")
   loop {
     side = compare(figure, odds, deadline, count)
-    if side == 0 { return ratio(count, grains) }
+    if side == 0 {
+      tie = ratio(count, grains)
+      proof tie_stands_in(tie, exactly(figure, odds, deadline), count)
+      return tie
+    }
+
     if side > 0 and compare(figure, odds, deadline, count + 1) < 0 {
-      return ratio(2 * count + 1, 2 * grains)
+      middle = ratio(2 * count + 1, 2 * grains)
+      proof middle_stands_in(middle, exactly(figure, odds, deadline), count)
+      return middle
     }
 
     count += side
@@ -101,10 +122,16 @@ fn estimate(figure: Figure, odds: Odds, deadline: Deadline) -> F64 {
 
 // Sets the figure beside that many grains.
 fn compare(figure: Figure, odds: Odds, deadline: Deadline, count: Int) -> Int {
+  proved require odds.chance.is_chance()
   require count >= 0
   claim result == exactly(figure, odds, deadline).side_of(Ratio { top: count, bottom: grains })
 
   mark = ratio(count, grains)
+  proof sides_agree(
+    mark.exact(),
+    Ratio { top: count, bottom: grains },
+    exactly(figure, odds, deadline),
+  )
   match figure {
     :chance => compare_long_run(odds.chance, deadline, mark)
     :average => compare_topped_up(odds.average, odds.chance, deadline, mark)
@@ -119,26 +146,33 @@ fn compare_topped_up(
   deadline: Deadline,
   mark: Fraction,
 ) -> Int {
+  proved require chance.is_chance()
   claim result
     == pity.long_run_average(rolled.exact(), chance.exact(), deadline).side_of(mark.exact())
 
+  proof pity.count_crowd(chance.exact(), deadline)
+  proof rolled_cancels(rolled.exact(), added_share(chance, deadline), mark.exact())
   gap = mark.top.mul(rolled.bottom).checked_sub(rolled.top.mul(mark.bottom)) else return 1
   compare_added(chance, deadline, gap, mark.bottom.mul(rolled.bottom))
 }
 
 // Sets the share of chests that have a copy added beside `top / bottom`.
 fn compare_added(chance: Fraction, deadline: Deadline, top: Nat, bottom: Nat) -> Int {
-  require not bottom.is_zero()
+  proved require chance.is_chance(), not bottom.is_zero()
   claim result
-    == Ratio {
-      top: pity.rescued(chance.exact(), deadline),
-      bottom: pity.opened(chance.exact(), deadline),
-    }.side_of(Ratio { top: top.value(), bottom: bottom.value() })
+    == added_share(chance, deadline).side_of(Ratio { top: top.value(), bottom: bottom.value() })
 
+  proof pity.count_crowd(chance.exact(), deadline)
   if chance.is_zero() { return bottom.compare(top.mul(nat(deadline))) }
 
   // If a share r of players is rescued, the share of chests is chance × r / (1 - r). That reaches
   // the mark just when r reaches mark / (mark + chance).
+  proof rescues_decide(
+    chance.exact(),
+    pity.crowd(chance.exact(), deadline),
+    added_share(chance, deadline),
+    Ratio { top: top.value(), bottom: bottom.value() },
+  )
   mark = top.mul(chance.bottom)
   compare_drought(chance, deadline, mark, mark.add(chance.top.mul(bottom)))
 }

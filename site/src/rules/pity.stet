@@ -4,7 +4,7 @@
 // power of the deadline, so that every chest splits it evenly. Each copy restarts the count, so a
 // player's chests are such runs one after another, and a long-run figure is the figure for one run.
 import big { power }
-import ./proportions { Ratio }
+import ./proportions { Ratio, products_keep_order }
 
 pub spec fn crowd(chance: Ratio, deadline: Int) -> Int { power(chance.bottom, deadline) }
 
@@ -34,4 +34,64 @@ pub spec fn long_run_average(average: Ratio, chance: Ratio, deadline: Int) -> Ra
 
 pub spec fn rescued_share(chance: Ratio, deadline: Int) -> Ratio {
   Ratio { top: rescued(chance, deadline), bottom: crowd(chance, deadline) }
+}
+
+// A guarantee never makes an item rarer. It's in at least one chest of every `deadline`, and never
+// in more than all of them.
+pub proof fn long_run_is_bounded(chance: Ratio, deadline: Int) {
+  spec long_run = long_run_chance(chance, deadline)
+
+  require chance.is_chance(), deadline >= 1
+
+  claim chance.is_at_most(long_run) and long_run.is_chance()
+  claim Ratio { top: 1, bottom: deadline }.is_at_most(long_run)
+
+  count_crowd(chance, deadline)
+}
+
+// Each player who isn't rescued rolled a copy in just one of the chests that were opened.
+pub proof fn count_crowd(chance: Ratio, deadline: Int) {
+  spec (players, chests) = (crowd(chance, deadline), opened(chance, deadline))
+
+  require chance.is_chance(), deadline >= 0
+
+  claim chests * chance.top == (players - rescued(chance, deadline)) * chance.bottom
+  claim players > 0 and rescued(chance, deadline) >= 0 and 0 <= chests <= deadline * players
+  claim if deadline >= 1 { chests >= players }
+  claim if chance.top == 0 { chests == deadline * players }
+
+  if deadline > 0 { count_crowd(chance, deadline - 1) }
+}
+
+// An item that's rolled more often is no rarer in the long run.
+pub proof fn long_run_keeps_order(low: Ratio, high: Ratio, deadline: Int) {
+  require low.is_chance(), high.is_chance(), low.is_at_most(high), deadline >= 0
+  claim run_length(high, deadline).is_at_most(run_length(low, deadline))
+  claim if deadline >= 1 {
+    long_run_chance(low, deadline).is_at_most(long_run_chance(high, deadline))
+  }
+
+  count_crowd(low, deadline)
+  count_crowd(high, deadline)
+  if deadline > 0 {
+    long_run_keeps_order(low, high, deadline - 1)
+    (shorter, longer) = (run_length(high, deadline - 1), run_length(low, deadline - 1))
+    products_keep_order(miss(high), miss(low), shorter, longer)
+    one_more_keeps_order(miss(high).times(shorter), miss(low).times(longer))
+    prove run_length(high, deadline) == one_more(miss(high).times(shorter))
+    prove run_length(low, deadline) == one_more(miss(low).times(longer))
+  }
+}
+
+proof fn one_more_keeps_order(low: Ratio, high: Ratio) {
+  require low.is_at_most(high)
+  claim one_more(low).is_at_most(one_more(high))
+}
+
+spec fn one_more(number: Ratio) -> Ratio { Ratio { ..number, top: number.top + number.bottom } }
+
+spec fn miss(chance: Ratio) -> Ratio { Ratio { ..chance, top: chance.bottom - chance.top } }
+
+spec fn run_length(chance: Ratio, deadline: Int) -> Ratio {
+  Ratio { top: opened(chance, deadline), bottom: crowd(chance, deadline) }
 }

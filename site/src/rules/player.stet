@@ -10,8 +10,15 @@ type Timer { item: Text, name: Name, deadline: Deadline, misses: Int = 0 }
   claim 0 <= @misses < @deadline
 
 pub type Player { timers: List<Timer> }
+  claim @timers.all_distinct(timer => timer.item)
 
 pub fn Player.new(outline: Outline) -> Player {
+  claim every item, deadline in outline.guarantees {
+    result.timers.any(timer => timer.item == item and timer.deadline == deadline)
+  }
+
+  claim every timer in result.timers { timer.misses == 0 and outline.guarantees.has(timer.item) }
+
   Player {
     timers: outline.named_guarantees()
       .map(it => Timer { item: it.item.key(), name: it.item, deadline: it.by_chest }),
@@ -19,19 +26,36 @@ pub fn Player.new(outline: Outline) -> Player {
 }
 
 pub fn Player.open(edit self, chest: Entry, edit dice: Rng) -> Haul {
+  claim @timers.size == old @timers.size
+  claim every at, timer in @timers { timer.follows((old @timers)[at], result.has(timer.item)) }
+
   var haul = open_chest(chest, edit dice)
-  for edit timer in @timers { timer.count(edit haul) }
+  for at in 0..@timers.size {
+    invariant @timers.size == old @timers.size
+    invariant every done in 0..at {
+      @timers[done].follows((old @timers)[done], haul.has(@timers[done].item))
+    }
+
+    invariant every later in at..@timers.size { @timers[later] == (old @timers)[later] }
+
+    @timers[at].count(edit haul)
+  }
+
   haul
+}
+
+// Whether this counts one more chest than `earlier`. As no count reaches its deadline, no player
+// opens that many chests in a row without a copy.
+spec fn Timer.follows(self, earlier: Timer, has_copy: Bool) -> Bool {
+  @item == earlier.item
+    and @deadline == earlier.deadline
+    and @misses == if has_copy { 0 } else { earlier.misses + 1 }
 }
 
 fn Timer.count(edit self, edit haul: Haul) {
   spec is_due = not (old haul).has(old @item) and old @misses + 1 == old @deadline
 
-  // The count is of the chests in a row with no copy, and the type keeps it below the deadline.
-  claim identical(self, Timer {
-    ..old self,
-    misses: if haul.has(@item) { 0 } else { old @misses + 1 },
-  })
+  claim @follows(old self, haul.has(@item))
 
   // One copy is added just when it's due, and nothing else in the chest changes.
   claim every item: Text {

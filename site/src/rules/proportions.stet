@@ -44,6 +44,8 @@ pub proof fn order_carries_over(low: Ratio, middle: Ratio, high: Ratio) {
 
 pub spec fn Ratio.is_valid(self) -> Bool { @top >= 0 and @bottom > 0 }
 
+pub spec fn Ratio.is_chance(self) -> Bool { @is_valid() and @top <= @bottom }
+
 pub spec fn Ratio.equals(self, other: Ratio) -> Bool {
   @is_at_most(other) and other.is_at_most(self)
 }
@@ -52,6 +54,12 @@ pub spec fn Ratio.equals(self, other: Ratio) -> Bool {
 pub spec fn Ratio.side_of(self, other: Ratio) -> Int {
   (own, others) = (@top * other.bottom, other.top * @bottom)
   Int(own > others) - Int(own < others)
+}
+
+// Which side of a mark a number is on doesn't depend on how either is written.
+pub proof fn sides_agree(a: Ratio, same: Ratio, mark: Ratio) {
+  require a.bottom > 0, same.bottom > 0, a.side_of(same) == 0
+  claim a.side_of(mark) == same.side_of(mark) and mark.side_of(a) == mark.side_of(same)
 }
 
 pub spec fn Ratio.is_between(self, a: Ratio, b: Ratio) -> Bool {

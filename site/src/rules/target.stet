@@ -46,33 +46,38 @@ pub fn solve(outline: Outline, lever: Int, item: Str, target: Target) -> Answer 
 
   // A target is out of reach only if it's beyond the furthest that any weight goes.
   claim if result is :too_high(most) {
-    not target.is_reached_by(most.exact()) and is_ceiling(outline.chest, lever, item, most)
+    not target.is_reached_by(most.exact())
+      and is_ceiling(outline.chest, lever, item, target, most.exact())
   }
 
   claim if result is :too_low(least) {
     not target.counted(least.exact()).is_at_most(target.chance.exact())
-      and is_floor(outline.chest, lever, item, least)
+      and is_floor(outline.chest, lever, item, target, least.exact())
   }
 
   claim if result is :too_high(limit) | :too_low(limit) {
     any weight: Weight { gives(outline.chest, lever, item, weight, limit) }
   }
 
-  claim if result is :no_effect { target.guarantee == 1 or is_flat(outline.chest, lever, item) }
+  claim if result is :no_effect { is_flat(outline.chest, lever, item, target) }
 
   // In the long run, every chest then holds the item.
-  if target.guarantee == 1 { return :no_effect }
+  if target.guarantee == 1 {
+    proof first_chest_is_flat(outline.chest, lever, item, target)
+    return :no_effect
+  }
+
   chest = outline.chest
   zero = trial(chest, lever, item, 0)
   heavy = trial(chest, lever, item, heaviest)
   rises = zero.chance.is_below(heavy.chance)
   if not rises and not heavy.chance.is_below(zero.chance) {
-    proof equal_ends_are_flat(chest, lever, item, zero, heavy)
+    proof equal_ends_are_flat(chest, lever, item, target, zero, heavy)
     return :no_effect
   }
 
   (worst, best) = if rises { (zero, heavy) } else { (heavy, zero) }
-  proof ends_bound_the_rest(chest, lever, item, worst, best)
+  proof ends_bound_the_rest(chest, lever, item, target, worst, best)
   if target.compare(best.chance) < 0 { return :too_high(best.chance) }
   if target.compare(worst.chance) > 0 { return :too_low(worst.chance) }
   if target.compare(worst.chance) == 0 { return :found(worst.weight, worst.chance) }
@@ -94,6 +99,7 @@ pub fn solve(outline: Outline, lever: Int, item: Str, target: Target) -> Answer 
 
 // Returns -1, 0 or 1, as an item with that rolled chance is below, at or above the target.
 fn Target.compare(self, rolled: Fraction) -> Int {
+  require rolled.is_chance()
   claim result == @counted(rolled.exact()).side_of(@chance.exact())
 
   if @guarantee is some(deadline) { return compare_long_run(rolled, deadline, @chance) }
@@ -103,6 +109,11 @@ fn Target.compare(self, rolled: Fraction) -> Int {
 // The kind of chance that this target is for, of an item with that rolled chance.
 spec fn Target.counted(self, rolled: Ratio) -> Ratio {
   if @guarantee is some(deadline) { pity.long_run_chance(rolled, deadline) } else { rolled }
+}
+
+// Whether the first gives no more of that kind of chance than the second does.
+spec fn Target.ranks(self, low: Ratio, high: Ratio) -> Bool {
+  @counted(low).is_at_most(@counted(high))
 }
 
 spec fn Target.is_reached_by(self, rolled: Ratio) -> Bool {
@@ -116,28 +127,22 @@ spec fn gives(chest: Entry, lever: Int, item: Str, weight: Weight, chance: Fract
 spec fn is_closest(chest: Entry, lever: Int, item: Str, target: Target, chance: Fraction) -> Bool {
   every weight: Weight {
     rival = chance_with(chest, lever, item, weight)
-    if target.is_reached_by(rival) {
-      target.counted(chance.exact()).is_at_most(target.counted(rival))
-    }
+    if target.is_reached_by(rival) { target.ranks(chance.exact(), rival) }
   }
 }
 
-spec fn is_ceiling(chest: Entry, lever: Int, item: Str, most: Fraction) -> Bool {
-  every weight: Weight {
-    chance_with(chest, lever, item, weight).is_at_most(most.exact())
-  }
+spec fn is_ceiling(chest: Entry, lever: Int, item: Str, target: Target, most: Ratio) -> Bool {
+  every weight: Weight { target.ranks(chance_with(chest, lever, item, weight), most) }
 }
 
-spec fn is_floor(chest: Entry, lever: Int, item: Str, least: Fraction) -> Bool {
-  every weight: Weight {
-    least.exact().is_at_most(chance_with(chest, lever, item, weight))
-  }
+spec fn is_floor(chest: Entry, lever: Int, item: Str, target: Target, least: Ratio) -> Bool {
+  every weight: Weight { target.ranks(least, chance_with(chest, lever, item, weight)) }
 }
 
 // Whether every weight gives the same chance.
-spec fn is_flat(chest: Entry, lever: Int, item: Str) -> Bool {
-  any chance: Fraction {
-    every weight: Weight { gives(chest, lever, item, weight, chance) }
+spec fn is_flat(chest: Entry, lever: Int, item: Str, target: Target) -> Bool {
+  any chance: Ratio {
+    is_floor(chest, lever, item, target, chance) and is_ceiling(chest, lever, item, target, chance)
   }
 }
 
@@ -145,7 +150,7 @@ spec fn is_flat(chest: Entry, lever: Int, item: Str) -> Bool {
 data Trial { weight: Weight, chance: Fraction }
 
 spec fn Trial.is_true_of(self, chest: Entry, lever: Int, item: Str) -> Bool {
-  gives(chest, lever, item, @weight, @chance)
+  gives(chest, lever, item, @weight, @chance) and @chance.exact().is_chance()
 }
 
 fn trial(chest: Entry, lever: Int, item: Str, units: Units) -> Trial {

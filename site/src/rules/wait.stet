@@ -60,14 +60,20 @@ pub spec fn is_the_wait_by(wait: Nat?, chance: Fraction, luck: Luck, guarantee: 
 }
 
 pub fn chests_needed_by(chance: Fraction, luck: Luck, guarantee: Deadline?) -> Nat? {
+  require chance.is_chance()
   claim is_the_wait_by(result, chance, luck, guarantee)
 
-  if guarantee is some(deadline) and is_late(chance, luck, deadline) { return nat(deadline) }
-  chests_needed(chance, luck)
+  deadline = guarantee else return chests_needed(chance, luck)
+  proof more_chests_help(chance, luck, deadline - 1, deadline)
+  if is_late(chance, luck, deadline) { return nat(deadline) }
+  wait = chests_needed(chance, luck)
+  proof more_chests_help(chance, luck, deadline, (wait?.value() else 0) - 1)
+  wait
 }
 
 // Whether rolls alone would leave this player still waiting after that many chests.
 pub fn is_late(chance: Fraction, luck: Luck, chests: Deadline) -> Bool {
+  require chance.is_chance()
   claim result == not is_enough(chests, chance, luck)
 
   compare_drought(chance, chests, nat(1), nat(luck.one_in)) > 0
@@ -76,21 +82,29 @@ pub fn is_late(chance: Fraction, luck: Luck, chests: Deadline) -> Bool {
 // Returns -1, 0 or 1, as the chance of that many misses in a row is below, at or above
 // `top / bottom`.
 pub fn compare_drought(chance: Fraction, chests: Deadline, top: Nat, bottom: Nat) -> Int {
-  require not bottom.is_zero()
+  require chance.is_chance(), not bottom.is_zero()
   claim result == pity.rescued_share(chance.exact(), chests).side_of(over(top, bottom))
 
   // Bounds could take millions of digits to tell a tiny chance from none at all.
   if top.is_zero() { return Int(not chance.is_one()) }
   var scale = nat(1).shl(128)
   loop {
+    invariant not scale.is_zero()
+
     drought = one_miss(chance, scale).repeated(chests, chance, scale)
+    proof bounds_decide(
+      over(drought.low, scale),
+      drought.exactly(chance),
+      over(drought.high, scale),
+      over(top, bottom),
+    )
     mark = top.mul(scale)
     side = drought.low.mul(bottom).compare(mark)
     if side == drought.high.mul(bottom).compare(mark) { return side }
 
     // With a scale that's a multiple of `bottom`, an exact tie is never rounded. But that can have
     // thousands of digits, so smaller scales are tried first.
-    scale = scale.mul(if scale.compare(bottom) < 0 { scale } else { bottom.shl(64) })
+    scale = if scale.compare(bottom) < 0 { scale.mul(scale) } else { scale.mul(bottom).shl(64) }
   }
 }
 
@@ -225,4 +239,20 @@ proof fn bounds_multiply(a: Drought, b: Drought, joined: Drought, chance: Fracti
   // Rounding outward only widens them.
   order_carries_over(over(joined.low, scale), lowest, exact)
   order_carries_over(exact, highest, over(joined.high, scale))
+}
+
+proof fn bounds_decide(low: Ratio, exact: Ratio, high: Ratio, mark: Ratio) {
+  require low.is_at_most(exact), exact.is_at_most(high), mark.is_valid()
+  claim low.side_of(mark) <= exact.side_of(mark) <= high.side_of(mark)
+}
+
+proof fn more_chests_help(chance: Fraction, luck: Luck, fewer: Int, more: Int) {
+  decreases more - fewer
+  require chance.is_chance(), fewer >= 0
+  claim if fewer <= more and is_enough(fewer, chance, luck) { is_enough(more, chance, luck) }
+
+  if fewer < more {
+    more_chests_help(chance, luck, fewer, more - 1)
+    big.power_is_nonnegative(chance.bottom.value() - chance.top.value(), more - 1)
+  }
 }

@@ -87,8 +87,12 @@ view Cell(line: Line, field: Str) {
   match field {
     "item" => <span><ItemIcon name={line.name}/>" {line.name.shown}"</span>
     "rate" => <b class="rate">{figures.percent(samples.record.rate(line.name.key()))}</b>
-    "chance" => <span class="muted">"{@kind}{figures.percent(@long_run?.chance else line.odds.chance)}"</span>
+    "chance" => <span class="muted">
+      "{@kind}{figures.percent(@long_run?.chance else line.odds.chance)}"
+    </span>
     "copies" => <b class="copies">{figures.decimal(samples.record.average(line.name.key()))}</b>
-    else => <span class="muted">"{@kind}{figures.decimal(@long_run?.average else line.odds.average)}"</span>
+    else => <span class="muted">
+      "{@kind}{figures.decimal(@long_run?.average else line.odds.average)}"
+    </span>
   }
 }

@@ -177,7 +177,9 @@ view GuaranteeFields(entry: Entry) {
     if @deadline is none {
       <small class="muted">"A pity timer for this item."</small>
     } else {
-      <button class="ghost small" aria-label="Remove the guarantee" on.click={remove()}>"Remove"</button>
+      <button class="ghost small" aria-label="Remove the guarantee" on.click={remove()}>
+        "Remove"
+      </button>
     }
   </div>
 }

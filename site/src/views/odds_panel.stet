@@ -82,7 +82,11 @@ view Cell(shift: Shift, field: Str) {
       <GuaranteeNote before={shift.before.pity} now={shift.now.pity}/>
     }
     "chance" => {
-      <ChanceCell before={shift.before.odds.chance} now={shift.now.odds.chance} is_guaranteed={shift.now.pity is not none}/>
+      <ChanceCell
+        before={shift.before.odds.chance}
+        now={shift.now.odds.chance}
+        is_guaranteed={shift.now.pity is not none}
+      />
       if shift.now.pity is some(pity) { <LongRunNote before={shift.before} now={pity}/> }
     }
     "average" => <span class="average">{figures.decimal(shift.now.odds.average)}</span>
@@ -106,7 +110,9 @@ view ItemCell(line: Line) {
     <ItemIcon name={line.name}/>
     <span class="name">{line.name.shown}</span>
   </button>
-  if line.listings > 1 { " "<small class="places muted">"in {line.listings} places"</small> }
+  if line.listings > 1 {
+    " "<small class="places muted">"in {line.listings} places"</small>
+  }
   if line.listings == 0 { " "<small class="places muted">"removed"</small> }
 }
 

@@ -35,8 +35,12 @@ pub view TargetFinder(line: Line) {
       </label>
       if line.pity is not none {
         <div class="segmented" role="group" aria-label="Which chance the target is for">
-          <button aria-pressed={not @is_for_long_run} on.click={@is_for_long_run = false}>"Rolled chance"</button>
-          <button aria-pressed={@is_for_long_run} on.click={@is_for_long_run = true}>"Long-run chance"</button>
+          <button aria-pressed={not @is_for_long_run} on.click={@is_for_long_run = false}>
+            "Rolled chance"
+          </button>
+          <button aria-pressed={@is_for_long_run} on.click={@is_for_long_run = true}>
+            "Long-run chance"
+          </button>
         </div>
       }
       if @listings.size > 1 {
@@ -62,7 +66,11 @@ pub view TargetFinder(line: Line) {
       </p>
     </div>
     if @wanted is some(chance) {
-      <Levers listing={listing} line={line} target={Target { chance, guarantee: @counted?.deadline }}/>
+      <Levers
+        listing={listing}
+        line={line}
+        target={Target { chance, guarantee: @counted?.deadline }}
+      />
     }
   </div>
 }

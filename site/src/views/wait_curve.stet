@@ -17,7 +17,8 @@ pub view WaitCurve(line: Line, before: Line, luck: Luck) {
   live last_chest = chests_needed_by(line.odds.chance, :one_in_100, @deadline)
   live span = figures.wait_as_float(@last_chest)
   live mark_x = x_of(figures.wait_as_float(line.wait), @span)
-  live mark_y = y_of(share_served(line.odds.chance.to_float(), @deadline, figures.wait_as_float(line.wait)))
+  live mark_y =
+    y_of(share_served(line.odds.chance.to_float(), @deadline, figures.wait_as_float(line.wait)))
 
   <figure>
     <figcaption>
