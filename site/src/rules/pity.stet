@@ -71,15 +71,13 @@ pub proof fn long_run_keeps_order(low: Ratio, high: Ratio, deadline: Int) {
     long_run_chance(low, deadline).is_at_most(long_run_chance(high, deadline))
   }
 
-  count_crowd(low, deadline)
+  // A run is one chest, and then a shorter run for the share of players who missed.
   count_crowd(high, deadline)
   if deadline > 0 {
     long_run_keeps_order(low, high, deadline - 1)
     (shorter, longer) = (run_length(high, deadline - 1), run_length(low, deadline - 1))
     products_keep_order(miss(high), miss(low), shorter, longer)
     one_more_keeps_order(miss(high).times(shorter), miss(low).times(longer))
-    prove run_length(high, deadline) == one_more(miss(high).times(shorter))
-    prove run_length(low, deadline) == one_more(miss(low).times(longer))
   }
 }
 

@@ -30,17 +30,7 @@ pub fn Player.open(edit self, chest: Entry, edit dice: Rng) -> Haul {
   claim every at, timer in @timers { timer.follows((old @timers)[at], result.has(timer.item)) }
 
   var haul = open_chest(chest, edit dice)
-  for at in 0..@timers.size {
-    invariant @timers.size == old @timers.size
-    invariant every done in 0..at {
-      @timers[done].follows((old @timers)[done], haul.has(@timers[done].item))
-    }
-
-    invariant every later in at..@timers.size { @timers[later] == (old @timers)[later] }
-
-    @timers[at].count(edit haul)
-  }
-
+  for edit timer in @timers { timer.count(edit haul) }
   haul
 }
 

@@ -65,10 +65,7 @@ pub fn chests_needed_by(chance: Fraction, luck: Luck, guarantee: Deadline?) -> N
 
   deadline = guarantee else return chests_needed(chance, luck)
   proof more_chests_help(chance, luck, deadline - 1, deadline)
-  if is_late(chance, luck, deadline) { return nat(deadline) }
-  wait = chests_needed(chance, luck)
-  proof more_chests_help(chance, luck, deadline, (wait?.value() else 0) - 1)
-  wait
+  if is_late(chance, luck, deadline) { nat(deadline) } else { chests_needed(chance, luck) }
 }
 
 // Whether rolls alone would leave this player still waiting after that many chests.
@@ -89,8 +86,6 @@ pub fn compare_drought(chance: Fraction, chests: Deadline, top: Nat, bottom: Nat
   if top.is_zero() { return Int(not chance.is_one()) }
   var scale = nat(1).shl(128)
   loop {
-    invariant not scale.is_zero()
-
     drought = one_miss(chance, scale).repeated(chests, chance, scale)
     proof bounds_decide(
       over(drought.low, scale),
@@ -251,8 +246,5 @@ proof fn more_chests_help(chance: Fraction, luck: Luck, fewer: Int, more: Int) {
   require chance.is_chance(), fewer >= 0
   claim if fewer <= more and is_enough(fewer, chance, luck) { is_enough(more, chance, luck) }
 
-  if fewer < more {
-    more_chests_help(chance, luck, fewer, more - 1)
-    big.power_is_nonnegative(chance.bottom.value() - chance.top.value(), more - 1)
-  }
+  if fewer < more { more_chests_help(chance, luck, fewer, more - 1) }
 }

@@ -6,36 +6,17 @@ spec fn in_grains(count: Int) -> Ratio { Ratio { top: count, bottom: grains } }
 proof fn tie_stands_in(shown: Fraction, figure: Ratio, count: Int) {
   require figure.bottom > 0, figure.side_of(in_grains(count)) == 0, shown.equals(count, grains)
   claim stands_for(shown, figure)
-
-  prove every mark: Int {
-    shown.exact().side_of(in_grains(mark)) == figure.side_of(in_grains(mark))
-  } by {
-    sides_agree(shown.exact(), in_grains(count), in_grains(mark))
-    sides_agree(figure, in_grains(count), in_grains(mark))
-  }
 }
 
 proof fn middle_stands_in(shown: Fraction, figure: Ratio, count: Int) {
   require is_inside(figure, count), shown.equals(2 * count + 1, 2 * grains)
   claim stands_for(shown, figure)
-
-  prove every mark: Int {
-    shown.exact().side_of(in_grains(mark)) == figure.side_of(in_grains(mark))
-  } by {
-    grain_decides(shown.exact(), count, mark)
-    grain_decides(figure, count, mark)
-  }
 }
 
 spec fn is_inside(number: Ratio, count: Int) -> Bool {
   number.bottom > 0
     and number.side_of(in_grains(count)) > 0
     and number.side_of(in_grains(count + 1)) < 0
-}
-
-proof fn grain_decides(number: Ratio, count: Int, mark: Int) {
-  require is_inside(number, count)
-  claim number.side_of(in_grains(mark)) == if mark <= count { 1 } else { -1 }
 }
 
 spec fn added_share(chance: Fraction, deadline: Deadline) -> Ratio {
@@ -58,7 +39,4 @@ proof fn rescues_decide(chance: Ratio, players: Int, added: Ratio, mark: Ratio) 
   require chance.top > 0, added.bottom * chance.top == (players - added.top) * chance.bottom
 
   claim added.side_of(mark) == Ratio { top: added.top, bottom: players }.side_of(bar)
-
-  prove (added.top * mark.bottom - mark.top * added.bottom) * chance.top
-    == added.top * bar.bottom - bar.top * players
 }

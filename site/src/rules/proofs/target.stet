@@ -52,9 +52,6 @@ proof fn first_chest_is_flat(chest: Entry, lever: Int, item: Str, target: Target
   } by {
     chance_moves_one_way(chest, lever, item, weight, weight, weight)
   }
-
-  prove is_floor(chest, lever, item, target, certain)
-    and is_ceiling(chest, lever, item, target, certain)
 }
 
 proof fn equal_ends_are_flat(
@@ -95,6 +92,8 @@ proof fn ends_bound_the_rest(
     target.ranks(worst.chance.exact(), chance) and target.ranks(chance, best.chance.exact())
   } by {
     between_trials(chest, lever, item, worst, weight, best)
+
+    // The order at each end carries over to the target's kind of chance.
     rank_follows(target, worst.chance.exact(), chance_with(chest, lever, item, weight))
     rank_follows(target, chance_with(chest, lever, item, weight), best.chance.exact())
   }
@@ -124,7 +123,6 @@ proof fn first_enough_is_closest(
     not target.is_reached_by(rival) or target.ranks(high, rival)
   } by {
     nothing_lies_between(chest, lever, item, short, weight, enough)
-    reach_carries_up(target, chance_with(chest, lever, item, weight), low)
     rank_follows(target, high, chance_with(chest, lever, item, weight))
   }
 }
@@ -134,7 +132,6 @@ proof fn reach_carries_up(target: Target, low: Ratio, high: Ratio) {
   claim if low.is_at_most(high) and target.is_reached_by(low) { target.is_reached_by(high) }
 
   rank_follows(target, low, high)
-  order_carries_over(target.chance.exact(), target.counted(low), target.counted(high))
 }
 
 proof fn nothing_lies_between(
@@ -156,9 +153,4 @@ proof fn nothing_lies_between(
 
   chance_moves_one_way(chest, lever, item, weight, a.weight, b.weight)
   chance_moves_one_way(chest, lever, item, a.weight, b.weight, weight)
-  chance_moves_one_way(chest, lever, item, weight, weight, weight)
-  stands_in(chest, lever, item, a, chance)
-  stands_in(chest, lever, item, b, chance)
-  stands_in(chest, lever, item, a, chance_with(chest, lever, item, b.weight))
-  stands_in(chest, lever, item, b, a.chance.exact())
 }
