@@ -99,7 +99,7 @@ pub fn compare_drought(chance: Fraction, chests: Deadline, top: Nat, bottom: Nat
 
     // With a scale that's a multiple of `bottom`, an exact tie is never rounded. But that can have
     // thousands of digits, so smaller scales are tried first.
-    scale = if scale.compare(bottom) < 0 { scale.mul(scale) } else { scale.mul(bottom).shl(64) }
+    scale = if scale.compare(bottom) < 0 { scale.mul(scale) } else { scale.mul(scale).mul(bottom) }
   }
 }
 
