@@ -18,6 +18,7 @@ Stet, whose pages are experimental and have been tried mostly in Chromium.
 - **Choose an item** to see its exact fraction and where it comes from, to find the weight for a
   target chance, or to open sample chests until it drops.
 - **Guarantee an item** by a certain chest, in the field below the outline, to try a pity timer.
+  The example "What a pity timer costs" has two.
 - The outline is saved in the browser, and can be shared as a link or a file. Ctrl+Z undoes the
   last 200 changes, until the page is left. All tabs show the same outline, and a change in one is a
   step that each of them can undo.
@@ -56,6 +57,7 @@ And this is how the page treats one:
   was replaced is gone unless it was downloaded or linked.
 - A browser that's killed may lose the last minute of edits.
 - A field is saved at Enter or when it's left, so a reload before that loses it.
+- A version of the page from before guarantees opens an outline without them, and saves it so.
 
 ## What the brief left open
 
@@ -83,16 +85,27 @@ And this is how the page treats one:
   copy, however many branches list it. Its average is exactly the copies in those chests, divided by
   their number. A chance is never above 100%, or above the average. `rules/outcomes.stet` defines
   those chests, with no sampling. Which names count as the same item is only tested.
-- **Waits.** The wait is enough chests, and one fewer isn't. It's "never" just when the chance is 0.
-  The percentage of players that's named with it is exactly the one that it's worked out for. The
-  labels in the list of lucks are only tested.
+- **Waits.** The wait is enough chests, and one fewer isn't. With a guarantee by chest N it's never
+  more than N, and it's said to be shortened just when rolls alone would take more. It's "never"
+  just when the chance is 0 and there's no guarantee. The percentage of players that's named with
+  it is exactly the one that it's worked out for. The labels in the list of lucks are only tested.
+- **Long-run figures.** The long-run chance, the long-run average and the share of players who need
+  the guarantee are each on the same side as their exact value of every number with up to 11 decimal
+  places, which is finer than the page rounds. The exact long-run chance is at least the rolled one,
+  at least 1 in N, and at most 100%. `rules/pity.stet` defines these figures by one run of chests,
+  from a count of 0 to the next copy. That endless chests settle at them is only tested.
 - **The report** has exactly one line for each item, and no others. Each has its own item's chance,
-  average, wait and number of listings.
+  average, wait, number of listings and long-run figures. No guarantee has any part in a rolled
+  figure, or in another item's line.
 - **A comparison** has exactly one row for each item that's in either report, with that item's line
   from each side. An item that one side lacks never drops there. A wait counts as longer or shorter
   just when it is. Which two outlines the page compares is only tested.
 - **Every outline** is within the limits above, with no id used twice, whether it comes from an
-  edit, a link, a file or the browser's storage.
+  edit, a link, a file or the browser's storage. Each guarantee is from 1 to 1,000, and for an item
+  that's listed.
+- **Setting or removing a guarantee** changes no entry, and no other item's guarantee. Through any
+  other edit, an item keeps what it had for as long as it's listed, and only a rename can give a new
+  item one. When a rename does that, and which item an entry's field is for, are only tested.
 - **A move** loses, repeats and alters no entry. The moved entry ends up in the chosen table, and
   every other stays in its own. Any entry but the chest can go into any table outside itself, unless
   that would pass a limit. The order within a table, and the reason that's given for a refusal, are
@@ -101,21 +114,26 @@ And this is how the page treats one:
   chance is at least the target, and no allowed weight comes closer without falling short. A target
   is out of reach only if it's beyond the highest or lowest chance that any weight gives, which is
   the limit that's named. A weight is said to make no difference only if every weight, 0 included,
-  gives the same chance. Which entries' weights are offered, whether an answer is in use already,
-  and reading the typed percentage, are only tested.
+  gives the same chance. All of that holds for a long-run target too. Which entries' weights are
+  offered, whether an answer is in use already, and reading the typed percentage, are only tested.
 - **A sample's pick** rolls for one of all its table's tickets, and each child wins exactly as many
   of those as its weight in hundredths, so a weight of 0 never wins. That the dice are fair rests on
   Stet's `random`, and the rest of opening a chest is only tested.
+- **A sample player** has a count for each guarantee, which starts at 0. It's the number of chests
+  in a row without a copy, and never reaches N. A count adds one marked copy just when it's due, and
+  changes nothing else in the chest. When the page starts a new player is only tested.
 
 The proofs stop at the values that `rules/` returns. None covers the page's state or what it draws.
 
-**Checked on every call:** cancelling a fraction leaves no remainder.
+**Checked on every call:** cancelling a fraction leaves no remainder, and a chance that the page
+passes back for a wait or a long-run figure is at most 100%.
 
 **Also only tested:**
 
 - That the calculations finish, and that fractions are in their lowest terms.
 - What the other edits do, and that they're accepted when they should be. Adding, duplicating,
-  deleting, renaming and moving are compared with a flat model, in `rules/edit_model.tests`.
+  deleting, renaming, moving and guaranteeing are compared with a flat model, in
+  `rules/edit_model.tests`.
 - That samples come near the calculated odds, leave them alone, and go when the outline changes.
 - That figures are rounded correctly, and never show a possible item as 0%, or an uncertain one as
   100%. A wait of more than 12 digits is rounded up to three, as in 6.94e12.
@@ -123,6 +141,7 @@ The proofs stop at the values that `rules/` returns. None covers the page's stat
 - Undo, saving, sharing, several tabs, unreadable saves, and all that the page draws. The page tests
   read back its figures, lists, bars and curve against answers that were worked out by hand. Bars,
   the curve and the order of rows use floats.
+- That the table of odds fits a window 1,280 pixels wide, and the note that a guarantee has gone.
 
 Colors and icons are neither proved nor tested.
 
@@ -130,8 +149,8 @@ Colors and icons are neither proved nor tested.
 
 In site/src, `rules/` has the plain functions and their claims, and `views/` draws the page. The
 state is in `workbench.stet`, `samples.stet` and `sharing.stet`. In `rules/`, the files `outcomes`,
-`census`, `leverage` and `proportions` define the claims' terms, and `proofs/` has the longer proofs.
-None of those runs.
+`census`, `leverage`, `pity` and `proportions` define the claims' terms, and `proofs/` has the longer
+proofs. None of those runs.
 
 It uses Stet's look, tree_view, data_table, undo, icons, dialog, toasts, tabs, menus, tooltips,
 shortcuts, combobox and uploads. It leaves out two parts that might have fitted:
