@@ -28,8 +28,8 @@ Stet, whose pages are experimental and have been tried mostly in Chromium.
 ## Guarantees
 
 Any item can have one guarantee, "by chest N", where N is a whole number from 1 to 1,000. It counts
-the chests in a row without a copy. If the Nth rolls none either, one copy is added on top of what it
-rolled. Any copy restarts the count. These always hold:
+the chests in a row without a copy. If the Nth rolls none either, one copy is added on top of what
+it rolled. Any copy restarts the count. These always hold:
 
 - No player, calculated or sampled, opens N chests in a row without a copy.
 - A guarantee changes no rolled chance or average, and no figure of any other item.
@@ -149,8 +149,8 @@ Colors and icons are neither proved nor tested.
 
 In site/src, `rules/` has the plain functions and their claims, and `views/` draws the page. The
 state is in `workbench.stet`, `samples.stet` and `sharing.stet`. In `rules/`, the files `outcomes`,
-`census`, `leverage`, `pity` and `proportions` define the claims' terms, and `proofs/` has the longer
-proofs. None of those runs.
+`census`, `leverage`, `pity` and `proportions` define the claims' terms, and `proofs/` has the
+longer proofs. None of those runs.
 
 It uses Stet's look, tree_view, data_table, undo, icons, dialog, toasts, tabs, menus, tooltips,
 shortcuts, combobox and uploads. It leaves out two parts that might have fitted:

@@ -101,7 +101,9 @@ pub fn solve(outline: Outline, lever: Int, item: Str, target: Target) -> Answer 
 fn Target.compare(self, rolled: Fraction) -> Int {
   require rolled.is_chance()
   claim result == @counted(rolled.exact()).side_of(@chance.exact())
+  claim (result >= 0) == @is_reached_by(rolled.exact())
 
+  proof pity.count_crowd(rolled.exact(), @guarantee else 0)
   if @guarantee is some(deadline) { return compare_long_run(rolled, deadline, @chance) }
   Int(@chance.is_below(rolled)) - Int(rolled.is_below(@chance))
 }
