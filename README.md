@@ -51,6 +51,29 @@ And this is how the page treats one:
 - **It's saved** with the outline. An outline is damaged if a guarantee is out of range, is for
   something that isn't one of its items, or is an item's second.
 
+## Dry runs
+
+Once a sample chest has been opened, four figures are shown below it for the item that's being
+looked at: its dry run, its longest dry run, the chance that the next chest holds it, and the wait
+from here at the chosen luck. These always hold:
+
+- A dry run counts the very chests that were opened, whichever item was being looked at then.
+- Opening chests changes nothing in the table of odds.
+
+And this is how the page treats them:
+
+- **A dry run** is the chests in a row, up to and including the latest, that held no copy. A copy
+  that a guarantee added ends it too. The longest counts the present one.
+- **With no guarantee,** the chance and the wait are those in the table of odds, however long the
+  dry run is, and a sentence says that the item is no nearer.
+- **With a guarantee by chest N,** the dry run is the guarantee's count. The next chest has the
+  rolled chance, or 100% if it's the Nth, and never the long-run one. The wait is never more than
+  the chests that are left. The sentence says how near the guarantee is, and says so if that hasn't
+  shortened the wait.
+- There's no sentence while the dry run is 0.
+- They carry on from press to press, and through a change of item or luck. They go when the samples
+  are cleared, and aren't saved.
+
 ## Limits
 
 - The page keeps one outline. Opening another asks first, and once the page is left, the one that
