@@ -82,8 +82,9 @@ proof fn count_of_span(total: Int, from: Int, to: Int) {
   if total > 0 { count_of_span(total - 1, from, to) }
 }
 
-// How many chests had an item, and how many copies they had between them.
-pub data Seen { chests: Int = 0, copies: Int = 0 }
+// How many chests had an item, and how many copies they had between them. `latest` is the number of
+// the last of those chests, and `longest_gap` is the longest dry run that one of them ended.
+pub data Seen { chests: Int = 0, copies: Int = 0, latest: Int = 0, longest_gap: Int = 0 }
 
 pub type Record { pub readonly opened: Int = 0, seen: Map<Text, Seen> = Map() }
 
@@ -95,7 +96,17 @@ pub fn Record.add(edit self, haul: Haul) {
     edit seen = @seen.get_or_insert(item, Seen {})
     seen.chests += 1
     seen.copies += prize.copies
+    seen.longest_gap = max(seen.longest_gap, @opened - 1 - seen.latest)
+    seen.latest = @opened
   }
+}
+
+// How many chests in a row, up to and including the latest, have held no copy.
+pub fn Record.dry_run(self, item: Str) -> Int { @opened - (@seen.get(item)?.latest else 0) }
+
+// The present dry run counts too.
+pub fn Record.longest_dry_run(self, item: Str) -> Int {
+  max(@seen.get(item)?.longest_gap else 0, @dry_run(item))
 }
 
 // The part of the chests that had at least one copy.

@@ -1,6 +1,7 @@
-import ./build { branch, item }
+import ./build { branch, item, nothing }
+import ./entry { Copies }
 import ./examples { Example }
-import ./growing { Growth, gems, grown }
+import ./growing { Few, Growth, gems, grown }
 import ./odds { odds_of }
 
 test "many chests come near the exact odds" {
@@ -48,4 +49,30 @@ test "the record keeps the chests that had an item apart from its copies" {
   }
 
   expect record.rate("ruby") == ratio(2, 3) and record.average("ruby") == ratio(7, 3)
+}
+
+test "a dry run ends at any number of copies, and the longest stays" {
+  var dice = random.new(7), record = Record(), runs = List<Int>(), longest = List<Int>()
+  for copies in [0, 0, 0, 2, 0, 1, 0] {
+    chest = if Copies.of(copies) is some(count) { item("Gem", copies: count) } else { nothing() }
+    record.add(open_chest(chest, edit dice))
+    runs.push(record.dry_run("gem"))
+    longest.push(record.longest_dry_run("gem"))
+  }
+
+  expect runs == [1, 2, 3, 0, 1, 0, 1] and longest == [1, 2, 3, 3, 3, 3, 3]
+}
+
+test "dry runs match looking back over every chest" (chests: List<List<Few>>) {
+  var dice = random.new(7), record = Record()
+  for held in chests {
+    chest = branch("Chest", 1, :give_all, held.map(which => item(gems[which])))
+    record.add(open_chest(chest, edit dice))
+  }
+
+  for which, gem in gems {
+    marks = chests.map(held => if held.any(it => it == which) { "x" } else { "." }).join("")
+    runs = marks.split('x').list().map(run => run.size)
+    expect runs.last() == record.dry_run(gem) and runs.max() == record.longest_dry_run(gem)
+  }
 }

@@ -6,6 +6,7 @@ import ../rules/report { Line }
 import ../samples
 import ../workbench
 import ./chest_picture { ChestPicture }
+import ./dry_run { DryRun }
 import ./item_icon { ItemIcon }
 
 pub view ChestOpener(line: Line) {
@@ -21,7 +22,10 @@ pub view ChestOpener(line: Line) {
       </button>
     </div>
     <Stage/>
-    if samples.record.opened > 0 { <SampleTable/> }
+    if samples.record.opened > 0 {
+      <DryRun line={line}/>
+      <SampleTable/>
+    }
   </div>
 }
 
