@@ -9,7 +9,7 @@ import ./workbench
 const longest_hunt = 10_000
 const chests_per_frame = 50
 
-var player = Player(workbench.current)
+pub var player = Player(workbench.current)
 pub var record = Record()
 pub var latest = Haul()
 

@@ -34,6 +34,12 @@ pub fn Player.open(edit self, chest: Entry, edit dice: Rng) -> Haul {
   haul
 }
 
+// How many more chests the item's guarantee can take, if it has one. It's 1 if the next is the last.
+pub fn Player.chests_left(self, item: Str) -> Deadline? {
+  timer = try @timers.first_where(it => it.item == item)
+  timer.deadline - timer.misses
+}
+
 // Whether this counts one more chest than `earlier`. As no count reaches its deadline, no player
 // opens that many chests in a row without a copy.
 spec fn Timer.follows(self, earlier: Timer, has_copy: Bool) -> Bool {

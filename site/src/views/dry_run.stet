@@ -1,10 +1,15 @@
-// How long one item has been missing from the samples.
+// How long one item has been missing from the samples, and what that does to its odds.
+import ../rules/figures
+import ../rules/outlook { outlook_for }
 import ../rules/report { Line }
 import ../samples
+import ../workbench
 
 pub view DryRun(line: Line) {
   live item = line.name.key()
   live run = samples.record.dry_run(@item)
+  live left = samples.player.chests_left(@item)
+  live outlook = outlook_for(line, @left)
 
   <section class="dry-run" aria-label="Dry run for {line.name.shown}">
     <dl>
@@ -13,6 +18,16 @@ pub view DryRun(line: Line) {
         label="Longest dry run"
         value={samples.record.longest_dry_run(@item).with_commas()}
         hint="in these samples"
+      />
+      <Figure
+        label="Next chest"
+        value={figures.percent(@outlook.chance)}
+        hint="chance that it holds one"
+      />
+      <Figure
+        label="Wait from here"
+        value={figures.wait(@outlook.wait)}
+        hint="more chests, for {workbench.luck.percent_served()}% of players"
       />
     </dl>
   </section>

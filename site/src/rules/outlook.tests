@@ -1,0 +1,54 @@
+import random
+import ./build { branch, item, nothing }
+import ./entry { Hundredths }
+import ./guarantee { Guarantee }
+import ./outline { Outline }
+import ./player { Player }
+import ./report { report }
+import ./sampling { Record }
+import ./wait { Luck }
+
+type Tickets = Int where 0 <= it <= 6
+type Soon = Int where 1 <= it <= 12
+
+// The chance of the chest after a dry run, straight from the rule for a guarantee.
+fn chance_after(run: Int, rolled: Fraction, deadline: Soon?) -> Fraction {
+  if deadline is some(last) and run + 1 == last { ratio(1, 1) } else { rolled }
+}
+
+// Follows the players who are on this dry run, a chest at a time, until few enough still wait.
+fn wait_after(run: Int, rolled: Fraction, deadline: Soon?, luck: Luck) -> Nat? {
+  if rolled.is_zero() and deadline is none { return none }
+  var chests = 0, still_waiting = ratio(1, 1)
+  while ratio(1, luck.one_in).is_below(still_waiting) {
+    hit = chance_after(run + chests, rolled, deadline)
+    misses = hit.bottom.checked_sub(hit.top) else panic("a chance is at most 1")
+    still_waiting = still_waiting.times(Fraction(misses, hit.bottom))
+    chests += 1
+  }
+
+  nat(chests)
+}
+
+test "after every chest, the outlook matches counting on from the dry run" (
+  hits: Tickets,
+  misses: Tickets,
+  deadline: Soon?,
+  luck: Luck,
+  seed: u32,
+) {
+  gem = item("Gem", weight: Hundredths.units(hits))
+  chest = branch("Chest", 1, :pick_one, [gem, nothing(weight: Hundredths.units(misses * 3))])
+  var guarantees = List<Guarantee>()
+  if deadline is some(by_chest) { guarantees.push(Guarantee { item: gem.name, by_chest }) }
+  outline = Outline(chest, guarantees: guarantees)
+  line = report(outline, luck)[0]
+  var player = Player(outline), dice = random.new(seed), record = Record()
+  for _ in 0..15 {
+    record.add(player.open(outline.chest, edit dice))
+    run = record.dry_run("gem")
+    outlook = outlook_for(line, player.chests_left("gem"))
+    expect outlook.chance == chance_after(run, line.odds.chance, deadline)
+    expect outlook.wait == wait_after(run, line.odds.chance, deadline, luck)
+  }
+}
