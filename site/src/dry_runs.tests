@@ -8,6 +8,10 @@ with test_tabs
 // The dry run, the longest, the next chest's chance and the wait from here.
 fn shown(tab: BrowserTab) -> Text { tab.texts(css(".dry-run .value")).join(" ") }
 
+fn sentence(tab: BrowserTab) -> Text { tab.texts(css(".dry-run p")).join("") }
+
+const no_nearer = "is no nearer, because a chest doesn't remember the ones before it."
+
 fn has_prize(tab: BrowserTab, name: Str) -> Bool {
   tab.texts(css(".prizes li")).any(prize => prize.starts_with("{name} ×"))
 }
@@ -22,6 +26,7 @@ test "each chest adds one to the dry run, unless it holds the item" {
     run = if has_prize(tab, "Dragon egg") { 0 } else { run + 1 }
     longest = max(longest, run)
     expect shown(tab) == "{run} {longest} 2% 149"
+    expect sentence(tab) == if run == 0 { "" } else { "Dragon egg {no_nearer}" }
   }
 }
 
@@ -30,7 +35,7 @@ test "a hunt ends the dry run, and another item has its own over the same chests
   for button in ["Look at Dragon egg", "Open chests", "Open until it drops"] { tab.click(button) }
   wait(5s)
   took = tab.texts(css(".told b"))[0].words().list()[3].to_int() else panic("no count")
-  expect took > 1 and shown(tab) == "0 {took - 1} 2% 149"
+  expect took > 1 and shown(tab) == "0 {took - 1} 2% 149" and sentence(tab) == ""
   tab.click("Look at Gold")
   expect shown(tab) == "0 0 100% 1"
 }
@@ -48,7 +53,7 @@ test "a dry run counts the chests that were opened while another item was looked
   tab = open_1003_without_key()
   expect shown(tab) == "0 0 100% 1"
   tab.type("Item to look at", "Key")
-  expect shown(tab) == "1,003 1,003 0% never"
+  expect shown(tab) == "1,003 1,003 0% never" and sentence(tab) == "Key {no_nearer}"
 }
 
 test "the figures go at Start over, at an edit and at a reload" {
@@ -138,4 +143,23 @@ test "a guarantee that's set below the present dry run starts the figures afresh
   expect tab.count(css(".dry-run")) == 0
   for button in ["Look at Key", "Open a chest"] { tab.click(button) }
   expect shown(tab) == "1 1 0% 2"
+}
+
+test "the sentence tells a nearer guarantee from a shorter wait, and from a copy that's due" {
+  tab = open_with(branch("Chest", 1, :pick_one, [item("Gem"), nothing()]))
+  guarantee(tab, "Gem", "4")
+  tab.type("Wait for", "An unlucky player, 1 in 10")
+  tab.click("Open chests")
+  while not shown(tab).starts_with("1 ") { tab.click("Open a chest") }
+  expect shown(tab).ends_with(" 50% 3")
+  expect sentence(tab) == "Gem is nearer, but only because it's guaranteed within 3 more chests."
+  tab.type("Wait for", "A typical player")
+  expect shown(tab).ends_with(" 50% 1")
+  expect sentence(tab)
+    == "Gem is nearer to its guarantee, 3 chests away, but this wait is no shorter."
+  while not shown(tab).starts_with("3 ") { tab.click("Open a chest") }
+  expect shown(tab) == "3 3 100% 1"
+  expect sentence(tab) == "Gem really is due, because it's guaranteed in the next chest."
+  tab.click("Open a chest")
+  expect shown(tab) == "0 3 50% 1" and sentence(tab) == ""
 }

@@ -1,6 +1,6 @@
 import random
 import ./build { branch, item, nothing }
-import ./entry { Hundredths }
+import ./entry { Hundredths, Name }
 import ./guarantee { Guarantee }
 import ./outline { Outline }
 import ./player { Player }
@@ -51,4 +51,14 @@ test "after every chest, the outlook matches counting on from the dry run" (
     expect outlook.chance == chance_after(run, line.odds.chance, deadline)
     expect outlook.wait == wait_after(run, line.odds.chance, deadline, luck)
   }
+}
+
+test "a guarantee shortens the wait only once fewer chests are left than rolls would take" {
+  chest = branch("Chest", 1, :pick_one, [item("Egg"), nothing(weight: 49)])
+  outline = Outline(chest, guarantees: [Guarantee { item: Name("Egg"), by_chest: 200 }])
+  line = report(outline, :one_in_20)[0]
+  expect outlook_for(line, 149)
+    == Outlook { chance: ratio(1, 50), wait: nat(149), progress: :same_wait(149) }
+  expect outlook_for(line, 148)
+    == Outlook { chance: ratio(1, 50), wait: nat(148), progress: :shorter_wait(148) }
 }

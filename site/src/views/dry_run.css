@@ -3,3 +3,4 @@ dl > div { display: block; padding: 0.5rem 0.7rem; border-radius: 10px; backgrou
 dt, .hint { font-size: 0.8rem; font-weight: normal; color: var(--muted-foreground) }
 dd { margin: 0; overflow-wrap: anywhere }
 .value { font-size: 1.35rem; font-weight: 700; font-variant-numeric: tabular-nums }
+.lesson { margin: 0.6rem 0 0; overflow-wrap: anywhere }

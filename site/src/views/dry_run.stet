@@ -1,6 +1,6 @@
 // How long one item has been missing from the samples, and what that does to its odds.
 import ../rules/figures
-import ../rules/outlook { outlook_for }
+import ../rules/outlook { Progress, outlook_for }
 import ../rules/report { Line }
 import ../samples
 import ../workbench
@@ -30,7 +30,19 @@ pub view DryRun(line: Line) {
         hint="more chests, for {workbench.luck.percent_served()}% of players"
       />
     </dl>
+    if @run > 0 { <p class="lesson">{lesson(line.name.shown, @outlook.progress)}</p> }
   </section>
+}
+
+fn lesson(name: Str, progress: Progress) -> Text {
+  match progress {
+    :no_nearer => "{name} is no nearer, because a chest doesn't remember the ones before it."
+    :same_wait(left) =>
+      "{name} is nearer to its guarantee, {left.with_commas()} chests away, but this wait is no shorter."
+    :shorter_wait(left) =>
+      "{name} is nearer, but only because it's guaranteed within {left.with_commas()} more chests."
+    :due => "{name} really is due, because it's guaranteed in the next chest."
+  }
 }
 
 view Figure(label: Str, value: Str, hint: Str) {
