@@ -85,7 +85,12 @@ test "the wait from here follows the luck, which keeps the dry runs" {
   expect shown(tab) == "{runs} 30.34% 2"
   tab.type("Wait for", "An unlucky player, 1 in 100")
   expect shown(tab) == "{runs} 30.34% 13"
-  expect tab.texts(css(".dry-run .hint")).last() == "more chests, for 99% of players"
+  expect tab.texts(css(".dry-run dt, .dry-run .hint")) == [
+    "Dry run", "in a row with no Ruby",
+    "Longest dry run", "in these samples",
+    "Next chest", "chance of a copy",
+    "Wait from here", "in chests, for 99% of players",
+  ]
 }
 
 test "very small and very large chances are written as in the table of odds" {
@@ -162,4 +167,21 @@ test "the sentence tells a nearer guarantee from a shorter wait, and from a copy
   expect sentence(tab) == "Gem really is due, because it's guaranteed in the next chest."
   tab.click("Open a chest")
   expect shown(tab) == "0 3 50% 1" and sentence(tab) == ""
+}
+
+test "the widest figures and the longest name fit a phone, each figure on one line" {
+  lost = item("W".repeat(40), weight: 7)
+  nook = branch("Nook", 0.01, :pick_one, [lost, nothing(weight: 100_000)])
+  tab = open_with(branch("Chest", 1, :pick_one, [nook, nothing(weight: 100_000)]))
+  tab.resize(each(320, 390), 800)
+  for button in ["Open chests", "Open a chest"] { tab.click(button) }
+  expect shown(tab).starts_with("1 1 <0.000001% 427,")
+  expect not tab.overflows_horizontally(css(".dry-run"))
+  (stage, box) = (tab.bounding_box(css(".stage")), tab.bounding_box(css(".dry-run")))
+  expect box.y >= stage.y + stage.height and box.width <= stage.width
+  heights = List.filled_by(4, at => {
+    tab.bounding_box(css(".dry-run dl > :nth-child({at + 1}) .value")).height
+  })
+
+  expect heights.min() == heights.max()
 }

@@ -13,7 +13,7 @@ pub view DryRun(line: Line) {
 
   <section class="dry-run" aria-label="Dry run for {line.name.shown}">
     <dl>
-      <Figure label="Dry run" value={@run.with_commas()} hint="chests in a row without it"/>
+      <Figure label="Dry run" value={@run.with_commas()} hint="in a row with no {line.name.shown}"/>
       <Figure
         label="Longest dry run"
         value={samples.record.longest_dry_run(@item).with_commas()}
@@ -22,12 +22,12 @@ pub view DryRun(line: Line) {
       <Figure
         label="Next chest"
         value={figures.percent(@outlook.chance)}
-        hint="chance that it holds one"
+        hint="chance of a copy"
       />
       <Figure
         label="Wait from here"
         value={figures.wait(@outlook.wait)}
-        hint="more chests, for {workbench.luck.percent_served()}% of players"
+        hint="in chests, for {workbench.luck.percent_served()}% of players"
       />
     </dl>
     if @run > 0 { <p class="lesson">{lesson(line.name.shown, @outlook.progress)}</p> }
