@@ -34,7 +34,8 @@ pub fn Player.open(edit self, chest: Entry, edit dice: Rng) -> Haul {
   haul
 }
 
-// How many more chests the item's guarantee can take, if it has one. It's 1 if the next is the last.
+// How many more chests the item's guarantee can take, if it has one. It's 1 if the next is the
+// last.
 pub fn Player.chests_left(self, item: Str) -> Deadline? {
   timer = try @timers.first_where(it => it.item == item)
   timer.deadline - timer.misses
