@@ -37,6 +37,11 @@ pub fn Player.open(edit self, chest: Entry, edit dice: Rng) -> Haul {
 // How many more chests the item's guarantee can take, if it has one. It's 1 if the next is the
 // last.
 pub fn Player.chests_left(self, item: Str) -> Deadline? {
+  claim (result is none) == every timer in @timers { timer.item != item }
+  claim every timer in @timers {
+    if timer.item == item { result == timer.deadline - timer.misses }
+  }
+
   timer = try @timers.first_where(it => it.item == item)
   timer.deadline - timer.misses
 }

@@ -145,7 +145,7 @@ pub fn Shift.trend(self) -> Trend {
   if now.compare(before) > 0 { :longer } else { :shorter }
 }
 
-spec fn ends_sooner(wait: Nat?, other: Nat?) -> Bool {
+pub spec fn ends_sooner(wait: Nat?, other: Nat?) -> Bool {
   chests = wait else return false
   if other is some(more) { chests.value() < more.value() } else { true }
 }

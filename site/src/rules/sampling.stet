@@ -87,12 +87,39 @@ proof fn count_of_span(total: Int, from: Int, to: Int) {
 pub data Seen { chests: Int = 0, copies: Int = 0, latest: Int = 0, longest_gap: Int = 0 }
 
 pub type Record { pub readonly opened: Int = 0, seen: Map<Text, Seen> = Map() }
+  claim @opened >= 0
+  claim every _, seen in @seen { 0 <= seen.longest_gap <= seen.latest <= @opened }
 
-pub fn Record.new() -> Record { Record {} }
+pub fn Record.new() -> Record {
+  claim result.opened == 0
+
+  Record {}
+}
 
 pub fn Record.add(edit self, haul: Haul) {
+  claim @opened == old @opened + 1
+
+  // Each chest counts for every item, including one that has never been seen.
+  claim every item: Text {
+    @dry_run(item) == if haul.has(item) { 0 } else { (old self).dry_run(item) + 1 }
+  }
+
+  claim every item: Text {
+    @longest_dry_run(item) == max((old self).longest_dry_run(item), @dry_run(item))
+  }
+
   @opened += 1
   for item, prize in haul {
+    invariant @opened == old @opened + 1
+    invariant every other: Text {
+      if haul.has(other) and not _rest.has(other) {
+        @seen.get(other)?.latest == @opened
+          and @seen.get(other)?.longest_gap == (old self).longest_dry_run(other)
+      } else {
+        @seen.get(other) == (old @seen).get(other)
+      }
+    }
+
     edit seen = @seen.get_or_insert(item, Seen {})
     seen.chests += 1
     seen.copies += prize.copies
@@ -106,6 +133,8 @@ pub fn Record.dry_run(self, item: Str) -> Int { @opened - (@seen.get(item)?.late
 
 // The present dry run counts too.
 pub fn Record.longest_dry_run(self, item: Str) -> Int {
+  claim 0 <= @dry_run(item) <= result <= @opened
+
   max(@seen.get(item)?.longest_gap else 0, @dry_run(item))
 }
 

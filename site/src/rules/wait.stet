@@ -241,7 +241,7 @@ proof fn bounds_decide(low: Ratio, exact: Ratio, high: Ratio, mark: Ratio) {
   claim low.side_of(mark) <= exact.side_of(mark) <= high.side_of(mark)
 }
 
-proof fn more_chests_help(chance: Fraction, luck: Luck, fewer: Int, more: Int) {
+pub proof fn more_chests_help(chance: Fraction, luck: Luck, fewer: Int, more: Int) {
   decreases more - fewer
   require chance.is_chance(), fewer >= 0
   claim if fewer <= more and is_enough(fewer, chance, luck) { is_enough(more, chance, luck) }
