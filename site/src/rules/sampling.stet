@@ -110,7 +110,6 @@ pub fn Record.add(edit self, haul: Haul) {
 
   @opened += 1
   for item, prize in haul {
-    invariant @opened == old @opened + 1
     invariant every other: Text {
       if haul.has(other) and not _rest.has(other) {
         @seen.get(other)?.latest == @opened
