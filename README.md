@@ -16,7 +16,7 @@ Stet, whose pages are experimental and have been tried mostly in Chromium.
 - **Move an entry** by dragging it, with Alt, Shift and an arrow, or from its Inside list. Each
   item's wait is then shown before and after. Pin "before" to compare across several changes.
 - **Choose an item** to see its exact fraction and where it comes from, to find the weight for a
-  target chance, or to open sample chests until it drops.
+  target chance, or to open sample chests until it drops, and see what a dry run does to its odds.
 - **Guarantee an item** by a certain chest, in the field below the outline, to try a pity timer.
   The example "What a pity timer costs" has two.
 - The outline is saved in the browser, and can be shared as a link or a file. Ctrl+Z undoes the
@@ -68,8 +68,8 @@ And this is how the page treats them:
   dry run is, and a sentence says that the item is no nearer.
 - **With a guarantee by chest N,** the dry run is the guarantee's count. The next chest has the
   rolled chance, or 100% if it's the Nth, and never the long-run one. The wait is never more than
-  the chests that are left. The sentence says how near the guarantee is, and says so if that hasn't
-  shortened the wait.
+  the chests that are left. Both follow exactly from the rule, and take nothing from the samples
+  but that count. The sentence says how near the guarantee is, and if the wait is still no shorter.
 - There's no sentence while the dry run is 0.
 - They carry on from press to press, and through a change of item or luck. They go when the samples
   are cleared, and aren't saved.
@@ -145,6 +145,15 @@ And this is how the page treats them:
 - **A sample player** has a count for each guarantee, which starts at 0. It's the number of chests
   in a row without a copy, and never reaches N. A count adds one marked copy just when it's due, and
   changes nothing else in the chest. When the page starts a new player is only tested.
+- **A dry run** starts at 0, for every item. Each chest that's recorded adds one to it, or sets it
+  to 0 if it held a copy, and the longest is the most that it has been. That the page records each
+  chest once, and that a guarantee's count equals the dry run, are only tested.
+- **The next chest and the wait from here.** With no guarantee, they're the item's own chance and
+  wait in the report, and it's said to be no nearer. With one, the chests that are left are N less
+  the player's count. The chance is 100% if one is left, and otherwise the rolled one. The wait is
+  exactly that of a guarantee by the chests that are left, and never longer than the report's. The
+  item is said to be due just when one is left, and until then its wait is said to be no shorter
+  just when it isn't. The sentence's words, and when it's left out, are only tested.
 
 The proofs stop at the values that `rules/` returns. None covers the page's state or what it draws.
 
@@ -165,6 +174,7 @@ passes back for a wait or a long-run figure is at most 100%.
   read back its figures, lists, bars and curve against answers that were worked out by hand. Bars,
   the curve and the order of rows use floats.
 - That the table of odds fits a window 1,280 pixels wide, and the note that a guarantee has gone.
+- That a dry run's figures fit a phone 320 pixels wide, and go with the samples.
 
 Colors and icons are neither proved nor tested.
 
