@@ -102,60 +102,58 @@ And this is how the page treats them:
 
 ## Its rules
 
-**Proved,** for every calculation that finishes:
+The proofs below are about the calculations in `rules/`, and hold whenever one finishes. They don't
+cover the page: what it hands to a calculation, and how it words, rounds and draws the answer, are
+only tested. So is which names count as the same item.
 
-- **Odds.** An item's chance is exactly the part of all equally likely chests that hold at least one
-  copy, however many branches list it. Its average is exactly the copies in those chests, divided by
-  their number. A chance is never above 100%, or above the average. `rules/outcomes.stet` defines
-  those chests, with no sampling. Which names count as the same item is only tested.
-- **Waits.** The wait is enough chests, and one fewer isn't. With a guarantee by chest N it's never
-  more than N, and it's said to be shortened just when rolls alone would take more. It's "never"
-  just when the chance is 0 and there's no guarantee. The percentage of players that's named with
-  it is exactly the one that it's worked out for. The labels in the list of lucks are only tested.
+**Proved:**
+
+- **Odds.** Take every equally likely way that a chest can turn out. An item's chance is exactly the
+  share of those with at least one copy, however many branches list it. Its average is exactly their
+  average number of copies. A chance is never above 100%, or above the average.
+- **Waits.** The wait is the fewest chests within which the stated percentage of players have a
+  copy. It's "never" just when the chance is 0 and there's no guarantee. With a guarantee by chest N
+  it's never more than N, and it's called shortened just when rolls alone would take longer.
 - **Long-run figures.** The long-run chance, the long-run average and the share of players who need
-  the guarantee are each on the same side as their exact value of every number with up to 11 decimal
-  places, which is finer than the page rounds. The exact long-run chance is at least the rolled one,
-  at least 1 in N, and at most 100%. `rules/pity.stet` defines these figures by one run of chests,
-  from a count of 0 to the next copy. That endless chests settle at them is only tested.
-- **The report** has exactly one line for each item, and no others. Each has its own item's chance,
-  average, wait, number of listings and long-run figures. No guarantee has any part in a rolled
-  figure, or in another item's line.
-- **A comparison** has exactly one row for each item that's in either report, with that item's line
-  from each side. An item that one side lacks never drops there. A wait counts as longer or shorter
-  just when it is. Which two outlines the page compares is only tested.
-- **Every outline** is within the limits above, with no id used twice, whether it comes from an
-  edit, a link, a file or the browser's storage. Each guarantee is from 1 to 1,000, and for an item
-  that's listed.
-- **Setting or removing a guarantee** changes no entry, and no other item's guarantee. Through any
-  other edit, an item keeps what it had for as long as it's listed, and only a rename can give a new
-  item one. When a rename does that, and which item an entry's field is for, are only tested.
+  the guarantee are right to 11 decimal places, which is finer than the page shows. The long-run
+  chance is at least the rolled one, at least 1 in N, and at most 100%. These are worked out for the
+  stretch from one copy to the next. That endless chests settle at them is only tested.
+- **The table of odds** has exactly one row for each item, with that item's own figures. A guarantee
+  changes no rolled figure, and nothing in another item's row.
+- **Before and after.** Each item in either outline has exactly one row, with its own figures from
+  both. An item that one outline lacks never drops there. A wait is called longer or shorter just
+  when it is. By how many chests, and how many waits changed, are only tested.
+- **Every outline** is within the limits above, whether it comes from an edit, a link, a file or the
+  browser's storage. Each guarantee is from 1 to 1,000, and for an item that's listed.
+- **Setting or removing a guarantee** changes no entry, and no other item's guarantee. No other edit
+  changes the guarantee of an item that's still listed, and only a rename can give a new item one.
+  When a rename does that, and which item an entry's field is for, are only tested.
 - **A move** loses, repeats and alters no entry. The moved entry ends up in the chosen table, and
   every other stays in its own. Any entry but the chest can go into any table outside itself, unless
   that would pass a limit. The order within a table, and the reason that's given for a refusal, are
   only tested.
-- **A target's** weight gives exactly the chance that comes with it, once that weight is set. That
-  chance is at least the target, and no allowed weight comes closer without falling short. A target
-  is out of reach only if it's beyond the highest or lowest chance that any weight gives, which is
-  the limit that's named. A weight is said to make no difference only if every weight, 0 included,
-  gives the same chance. All of that holds for a long-run target too. Which entries' weights are
-  offered, whether an answer is in use already, and reading the typed percentage, are only tested.
-- **A sample's pick** rolls for one of all its table's tickets, and each child wins exactly as many
-  of those as its weight in hundredths, so a weight of 0 never wins. That the dice are fair rests on
-  Stet's `random`, and the rest of opening a chest is only tested.
-- **A sample player** has a count for each guarantee, which starts at 0. It's the number of chests
-  in a row without a copy, and never reaches N. A count adds one marked copy just when it's due, and
-  changes nothing else in the chest. When the page starts a new player is only tested.
+- **Targets,** both rolled and long-run. An offered weight gives exactly the chance that comes with
+  it. That chance reaches the target, and no allowed weight comes closer without falling short. "Out
+  of reach" means that the target is beyond the highest or lowest chance that any weight gives, and
+  names that chance. "Every weight gives the same chance" is true when it's said, even of 0. Which
+  entries' weights are offered, whether one is in use already, and reading the typed percentage, are
+  only tested.
+- **Sample chests** follow the weights, but only part of that is proved. A table picks a child
+  whenever one has a weight above 0, and never one of weight 0. The numbers that can be rolled are
+  shared among the children exactly by weight. That the pick goes to the child whose number was
+  rolled is only tested, as is the rest of opening a chest. The dice are Stet's `random`.
+- **Guarantees in samples.** Each one counts the chests in a row without a copy, starting at 0, and
+  no sample player opens N of those. The step that adds a copy adds just one, marked, only when it's
+  due, and changes nothing else. That a chest holds nothing but its rolls and those copies is only
+  tested.
 - **A dry run** starts at 0, for every item. Each chest that's recorded adds one to it, or sets it
   to 0 if it held a copy, and the longest is the most that it has been. That the page records each
   chest once, and that a guarantee's count equals the dry run, are only tested.
-- **The next chest and the wait from here.** With no guarantee, they're the item's own chance and
-  wait in the report, and it's said to be no nearer. With one, the chests that are left are N less
-  the player's count. The chance is 100% if one is left, and otherwise the rolled one. The wait is
-  exactly that of a guarantee by the chests that are left, and never longer than the report's. The
-  item is said to be due just when one is left, and until then its wait is said to be no shorter
-  just when it isn't. The sentence's words, and when it's left out, are only tested.
-
-The proofs stop at the values that `rules/` returns. None covers the page's state or what it draws.
+- **The next chest and the wait from here.** With no guarantee, they're the chance and the wait in
+  the table of odds, and the item is called no nearer. With one, the chests that are left are N less
+  its count. If one is left, the chance is 100% and the item is called due. Otherwise the chance is
+  the rolled one, and the wait is called no shorter just when it equals the table's. The wait is
+  exactly that of a guarantee by the chests that are left, and never longer than the table's.
 
 **Checked on every call:** cancelling a fraction leaves no remainder, and a chance that the page
 passes back for a wait or a long-run figure is at most 100%.
@@ -170,6 +168,8 @@ passes back for a wait or a long-run figure is at most 100%.
 - That figures are rounded correctly, and never show a possible item as 0%, or an uncertain one as
   100%. A wait of more than 12 digits is rounded up to three, as in 6.94e12.
 - An item's sources, its average in the chests that have it, and each entry's share of its table.
+- The labels in the list of lucks, which two outlines are compared, when a new sample player starts,
+  and when a dry run's sentence is left out.
 - Undo, saving, sharing, several tabs, unreadable saves, and all that the page draws. The page tests
   read back its figures, lists, bars and curve against answers that were worked out by hand. Bars,
   the curve and the order of rows use floats.
@@ -183,7 +183,8 @@ Colors and icons are neither proved nor tested.
 In site/src, `rules/` has the plain functions and their claims, and `views/` draws the page. The
 state is in `workbench.stet`, `samples.stet` and `sharing.stet`. In `rules/`, the files `outcomes`,
 `census`, `leverage`, `pity` and `proportions` define the claims' terms, and `proofs/` has the
-longer proofs. None of those runs.
+longer proofs. None of those runs. `outcomes` defines the ways that a chest can turn out, and `pity`
+the long-run figures.
 
 It uses Stet's look, tree_view, data_table, undo, icons, dialog, toasts, tabs, menus, tooltips,
 shortcuts, combobox and uploads. It leaves out two parts that might have fitted:
