@@ -1,5 +1,9 @@
 // What becomes of text that's typed in the fields that edit the outline.
-import test_tabs { open_tab }
+import json
+import random
+import test_tabs { BrowserTab, css, open_tab }
+import ./rules/examples { Example }
+import ./rules/outline { Outline }
 import ./steps { choose, enter, figures_of, guarantees }
 
 with test_tabs
@@ -41,4 +45,129 @@ test "Ctrl+Z takes back a weight that hasn't been entered, and leaves the one th
   tab.press("ctrl+z")
   choose(tab, "Gold")
   expect figures_of(tab, "Dragon egg") == "3.5% 0.035 85"
+}
+
+table Field | label: Str           | entry: Str {
+  title     | "Name"               | "Dragon egg"
+  fewest    | "Fewest copies"      | "Dragon egg"
+  most      | "Most copies"        | "Dragon egg"
+  weight    | "Weight"             | "Dragon egg"
+  guarantee | "Guarantee by chest" | "Dragon egg"
+  draws     | "Draws"              | "Supplies"
+}
+
+test "these tests know of every field that's typed in" {
+  tab = open_tab("/")
+  for entry in ["Dragon egg", "Supplies"] {
+    choose(tab, entry)
+    known = Field.all.count(field => field.entry == entry or field == :title)
+    expect tab.count(css(".editor input:not([type=range])")) == known
+  }
+}
+
+// A valid value for the field, spelled as the page spells it.
+fn text_for(field: Field, number: Int) -> Text {
+  match field {
+    :title => "Wyrm egg {number}"
+    :weight => "{number}.00"
+    else => "{number}"
+  }
+}
+
+// What the saved outline has for that field.
+fn saved_text(tab: BrowserTab, field: Field) -> Text {
+  hoard = Example.hoard.outline()
+  outline = json.decode<Outline>(tab.stored(:local, "outline") else hoard.to_json())
+  id = hoard.chest.all().first_where(it => it.name.shown == field.entry)?.id else panic("no entry")
+  entry = outline.chest.find(id) else return "deleted"
+  match (field, entry.content) {
+    (:title, _) => entry.name.shown
+    (:weight, _) => "{entry.weight}"
+    (:guarantee, _) => outline.guarantees.get(entry.name.key())?.with_commas() else ""
+    (:fewest, :item(quantity)) => "{quantity.least}"
+    (:most, :item(quantity)) => "{quantity.most}"
+    else => "{entry.draws()}"
+  }
+}
+
+type Move = type_anew | type_the_same | press_enter | leave | undo | redo | undo_in_target
+
+// A field, as README.md describes it. `steps[at]` is the value in the outline.
+data Model { steps: List<Text>, at: Int = 0, typed: Text? = none, taken_back: Text? = none }
+
+fn Model.save(edit self) {
+  @taken_back = none
+  text = @typed.take() else return
+  if text == @steps[@at] { return }
+  @steps = @steps[..=@at] + [text]
+  @at += 1
+}
+
+fn Model.undo(edit self) {
+  if @typed is not none {
+    @taken_back = @typed.take()
+  } else if @at > 0 {
+    @taken_back = none
+    @at -= 1
+  }
+}
+
+fn Model.redo(edit self) {
+  if @taken_back is not none {
+    @typed = @taken_back.take()
+  } else if @typed is none and @at < @steps.size - 1 {
+    @at += 1
+  }
+}
+
+fn make(move: Move, tab: BrowserTab, field: Field, number: Int, edit model: Model) {
+  match move {
+    :type_anew | :type_the_same => {
+      text = if move == :type_anew or model.at == 0 {
+        text_for(field, number)
+      } else {
+        copy model.steps[model.at]
+      }
+
+      tab.type(field.label, text)
+      model.typed = text
+      model.taken_back = none
+    }
+    :press_enter => {
+      tab.press("enter")
+      model.save()
+    }
+    :leave | :undo_in_target => {
+      tab.focus("Target chance")
+      if move == :undo_in_target { tab.press("ctrl+z") }
+      tab.focus(field.label)
+      model.save()
+    }
+    :undo => {
+      tab.press("ctrl+z")
+      model.undo()
+    }
+    :redo => {
+      tab.press("ctrl+shift+z")
+      model.redo()
+    }
+  }
+}
+
+test "through any keys, a field shows what's typed or else what's saved, and no step is lost" {
+  set_time_limit(120s)
+  field = each(Field.all)
+  tab = open_tab("/")
+  tab.click("Set a target")
+  choose(tab, field.entry)
+  tab.focus(field.label)
+  var model = Model { steps: [saved_text(tab, field)] }
+  var dice = random.new(u64(Int(field)))
+  moves = Move.all[..] + [Move.type_anew, :undo, :undo, :redo]
+  for _ in 0..60 {
+    make(moves[dice.below(moves.size)], tab, field, 4 + dice.below(16), edit model)
+    expect saved_text(tab, field) == model.steps[model.at]
+    expect tab.value(field.label) == (model.typed else model.steps[model.at])
+    expect tab.is_enabled("Undo") == (model.at > 0)
+  }
 }
