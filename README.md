@@ -22,6 +22,9 @@ Stet, whose pages are experimental and have been tried mostly in Chromium.
 - The outline is saved in the browser, and can be shared as a link or a file. Ctrl+Z undoes the
   last 200 changes, until the page is left. All tabs show the same outline, and a change in one is a
   step that each of them can undo.
+- In a field that edits the outline, Ctrl+Z and Ctrl+Shift+Z are Undo and Redo too, unless there's
+  typing that hasn't been entered. Then Ctrl+Z takes back all of that typing and nothing else, and
+  Ctrl+Shift+Z can only put it back.
 - If the saved outline can't be read, the page says so, and offers its text as a file until you
   discard it.
 
@@ -173,6 +176,8 @@ passes back for a wait or a long-run figure is at most 100%.
 - Undo, saving, sharing, several tabs, unreadable saves, and all that the page draws. The page tests
   read back its figures, lists, bars and curve against answers that were worked out by hand. Bars,
   the curve and the order of rows use floats.
+- That each field shows what's being typed or else what's saved, through Enter, undo and redo. Drawn
+  runs of keys are compared with a model, in `typing.tests`.
 - That the table of odds fits a window 1,280 pixels wide, and the note that a guarantee has gone.
 - That a dry run's figures fit a phone 320 pixels wide, and go with the samples.
 
@@ -181,10 +186,10 @@ Colors and icons are neither proved nor tested.
 ## The code
 
 In site/src, `rules/` has the plain functions and their claims, and `views/` draws the page. The
-state is in `workbench.stet`, `samples.stet` and `sharing.stet`. In `rules/`, the files `outcomes`,
-`census`, `leverage`, `pity` and `proportions` define the claims' terms, and `proofs/` has the
-longer proofs. None of those runs. `outcomes` defines the ways that a chest can turn out, and `pity`
-the long-run figures.
+state is in `workbench.stet`, `typing.stet`, `samples.stet` and `sharing.stet`. In `rules/`, the
+files `outcomes`, `census`, `leverage`, `pity` and `proportions` define the claims' terms, and
+`proofs/` has the longer proofs. None of those runs. `outcomes` defines the ways that a chest can
+turn out, and `pity` the long-run figures.
 
 It uses Stet's look, tree_view, data_table, undo, icons, dialog, toasts, tabs, menus, tooltips,
 shortcuts, combobox and uploads. It leaves out two parts that might have fitted:

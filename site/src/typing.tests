@@ -47,6 +47,46 @@ test "Ctrl+Z takes back a weight that hasn't been entered, and leaves the one th
   expect figures_of(tab, "Dragon egg") == "3.5% 0.035 85"
 }
 
+test "Ctrl+Z takes back a number that Enter refused, and then the last change" {
+  tab = open_tab("/")
+  choose(tab, "Dragon egg")
+  for typed in ["7", "lots"] { enter(tab, "Weight", typed) }
+  tab.press("ctrl+z")
+  expect tab.value("Weight") == "7" and figures_of(tab, "Dragon egg") == "3.5% 0.035 85"
+  tab.press("ctrl+z")
+  expect tab.value("Weight") == "2.00" and tab.is_disabled("Undo")
+}
+
+test "Ctrl+Z undoes the last change once Enter has emptied a field of text that it refused" {
+  tab = open_tab("/")
+  choose(tab, "Dragon egg")
+  enter(tab, "Weight", "7")
+  enter(tab, "Guarantee by chest", "soon")
+  tab.press("ctrl+z")
+  expect tab.value("Guarantee by chest") == "" and figures_of(tab, "Dragon egg") == "2% 0.02 149"
+}
+
+test "Ctrl+Z in a new entry's name takes back the typing, and then the entry" {
+  tab = open_tab("/")
+  tab.click("Add item")
+  tab.type("Name", "Opal")
+  tab.press("ctrl+z")
+  expect tab.value("Name") == "" and figures_of(tab, "New item") == "100% 1 1"
+  tab.press("ctrl+z")
+  expect tab.count(css(".entry")) == 16 and tab.is_disabled("Undo")
+}
+
+test "Ctrl+Z in the target's field takes back typing there, and no change to the outline" {
+  tab = open_tab("/")
+  choose(tab, "Dragon egg")
+  enter(tab, "Weight", "7")
+  tab.click("Set a target")
+  tab.type("Target chance", "9")
+  for _ in 0..3 { tab.press("ctrl+z") }
+  expect tab.value("Target chance") == "4" and tab.is_focused("Target chance")
+  expect tab.value("Weight") == "7" and figures_of(tab, "Dragon egg") == "3.5% 0.035 85"
+}
+
 table Field | label: Str           | entry: Str {
   title     | "Name"               | "Dragon egg"
   fewest    | "Fewest copies"      | "Dragon egg"

@@ -4,6 +4,7 @@ import widgets/combobox { Combobox }
 import widgets/toasts
 import ../rules/entry { Draws, Entry, Name, Quantity, Rule, Weight, max_name_length }
 import ../rules/guarantee { max_deadline, read_deadline }
+import ../typing
 import ../workbench
 
 // The slider's stops are spaced by ratio, since that's what a weight means.
@@ -15,7 +16,14 @@ const stops: List<Weight> = [
 pub view Editor(entry: Entry) {
   live home = workbench.chest.parent_of(entry.id)
 
-  <section class="panel editor" aria-label="Selected entry">
+  <section
+    class="panel editor"
+    aria-label="Selected entry"
+    on.keydown={typing.press(event)}
+    on.beforeinput={typing.before_input(event)}
+    on.change={typing.after_change(event)}
+    on.focusout={typing.forget()}
+  >
     if entry.content is not :nothing { <NameField entry={entry}/> }
     match entry.content {
       :item(quantity) => <QuantityFields id={entry.id} quantity={quantity}/>
@@ -43,6 +51,13 @@ pub view Editor(entry: Entry) {
 view NameField(entry: Entry) {
   var draft: Text? = if workbench.newcomer == entry.id { "" } else { none }
   live others = if entry.is_item() { other_items(entry.name, @draft else "") } else { [] }
+
+  // An undo can change the name while this field has the focus.
+  task drop_old_draft {
+    restart on entry.name
+
+    if workbench.newcomer != entry.id { @draft = none }
+  }
 
   fn rename(typed: Str) {
     if Name.read(typed) is some(name) {
