@@ -11,8 +11,19 @@ pub fn open_with(chest: Entry) -> BrowserTab {
   tab
 }
 
-// Selects the entry with this name in the outline.
-pub fn choose(tab: BrowserTab, name: Str) { tab.click(css(".entry .name", text: name)) }
+// Opens the page on a touch screen of this size.
+pub fn open_phone(width: Int, height: Int) -> BrowserTab {
+  tab = open_blank_tab()
+  tab.add_touch_screen()
+  tab.resize(width, height)
+  tab.visit("/")
+  tab
+}
+
+// The entry with this name in the outline.
+pub fn row_of(name: Str) -> Text { css(".entry .name", text: name) }
+
+pub fn choose(tab: BrowserTab, name: Str) { tab.click(row_of(name)) }
 
 // An item's chance, average and wait, as the table of odds shows them.
 pub fn figures_of(tab: BrowserTab, name: Str) -> Text {

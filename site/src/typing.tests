@@ -1,10 +1,10 @@
 // What becomes of text that's typed in the fields that edit the outline.
 import json
 import random
-import test_tabs { BrowserTab, css, open_tab }
+import test_tabs { BrowserTab, css, open_tab, wait }
 import ./rules/examples { Example }
 import ./rules/outline { Outline }
-import ./steps { choose, enter, figures_of, guarantees }
+import ./steps { choose, enter, figures_of, guarantees, open_phone, row_of }
 
 with test_tabs
 
@@ -85,6 +85,43 @@ test "Ctrl+Z in the target's field takes back typing there, and no change to the
   for _ in 0..3 { tab.press("ctrl+z") }
   expect tab.value("Target chance") == "4" and tab.is_focused("Target chance")
   expect tab.value("Weight") == "7" and figures_of(tab, "Dragon egg") == "3.5% 0.035 85"
+}
+
+fn drag_by_finger(tab: BrowserTab, entry: Str, home: Str) {
+  tab.finger_down(row_of(entry), 10, 8)
+  wait(1s)
+  tab.finger_move(row_of(home), 10, 8)
+  tab.finger_up()
+  wait(100ms)
+}
+
+fn slide_to_the_end_by_finger(tab: BrowserTab) {
+  slider = tab.bounding_box("Slide the weight")
+  tab.finger_down("Slide the weight", slider.width / 2.0, slider.height / 2.0)
+  tab.finger_move("Slide the weight", slider.width + 10.0, slider.height / 2.0)
+  tab.finger_up()
+}
+
+test "a weight that's typed is saved before a finger moves another entry" {
+  tab = open_phone(390, 844)
+  tab.tap(row_of("Dragon egg"))
+  tab.type("Weight", "7")
+  drag_by_finger(tab, "Spell scroll", "Legendary")
+  expect figures_of(tab, "Dragon egg") == "3.18% 0.0318 93"
+  for figures in ["3.5% 0.035 85", "2% 0.02 149"] {
+    tab.tap("Undo")
+    expect figures_of(tab, "Dragon egg") == figures
+  }
+}
+
+test "a weight that's typed doesn't come back once a finger has slid to another" {
+  tab = open_phone(390, 844)
+  tab.tap(row_of("Dragon egg"))
+  tab.type("Weight", "7")
+  slide_to_the_end_by_finger(tab)
+  expect tab.value("Weight") == "1000.00"
+  tab.tap(row_of("Gold"))
+  expect figures_of(tab, "Dragon egg") == "4.99% 0.0499 59"
 }
 
 table Field | label: Str           | entry: Str {
