@@ -2,6 +2,7 @@
 import json
 import random
 import test_tabs { BrowserTab, css, open_tab, wait }
+import ./rules/entry { Entry }
 import ./rules/examples { Example }
 import ./rules/outline { Outline }
 import ./steps { choose, enter, figures_of, guarantees, open_phone, row_of }
@@ -154,9 +155,12 @@ fn text_for(field: Field, number: Int) -> Text {
 // What the saved outline has for that field.
 fn saved_text(tab: BrowserTab, field: Field) -> Text {
   hoard = Example.hoard.outline()
-  outline = json.decode<Outline>(tab.stored(:local, "outline") else hoard.to_json())
+  saved = tab.stored(:local, "outline") else hoard.to_json()
+
+  // Reading an Outline gives its entries new ids, so the chest is read by itself too.
+  (outline, chest) = (json.decode<Outline>(saved), json.decode<Entry>(saved))
   id = hoard.chest.all().first_where(it => it.name.shown == field.entry)?.id else panic("no entry")
-  entry = outline.chest.find(id) else return "deleted"
+  entry = chest.find(id) else return "deleted"
   match (field, entry.content) {
     (:title, _) => entry.name.shown
     (:weight, _) => "{entry.weight}"
@@ -246,5 +250,50 @@ test "through any keys, a field shows what's typed or else what's saved, and no 
     expect saved_text(tab, field) == model.steps[model.at]
     expect tab.value(field.label) == (model.typed else model.steps[model.at])
     expect tab.is_enabled("Undo") == (model.at > 0)
+  }
+}
+
+type Touch = drag_another | drag_itself | slide | add | duplicate | delete | use_weight
+
+fn edit_by(touch: Touch, tab: BrowserTab, field: Field) {
+  match touch {
+    :drag_another => drag_by_finger(tab, "Oak shield", "Rare finds")
+    :drag_itself => drag_by_finger(tab, field.entry, "Rare finds")
+    :slide => slide_to_the_end_by_finger(tab)
+    :add => tab.tap("Add empty slot")
+    :duplicate => tab.tap("Duplicate")
+    :delete => tab.tap("Delete")
+    :use_weight => tab.tap(css("[aria-label$='for Legendary']"))
+  }
+}
+
+test "whatever is typed in a field is a step of its own, before any edit by touch" {
+  set_time_limit(120s)
+  field = each(Field.all)
+  tab = open_phone(390, 844)
+  tab.tap("Set a target")
+
+  // Supplies has a weight only in a table that picks.
+  tab.tap(row_of("Supplies"))
+  tab.type("Inside", "Main prize")
+  (first, typed) = (saved_text(tab, field), text_for(field, 7))
+  for touch in Touch.all {
+    tab.tap(row_of(field.entry))
+    tab.type(field.label, typed)
+    edit_by(touch, tab, field)
+    expected = if touch == :delete {
+      "deleted"
+    } else if touch == :slide and field == :weight {
+      "1000.00"
+    } else {
+      typed
+    }
+
+    expect saved_text(tab, field) == expected
+    if touch is :drag_itself | :slide { expect tab.value(field.label) == expected }
+    for earlier in [typed, first] {
+      tab.tap("Undo")
+      expect saved_text(tab, field) == earlier
+    }
   }
 }
