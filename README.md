@@ -22,6 +22,8 @@ Stet, whose pages are experimental and have been tried mostly in Chromium.
 - The outline is saved in the browser, and can be shared as a link or a file. Ctrl+Z undoes the
   last 200 changes, until the page is left. All tabs show the same outline, and a change in one is a
   step that each of them can undo.
+- A valid value that's typed is saved before the next edit, by mouse, key or touch, as a step of its
+  own. Once it's saved or undone, the fields show the outline that the odds are for.
 - In a field that edits the outline, Ctrl+Z and Ctrl+Shift+Z are Undo and Redo too, unless there's
   typing that hasn't been entered. Then Ctrl+Z takes back all of that typing and nothing else, and
   Ctrl+Shift+Z can only put it back.
@@ -82,7 +84,8 @@ And this is how the page treats them:
 - The page keeps one outline. Opening another asks first, and once the page is left, the one that
   was replaced is gone unless it was downloaded or linked.
 - A browser that's killed may lose the last minute of edits.
-- A field is saved at Enter or when it's left, so a reload before that loses it.
+- A field is saved at Enter, when it's left or before the next edit, so a reload before that loses
+  what's typed there.
 - A version of the page from before guarantees opens an outline without them, and saves it so.
 
 ## What the brief left open
@@ -177,7 +180,8 @@ passes back for a wait or a long-run figure is at most 100%.
   read back its figures, lists, bars and curve against answers that were worked out by hand. Bars,
   the curve and the order of rows use floats.
 - That each field shows what's being typed or else what's saved, through Enter, undo and redo. Drawn
-  runs of keys are compared with a model, in `typing.tests`.
+  runs of keys are compared with a model, in `typing.tests`. That typing is saved before an edit by
+  touch is tested in Chromium's emulation of a phone.
 - That the table of odds fits a window 1,280 pixels wide, and the note that a guarantee has gone.
 - That a dry run's figures fit a phone 320 pixels wide, and go with the samples.
 

@@ -22,6 +22,14 @@ task forget_on_change {
 
 pub fn forget() { @state = :idle }
 
+// A field is saved when it's left. A key, a click or a tap elsewhere leaves it, but a finger that
+// drags doesn't, so an edit that's made by dragging has to wait for this first.
+pub fn leave_field() {
+  field = text_field(document.active_element?.as<HTMLInputElement>()) else return
+  field.blur()
+  await next_draw()
+}
+
 pub fn press(event: KeyEvent) {
   field = field_of(event.handle) else return
 
@@ -83,6 +91,9 @@ action retype(field: HTMLInputElement, text: Str, outcome: Typing) {
 }
 
 fn field_of(handle: EventHandle) -> HTMLInputElement? {
-  field = try browser.event_of(handle)?.target?.as<HTMLInputElement>()
-  if field.type == "text" { field } else { none }
+  text_field(browser.event_of(handle)?.target?.as<HTMLInputElement>())
+}
+
+fn text_field(input: HTMLInputElement?) -> HTMLInputElement? {
+  if input?.type == "text" { input } else { none }
 }

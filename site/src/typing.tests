@@ -89,6 +89,8 @@ test "Ctrl+Z in the target's field takes back typing there, and no change to the
 }
 
 fn drag_by_finger(tab: BrowserTab, entry: Str, home: Str) {
+  // This scrolls to the far end of the drag, and leaves the focus where it is.
+  tab.hover(row_of(home))
   tab.finger_down(row_of(entry), 10, 8)
   wait(1s)
   tab.finger_move(row_of(home), 10, 8)
@@ -123,6 +125,20 @@ test "a weight that's typed doesn't come back once a finger has slid to another"
   expect tab.value("Weight") == "1000.00"
   tab.tap(row_of("Gold"))
   expect figures_of(tab, "Dragon egg") == "4.99% 0.0499 59"
+}
+
+test "a finger that scrolls, or picks a name from the list, doesn't save half of a name" {
+  tab = open_phone(390, 844)
+  tab.tap(row_of("Oak shield"))
+  tab.type("Name", "Drag")
+  tab.finger_down(row_of("Legendary"), 10, 8)
+  tab.finger_move(row_of("Legendary"), 10, -60)
+  tab.finger_up()
+  expect tab.is_focused("Name") and tab.is_disabled("Undo")
+  tab.tap(css("[role=option]", text: "Dragon egg"))
+  expect figures_of(tab, "Dragon egg") == "30% 0.3 9"
+  tab.press("ctrl+z")
+  expect tab.value("Name") == "Oak shield" and tab.is_disabled("Undo")
 }
 
 table Field | label: Str           | entry: Str {
@@ -253,17 +269,17 @@ test "through any keys, a field shows what's typed or else what's saved, and no 
   }
 }
 
-type Touch = drag_another | drag_itself | slide | add | duplicate | delete | use_weight
+type Touch = use_weight | drag_another | drag_itself | slide | add | duplicate | delete
 
 fn edit_by(touch: Touch, tab: BrowserTab, field: Field) {
   match touch {
+    :use_weight => tab.tap(css("[aria-label$='for Legendary']"))
     :drag_another => drag_by_finger(tab, "Oak shield", "Rare finds")
     :drag_itself => drag_by_finger(tab, field.entry, "Rare finds")
     :slide => slide_to_the_end_by_finger(tab)
     :add => tab.tap("Add empty slot")
     :duplicate => tab.tap("Duplicate")
     :delete => tab.tap("Delete")
-    :use_weight => tab.tap(css("[aria-label$='for Legendary']"))
   }
 }
 

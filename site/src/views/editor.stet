@@ -158,6 +158,7 @@ view WeightFields(id: Int, weight: Weight) {
       min="0"
       max={stops.size - 1}
       value={@stop}
+      on.pointerdown={await typing.leave_field()}
       on.input={workbench.slide(id, stops[value])}
       on.change={workbench.end_slide()}
       on.blur={workbench.end_slide()}

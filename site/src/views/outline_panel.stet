@@ -6,6 +6,7 @@ import extra/viewers/trees
 import ../rules/build
 import ../rules/entry { Entry, Rule }
 import ../rules/figures
+import ../typing
 import ../workbench
 import ./item_icon { ItemIcon }
 
@@ -30,7 +31,7 @@ pub view OutlinePanel() {
       <span class="weight">"Weight"</span>
       <span class="share">"Per pick"</span>
     </p>
-    <movable.Movable tree={@tree} label="Outline" class="rows" on.move={drop(value)}>
+    <movable.Movable tree={@tree} label="Outline" class="rows" on.move={await drop(value)}>
       view text(row) { <EntryRow id={id_of(row.id)}/> }
     </movable.Movable>
   </section>
@@ -38,6 +39,7 @@ pub view OutlinePanel() {
 
 // An entry that's dropped outside the chest goes at the end of it.
 fn drop(move: movable.Move) {
+  await typing.leave_field()
   parent = move.parent.map(id => id_of(id)) else workbench.chest.id
   workbench.move(id_of(move.id), parent, before: move.before.map(id => id_of(id)))
 }
