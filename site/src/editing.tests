@@ -1,5 +1,6 @@
 import test_tabs { css, open_tab }
-import ./steps { caption, choose, enter, figures_of }
+import ./rules/build { branch, item, nothing }
+import ./steps { caption, choose, enter, figures_of, open_with }
 
 with test_tabs
 
@@ -154,4 +155,21 @@ test "a pasted name that looks like an item's joins that item, and an invisible 
     expect tab.texts(css(".odds .chance")).last() == "30%" and tab.count(css(".entry.studied")) == 2
     tab.click("Undo")
   }
+}
+
+fn rows_for(left: Str, right: Str) -> List<Text> {
+  pouches = [left, right].map(name => branch("Pouch", 1, :pick_one, [item(name), nothing()]))
+  tab = open_with(branch("Chest", 1, :give_all, pouches))
+  expect tab.texts(css("[aria-level='3'] .entry .name")) == [left, "Nothing", right, "Nothing"]
+  tab.texts(css(".odds tbody tr"))
+}
+
+test "names that differ in Turkish case or in their apostrophe are one item, shown as typed" {
+  (left, right) =
+    each(("İksir", "iksir"), ("Kılıç", "KILIÇ"), ("Iron", "iron"), ("Dragon's egg", "Dragon’s egg"))
+  expect rows_for(left, right) == ["{left} in 2 places 75% 1 3 –"]
+}
+
+test "names that differ in an accent are two items" {
+  expect rows_for("Rose", "Rosé") == ["Rose 50% 0.5 5 –", "Rosé 50% 0.5 5 –"]
 }

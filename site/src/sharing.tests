@@ -186,3 +186,20 @@ test "an outline with an impossible guarantee is treated as damaged" {
   expect is_refused == (deadline == 1001)
   expect figures_of(tab, "Apple") == if is_refused { "not listed" } else { "50% 0.5 5" }
 }
+
+// The last version that told these two apostrophes apart wrote this.
+const two_eggs = `{"id":0,"name":"Chest","weight":1.00,"content":{"branch":["give_all",[`
+  + `{"id":1,"name":"Left","weight":1.00,"content":{"branch":["pick_one",[`
+  + `{"id":2,"name":"Dragon's egg","weight":1.00,"content":{"item":{"least":1,"most":1}}},`
+  + `{"id":3,"name":"Nothing","weight":1.00,"content":"nothing"}]]}},`
+  + `{"id":4,"name":"Right","weight":1.00,"content":{"branch":["pick_one",[`
+  + `{"id":5,"name":"Dragon’s egg","weight":1.00,"content":{"item":{"least":1,"most":1}}},`
+  + `{"id":6,"name":"Nothing","weight":1.00,"content":"nothing"}]]}}]]},`
+  + `"guarantees":[{"item":"Dragon's egg","by_chest":10},{"item":"Dragon’s egg","by_chest":2}]}`
+
+test "an outline with two guarantees for one item opens with the earlier" {
+  tab = open_by(each(Route.all), two_eggs)
+  expect tab.texts(css(".odds .name")) == ["Dragon's egg"]
+  expect figures_of(tab, "Dragon's egg") == "75% 1 2"
+  expect guarantees(tab) == ["guaranteed by chest 2", "long run 80%"]
+}
