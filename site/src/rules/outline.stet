@@ -56,6 +56,24 @@ pub spec fn is_allowed(chest: Entry) -> Bool {
 
 // Gives the entries new ids. Each guarantee has to be for a different one of the chest's items.
 pub fn Outline.new(take chest: Entry, guarantees: [Guarantee] = []) -> Outline fails Refusal {
+  // Guarantees are refused only if one is for something that isn't an item.
+  claim succeeds
+    == (is_allowed(numbered(old chest))
+      and guarantees.all(it => times_listed(numbered(old chest), it.item.key()) > 0))
+
+  // No guarantee is lost or comes later than it says, and none is made up.
+  claim if succeeds {
+    every given in guarantees {
+      result.guarantees.get(given.item.key()) is some(deadline) and deadline <= given.by_chest
+    }
+  }
+
+  claim if succeeds {
+    every item, deadline in result.guarantees {
+      guarantees.any(it => it.item.key() == item and it.by_chest == deadline)
+    }
+  }
+
   outline = checked(numbered(chest), Map.of(guarantees, it => (it.item.key(), it.by_chest)))
   if outline.guarantees.size != guarantees.size { fail Refusal.bad_guarantee }
   outline
