@@ -53,8 +53,9 @@ And this is how the page treats one:
 - **It belongs to the item,** and not to a listing. Renaming the only listing takes it along, unless
   the new name is another item's, which keeps what it had. It goes with the item's last listing, and
   the page says so. Emptying its field removes it.
-- **It's saved** with the outline. An outline is damaged if a guarantee is out of range, is for
-  something that isn't one of its items, or is an item's second.
+- **It's saved** with the outline. An outline is damaged if a guarantee is out of range, or is for
+  something that isn't one of its items. One with several guarantees for an item opens with the
+  earliest chest among them.
 
 ## Dry runs
 
@@ -96,6 +97,9 @@ And this is how the page treats them:
 - Entries are the same item if their names differ only in case, in the kind or number of spaces
   between words, or in characters that can't be seen. A name that's typed has to have something to
   see. One in a saved outline, a link or a file needn't, so that the outline still opens.
+- The page can't know a name's language. So when names are matched, I, i, İ and ı are the same
+  letter, and ', ‘ and ’ are the same mark. Turkish words such as kır and kir are then one item.
+  Accents still count, so Rose and Rosé are two. Names are shown as they were typed.
 - A table that's empty, or picks among weights that are all 0, gives nothing. It still takes its
   share of its parent's picks. A moved entry keeps its weight.
 - Weights run from 0 to 100,000 in hundredths. The weight for a target is the one that comes
@@ -131,6 +135,9 @@ only tested. So is which names count as the same item.
   when it is. By how many chests, and how many waits changed, are only tested.
 - **Every outline** is within the limits above, whether it comes from an edit, a link, a file or the
   browser's storage. Each guarantee is from 1 to 1,000, and for an item that's listed.
+- **Opening an outline.** Once its text has been read, one that's within the limits is refused just
+  when a guarantee is for something that isn't one of its items. Each item gets the earliest of its
+  guarantees, and none that it wasn't given.
 - **Setting or removing a guarantee** changes no entry, and no other item's guarantee. No other edit
   changes the guarantee of an item that's still listed, and only a rename can give a new item one.
   When a rename does that, and which item an entry's field is for, are only tested.

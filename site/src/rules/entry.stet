@@ -9,6 +9,8 @@ pub const max_copies = 9_999
 pub const max_draws = 20
 pub const max_name_length = 40
 
+const dot_above: Char = '\u{307}'
+
 pub type Hundredths = Decimal(2)
 pub type Weight = Hundredths where 0 <= it.units <= max_weight * 100, "must be from 0 to 100,000"
 pub type Copies = Int where 1 <= it <= max_copies, "must be from 1 to 9,999"
@@ -73,12 +75,35 @@ pub fn Name.key(self) -> Text {
   // A report asks for thousands of keys, so plain names skip the Unicode tables.
   if @shown.bytes.all(byte => byte is ' '..='~') { return @shown.lower_ascii() }
   if looks_blank(@shown) { return @shown }
-  var seen = ""
+  var seen = "", has_loose_dot = false
   for character in @shown.chars {
-    if not is_invisible(character) or tells_flags_apart(character) { seen.push_char(character) }
+    if is_invisible(character) and not tells_flags_apart(character) { continue }
+    seen.push_char(plain_form(character))
+    if character == dot_above { has_loose_dot = true }
   }
 
-  unicode.name_key(unicode.words(seen).join(" "))
+  key = unicode.name_key(unicode.words(seen).join(" "))
+  if has_loose_dot { without_dots_on_i(key) } else { key }
+}
+
+// Turkish pairs I with ı and İ with i. A name's language isn't known, so all four are one letter.
+fn plain_form(character: Char) -> Char {
+  match character {
+    'İ' | 'ı' => 'i'
+    '‘' | '’' => '\''
+    else => character
+  }
+}
+
+// İ can also be written as an I and a separate dot, with any other accents between them.
+fn without_dots_on_i(key: Str) -> Text {
+  var kept = "", is_on_i = false
+  for character in unicode.nfd(key).chars {
+    if unicode.mark_category(character) is none { is_on_i = character == 'i' }
+    if not (is_on_i and character == dot_above) { kept.push_char(character) }
+  }
+
+  unicode.nfc(kept)
 }
 
 fn looks_blank(text: Str) -> Bool { text.chars.all(it => it.is_space() or is_invisible(it)) }

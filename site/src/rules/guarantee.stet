@@ -22,6 +22,31 @@ pub fn read_deadline(typed: Str) -> Deadline? {
   if text == max_deadline.with_commas() { max_deadline } else { Deadline.of(try text.to_int()) }
 }
 
+// Each item's earliest deadline, which keeps all of its guarantees.
+pub fn earliest_of(guarantees: [Guarantee]) -> Guarantees {
+  claim are_earliest(result, guarantees)
+
+  var earliest = Guarantees()
+  for at, guarantee in guarantees {
+    invariant are_earliest(earliest, guarantees[..at])
+
+    edit deadline = earliest.get_or_insert(guarantee.item.key(), guarantee.by_chest)
+    deadline = min(deadline, guarantee.by_chest)
+  }
+
+  earliest
+}
+
+// No guarantee is lost or comes later than it says, and none is made up.
+pub spec fn are_earliest(kept: Guarantees, given: [Guarantee]) -> Bool {
+  (every one in given {
+    kept.get(one.item.key()) is some(deadline) and deadline <= one.by_chest
+  })
+    and every item, deadline in kept {
+      given.any(it => it.item.key() == item and it.by_chest == deadline)
+    }
+}
+
 // Leaves out the guarantees of items that the chest doesn't list.
 pub fn still_listed(take guarantees: Guarantees, chest: Entry) -> Guarantees {
   claim every item: Text {

@@ -74,7 +74,14 @@ test "an outline with an impossible guarantee can't be read" {
     expect json.try_decode<Outline>(saved.replace(":60", ":{deadline}")) is none
   }
 
-  for name in ["Jade", "Gems", "Chest", "Nothing", "Ruby", " ruby", ""] {
+  for name in ["Jade", "Gems", "Chest", "Nothing", ""] {
     expect json.try_decode<Outline>(saved.replace(`"item":"Opal"`, "\"item\":\"{name}\"")) is none
   }
+}
+
+test "an item with several saved guarantees gets the earliest, wherever it's written" {
+  (name, deadline) = (each("Ruby", " ruby"), each(3, 4, 5))
+  second = "\"item\":\"{name}\",\"by_chest\":{deadline}"
+  saved = guarded().to_json().replace(`"item":"Opal","by_chest":60`, second)
+  expect in_words(json.decode<Outline>(saved)) == if deadline == 3 { "Ruby 3" } else { "Ruby 4" }
 }

@@ -7,7 +7,9 @@ import ./census {
   times_listed, times_reached, times_used, times_used_by_ends,
 }
 import ./entry { Draws, Entry, Name, Quantity, Rule, Weight }
-import ./guarantee { Deadline, Guarantee, Guarantees, carried_by_rename, still_listed }
+import ./guarantee {
+  Deadline, Guarantee, Guarantees, are_earliest, carried_by_rename, earliest_of, still_listed,
+}
 import ./leverage { with_weight }
 
 // These limits keep the exact fractions small enough to work out after every edit.
@@ -20,7 +22,7 @@ pub table Refusal | reason: Str {
   is_the_chest    | "The chest itself has to stay at the top."
   not_a_table     | "Only a table can hold other entries."
   not_an_item     | "Only an item can have a guarantee."
-  bad_guarantee   | "Each guarantee has to be for a different item in the outline."
+  bad_guarantee   | "Each guarantee has to be for an item in the outline."
   inside_itself   | "A table can't go inside itself."
   too_many        | "An outline can have up to 150 entries."
   too_deep        | "Entries can be nested up to 8 levels deep."
@@ -54,28 +56,17 @@ pub spec fn is_allowed(chest: Entry) -> Bool {
     and times_reached(chest) <= 2_000
 }
 
-// Gives the entries new ids. Each guarantee has to be for a different one of the chest's items.
+// Gives the entries new ids. An item with several guarantees gets the earliest.
 pub fn Outline.new(take chest: Entry, guarantees: [Guarantee] = []) -> Outline fails Refusal {
   // Guarantees are refused only if one is for something that isn't an item.
   claim succeeds
     == (is_allowed(numbered(old chest))
       and guarantees.all(it => times_listed(numbered(old chest), it.item.key()) > 0))
 
-  // No guarantee is lost or comes later than it says, and none is made up.
-  claim if succeeds {
-    every given in guarantees {
-      result.guarantees.get(given.item.key()) is some(deadline) and deadline <= given.by_chest
-    }
-  }
+  claim if succeeds { are_earliest(result.guarantees, guarantees) }
 
-  claim if succeeds {
-    every item, deadline in result.guarantees {
-      guarantees.any(it => it.item.key() == item and it.by_chest == deadline)
-    }
-  }
-
-  outline = checked(numbered(chest), Map.of(guarantees, it => (it.item.key(), it.by_chest)))
-  if outline.guarantees.size != guarantees.size { fail Refusal.bad_guarantee }
+  outline = checked(numbered(chest), earliest_of(guarantees))
+  if guarantees.any(it => not outline.guarantees.has(it.item.key())) { fail Refusal.bad_guarantee }
   outline
 }
 
