@@ -17,6 +17,8 @@ Stet, whose pages are experimental and have been tried mostly in Chromium.
   item's wait is then shown before and after. Pin "before" to compare across several changes.
 - **Choose an item** to see its exact fraction and where it comes from, to find the weight for a
   target chance, or to open sample chests until it drops, and see what a dry run does to its odds.
+  That selects it in the outline too, but the page stays where it is. It scrolls to an entry that
+  you add, or reach by key in the outline.
 - **Guarantee an item** by a certain chest, in the field below the outline, to try a pity timer.
   The example "What a pity timer costs" has two.
 - The outline is saved in the browser, and can be shared as a link or a file. Ctrl+Z undoes the
@@ -190,6 +192,7 @@ passes back for a wait or a long-run figure is at most 100%.
   runs of keys are compared with a model, in `typing.tests`. That typing is saved before an edit by
   touch is tested in Chromium's emulation of a phone.
 - That the table of odds fits a window 1,280 pixels wide, and the note that a guarantee has gone.
+- That choosing an item or using a weight doesn't scroll the page, in six sizes of window.
 - That a dry run's figures fit a phone 320 pixels wide, and go with the samples.
 
 Colors and icons are neither proved nor tested.
