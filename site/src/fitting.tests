@@ -11,9 +11,11 @@ test "on a narrow phone, a name can be read whole, and a table's rule can be tap
     expect tab.value("Name") == name and not tab.overflows_horizontally("Name")
   }
 
+  tab.type("Name", "Wyrm")
+  expect tab.is_visible("No matches")
   tab.tap("Add table")
   tab.type("Name", "Boss")
-  expect not tab.overflows_horizontally("Name")
+  expect not tab.overflows_horizontally("Name") and not tab.is_visible("No matches")
   for (button, rule) in [("Give all", "give all"), ("Draw", "draw 3"), ("Pick one", "pick one")] {
     tab.tap(css(".segmented button", text: button))
     expect caption(tab) == "Set Boss to {rule}."

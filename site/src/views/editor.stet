@@ -52,6 +52,9 @@ view NameField(entry: Entry) {
   var draft: Text? = if workbench.newcomer == entry.id { "" } else { none }
   live others = if entry.is_item() { other_items(entry.name, @draft else "") } else { [] }
 
+  // A table is offered no names, and a note that said so would cover its buttons on a phone.
+  live no_others: Text? = if entry.is_item() { none } else { "" }
+
   // An undo can change the name while this field has the focus.
   task drop_old_draft {
     restart on entry.name
@@ -69,11 +72,12 @@ view NameField(entry: Entry) {
     @draft = none
   }
 
-  <label>
+  <label class="naming">
     "Name"
     <Combobox
       text={@draft else entry.name.shown}
       options={@others}
+      no_options={@no_others}
       placeholder={entry.name.shown}
       autofocus={workbench.newcomer == entry.id}
       on.input={@draft = value}
