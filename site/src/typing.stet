@@ -6,26 +6,27 @@ import browser
 import widgets/shortcuts
 import ./workbench
 
-type Typing =
-  | idle
-  | unentered(earlier: Text)  // `earlier` is what the field showed before the typing began.
-  | taken_back(typed: Text)
+type Typing = idle | unentered | taken_back(typed: Text)
 
 var state = Typing.idle
 
-// Once the outline has changed, a field shows its new value.
-task forget_on_change {
+// What the field that has the focus showed before any such typing.
+var entered = ""
+
+task follow_field {
   restart on workbench.current
 
-  forget()
+  @state = :idle
+  await next_draw()
+  @entered = focused_field()?.value else ""
 }
 
-pub fn forget() { @state = :idle }
+pub fn start_over() { follow_field.restart() }
 
 // A field is saved when it's left. A key, a click or a tap elsewhere leaves it, but a finger that
 // drags doesn't, so an edit that's made by dragging has to wait for this first.
 pub fn leave_field() {
-  field = text_field(document.active_element?.as<HTMLInputElement>()) else return
+  field = focused_field() else return
   field.blur()
   await next_draw()
 }
@@ -33,9 +34,8 @@ pub fn leave_field() {
 pub fn press(event: KeyEvent) {
   field = field_of(event.handle) else return
 
-  // Enter sends a change only if the text differs from what it was.
-  is_altered = @state is :unentered(earlier) and earlier != field.value
-  if event.key == "Enter" and not is_altered { forget() }
+  // Enter sends no change if the text is as it was.
+  if event.key == "Enter" and field.value == @entered { start_over() }
   match shortcuts.keys_of(event) else "" {
     "mod+z" => undo(field)
     "mod+shift+z" => redo(field)
@@ -45,28 +45,27 @@ pub fn press(event: KeyEvent) {
   event.prevent_default()
 }
 
-// A number that isn't valid stays in its field, and is still unentered.
-pub fn after_change(event: TextEvent) {
-  if field_of(event.handle)?.validity.valid == true { forget() }
-}
-
+// Undo can also come from the browser's menus, or reach here from Ctrl+Z in the target's field.
 pub fn before_input(event: TextEvent) {
-  field = field_of(event.handle) else return
-  match event.input_type {
-    // These come from the browser's menus, or from Ctrl+Z in the target's field.
-    "historyUndo" | "historyRedo" => {
-      event.prevent_default()
-      if not field.matches(":focus") { return }
-      if event.input_type == "historyUndo" { undo(field) } else { redo(field) }
-    }
-    "insertLineBreak" => {}
-    else => if @state is not :unentered(_) { @state = :unentered(field.value) }
+  if event.input_type is not "historyUndo" | "historyRedo" { return }
+  event.prevent_default()
+  if field_of(event.handle) is some(field) and field.matches(":focus") {
+    if event.input_type == "historyUndo" { undo(field) } else { redo(field) }
   }
 }
 
+pub fn after_input(event: TextEvent) {
+  if field_of(event.handle) is not none { @state = :unentered }
+}
+
+// A number that isn't valid stays in its field, and is still unentered.
+pub fn after_change(event: TextEvent) {
+  if field_of(event.handle)?.validity.valid == true { start_over() }
+}
+
 fn undo(field: HTMLInputElement) {
-  if copy @state is :unentered(earlier) {
-    retype(field, earlier, :taken_back(field.value))
+  if @state == :unentered {
+    retype(field, @entered, :taken_back(field.value))
   } else {
     workbench.step_back()
   }
@@ -75,8 +74,8 @@ fn undo(field: HTMLInputElement) {
 fn redo(field: HTMLInputElement) {
   match copy @state {
     :idle => workbench.step_forward()
-    :unentered(_) => {}
-    :taken_back(typed) => retype(field, typed, :unentered(field.value))
+    :unentered => {}
+    :taken_back(typed) => retype(field, typed, :unentered)
   }
 }
 
@@ -88,6 +87,10 @@ action retype(field: HTMLInputElement, text: Str, outcome: Typing) {
   _ = document.exec_command(:insert_text, text)
   await next_draw()
   @state = outcome
+}
+
+fn focused_field() -> HTMLInputElement? {
+  text_field(document.active_element?.as<HTMLInputElement>())
 }
 
 fn field_of(handle: EventHandle) -> HTMLInputElement? {

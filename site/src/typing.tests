@@ -67,6 +67,18 @@ test "Ctrl+Z undoes the last change once Enter has emptied a field of text that 
   expect tab.value("Guarantee by chest") == "" and figures_of(tab, "Dragon egg") == "2% 0.02 149"
 }
 
+test "Ctrl+Z takes back a paste, or the emptying of a field, as it does other typing" {
+  tab = open_tab("/")
+  choose(tab, "Dragon egg")
+  enter(tab, "Name", "Wyrm")
+  tab.paste("Name", "ling")
+  tab.press("ctrl+z")
+  expect tab.value("Name") == "Wyrm"
+  tab.type("Name", "")
+  tab.press("ctrl+z")
+  expect tab.value("Name") == "Wyrm" and figures_of(tab, "Wyrm") == "2% 0.02 149"
+}
+
 test "Ctrl+Z in a new entry's name takes back the typing, and then the entry" {
   tab = open_tab("/")
   tab.click("Add item")

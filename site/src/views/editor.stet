@@ -19,10 +19,11 @@ pub view Editor(entry: Entry) {
   <section
     class="panel editor"
     aria-label="Selected entry"
+    on.focusin={typing.start_over()}
     on.keydown={typing.press(event)}
     on.beforeinput={typing.before_input(event)}
+    on.input={typing.after_input(event)}
     on.change={typing.after_change(event)}
-    on.focusout={typing.forget()}
   >
     if entry.content is not :nothing { <NameField entry={entry}/> }
     match entry.content {
