@@ -120,3 +120,26 @@ test "an outline that stays in sight scrolls by itself to the item that's chosen
   expect is_on_screen(tab, row_of("Jade"), 700)
   expect tab.bounding_box(row_of("Jade")).overlaps(tab.bounding_box("Outline"))
 }
+
+test "a click or a tap lands, however far it's moved by the field that it saves" {
+  set_time_limit(120s)
+  (is_tap, grows) = (each(true, false), each(true, false))
+  tab = open_with(branch("Chest", 1, :pick_one, List.filled_by(20, at => item("Gem {at}"))))
+  tab.resize(1100, 800)
+  choose(tab, "Gem 1")
+
+  // Every row is taller while it shows a chance from before and after.
+  tab.type("Weight", "70")
+  if not grows {
+    tab.press("enter")
+    tab.type("Most copies", "2")
+  }
+
+  tab.hover("Open chests")
+  wait(1s)
+  height = tab.bounding_box(css(".odds")).height
+  if is_tap { tab.tap("Open chests") } else { tab.click("Open chests") }
+  expect tab.is_visible("Open a chest")
+  growth = tab.bounding_box(css(".odds")).height - height
+  expect if grows { growth > 150.0 } else { growth < -150.0 }
+}

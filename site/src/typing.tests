@@ -306,6 +306,8 @@ test "whatever is typed in a field is a step of its own, before any edit by touc
   tab.type("Inside", "Main prize")
   (first, typed) = (saved_text(tab, field), text_for(field, 7))
   for touch in Touch.all {
+    // A quick tap where Undo has just been would be dropped as half of a double tap.
+    wait(1s)
     tab.tap(row_of(field.entry))
     tab.type(field.label, typed)
     edit_by(touch, tab, field)
