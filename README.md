@@ -192,7 +192,8 @@ passes back for a wait or a long-run figure is at most 100%.
   runs of keys are compared with a model, in `typing.tests`. That typing is saved before an edit by
   touch is tested in Chromium's emulation of a phone.
 - That the table of odds fits a window 1,280 pixels wide, and the note that a guarantee has gone.
-- That choosing an item or using a weight doesn't scroll the page, in six sizes of window.
+- That choosing an item or using a weight doesn't scroll the page, in six sizes of window. That a
+  press lands on a button beside the figures, though the field that it saves moves them.
 - That from 320 pixels wide, an entry's fields show a name such as Phoenix feather whole, with none
   of their controls cut off.
 - That a dry run's figures fit a phone 320 pixels wide, and go with the samples.

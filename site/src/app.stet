@@ -5,6 +5,7 @@ import widgets/tooltips
 import ./views/chest_picture { ChestPicture }
 import ./views/editor { Editor }
 import ./views/toolbar { Toolbar }
+import ./scrolling
 import ./workbench
 import ./views/item_panel { ItemPanel }
 import ./views/odds_panel { OddsPanel }
@@ -43,7 +44,7 @@ view Page() {
         <OutlinePanel/>
         <Editor entry={workbench.selected} key={workbench.selected.id}/>
       </div>
-      <div class="results">
+      <div class="results" on.mousedown={scrolling.hold_button(event.handle)}>
         <OddsPanel/>
         if workbench.studied is some(line) { <ItemPanel line={line}/> }
       </div>
