@@ -137,9 +137,10 @@ only tested. So is which names count as the same item.
   when it is. By how many chests, and how many waits changed, are only tested.
 - **Every outline** is within the limits above, whether it comes from an edit, a link, a file or the
   browser's storage. Each guarantee is from 1 to 1,000, and for an item that's listed.
-- **Opening an outline.** Once its text has been read, one that's within the limits is refused just
-  when a guarantee is for something that isn't one of its items. Each item gets the earliest of its
-  guarantees, and none that it wasn't given.
+- **Opening an outline.** One that's within the limits is refused just when a guarantee is for
+  something that isn't one of its items. Each item gets the earliest of its guarantees, and none
+  that it wasn't given. Reading its text, and that its entries are otherwise unchanged when they get
+  new ids, are only tested.
 - **Setting or removing a guarantee** changes no entry, and no other item's guarantee. No other edit
   changes the guarantee of an item that's still listed, and only a rename can give a new item one.
   When a rename does that, and which item an entry's field is for, are only tested.
