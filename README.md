@@ -88,7 +88,12 @@ And this is how the page treats them:
   was replaced is gone unless it was downloaded or linked.
 - A browser that's killed may lose the last minute of edits.
 - A field is saved at Enter, when it's left or before the next edit, so a reload before that loses
-  what's typed there.
+  what's typed there. So does a change to the outline in another tab.
+- Ctrl+Y doesn't redo typing in the fields that edit the outline.
+- A file can have at most 1,000,000 bytes, and its misspelled optional keys are ignored.
+- With two unreadable saves, "Discard it" can erase both, or one may never be offered again.
+- A sum of sources that's just over 100% is written as ">99.99%".
+- "Change in wait" sorts by the change as a share of the longer wait.
 - A version of the page from before guarantees opens an outline without them, and saves it so.
 
 ## What the brief left open
