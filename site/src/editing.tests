@@ -105,6 +105,37 @@ test "one drag of the slider is one step" {
   expect figures_of(tab, "Dragon egg") == "2% 0.02 149" and tab.is_disabled("Undo")
 }
 
+test "each arrow key on the slider is a step of its own" {
+  tab = open_tab("/")
+  choose(tab, "Dragon egg")
+  tab.focus("Slide the weight")
+  for (weight, figures) in [("3.00", "2.5% 0.025 119"), ("4.00", "2.86% 0.0286 104")] {
+    tab.press("right")
+    expect tab.value("Weight") == weight and figures_of(tab, "Dragon egg") == figures
+  }
+
+  for weight in ["3.00", "2.00"] {
+    tab.click("Undo")
+    expect tab.value("Weight") == weight
+  }
+
+  expect tab.is_disabled("Undo")
+}
+
+test "Undo goes back through the last 200 changes, and no further" {
+  set_time_limit(480s)
+  tab = open_tab("/")
+  choose(tab, "Dragon egg")
+  for weight in 3..=203 { enter(tab, "Weight", "{weight}") }
+  for _ in 0..200 {
+    expect tab.is_enabled("Undo")
+    tab.click("Undo")
+  }
+
+  expect tab.is_disabled("Undo") and tab.value("Weight") == "3.00"
+  expect figures_of(tab, "Dragon egg") == "2.5% 0.025 119"
+}
+
 test "the fields show the selected entry's own values" {
   tab = open_tab("/")
   choose(tab, "Gold")

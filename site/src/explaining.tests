@@ -19,6 +19,17 @@ test "an item in two places has one exact chance, which is less than their sum" 
   expect tab.texts(css(".entry.studied .name")) == ["Ruby", "Ruby"]
 }
 
+test "the booster's two repeated cards each have one chance, and the titan's sources add too high" {
+  tab = open_tab("/")
+  for button in ["Examples", "Card booster", "Look at Sun titan"] { tab.click(button) }
+  rows = tab.texts(css(".odds tbody tr"))
+  expect rows.has("Fire bolt in 2 places 55.97% 0.678 4 –")
+  expect rows.has("Sun titan in 2 places 3.61% 0.0363 82 –")
+  expect tab.texts(css(".exact")) == ["exactly 231/6400", "exactly 29/800"]
+  expect tab.texts(css(".sources b")) == ["3.13%", "0.5%"]
+  expect tab.has_text(css(".combined"), "Adding these gives 3.63%, which is too high")
+}
+
 test "places that exclude each other are said to add up" {
   tab = open_tab("/")
   choose(tab, "Oak shield")
@@ -108,6 +119,15 @@ test "a guaranteed item has its rolled figures, and then its long-run ones" {
   guarantee(tab, "Ruby", "4")
   expect tab.texts(css(".rounded")) == ["30.34%", "0.525", "39.68%", "0.618", "23.55%"]
   expect tab.texts(css(".when-found")) == ["A chest that rolls any holds 1.73 on average."]
+}
+
+test "a guarantee in a chest of ten draws counts chests, and leaves the rolled figures" {
+  tab = open_tab("/")
+  for button in ["Examples", "Ten-pull banner"] { tab.click(button) }
+  expect figures_of(tab, "Star captain") == "2.96% 0.03 100"
+  guarantee(tab, "Star captain", "9")
+  expect figures_of(tab, "Star captain") == "2.96% 0.03 9"
+  expect tab.texts(css(".rounded")) == ["2.96%", "0.03", "12.49%", "0.125", "76.31%"]
 }
 
 test "a guarantee adds one copy, however many a roll gives" {

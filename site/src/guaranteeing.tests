@@ -73,6 +73,19 @@ test "an item in two places has one guarantee, which stays with it if one is ren
   expect guarantees(tab) == ["guaranteed by chest 4", "long run 39.68% → 31.03%"]
 }
 
+test "a duplicate shares its item's guarantee, which stays when the duplicate is deleted" {
+  tab = open_tab("/")
+  guarantee(tab, "Dragon egg", "60")
+  tab.click("Duplicate")
+  expect tab.texts(css(".odds tbody td:first-child")).last()
+    == "Dragon egg in 2 places guaranteed by chest 60"
+  expect tab.value(field) == "60" and figures_of(tab, "Dragon egg") == "2.86% 0.0286 60"
+  expect guarantees(tab) == ["guaranteed by chest 60", "long run 2.85% → 3.47%"]
+  tab.click("Delete")
+  expect figures_of(tab, "Dragon egg") == "2% 0.02 60" and tab.count(css(".loss")) == 0
+  expect guarantees(tab) == ["guaranteed by chest 60", "long run 3.47% → 2.85%"]
+}
+
 test "a guarantee follows its item through a move and a rename, until the item goes" {
   tab = open_tab("/")
   gone: List<Text> = ["The guarantee on Wyrm egg has gone with its last listing."]

@@ -102,6 +102,20 @@ test "a file that's past a limit is refused, and one that repeats an id gets new
   expect tab.texts(css(".entry")) == ["Chest pick one", "Ruby 1 25%", "Opal 3 75%"]
 }
 
+test "a file of 1,000,000 bytes opens, and one that's a byte longer is refused" {
+  tab = open_tab("/")
+  text = Outline(branch("Chest", 1, :pick_one, [item("Gem"), nothing()])).to_json()
+  tab.add_file("long.json", "application/json", text.pad_end(1_000_001).bytes)
+  tab.type("Open a file", "long.json")
+  wait(100ms)
+  expect tab.is_visible("That file has no outline that can be read.")
+  expect figures_of(tab, "Dragon egg") == "2% 0.02 149" and tab.is_disabled("Undo")
+  tab.add_file("fits.json", "application/json", text.pad_end(1_000_000).bytes)
+  tab.type("Open a file", "fits.json")
+  wait(100ms)
+  expect figures_of(tab, "Gem") == "50% 0.5 5"
+}
+
 // The bag counts as 20 entries for each ruby, and one more.
 fn heavy_bag(rubies: Int) -> Entry {
   branch("Bag", 1, :draw(20), List.filled(rubies, item("Ruby")))
