@@ -210,9 +210,9 @@ Colors and icons are neither proved nor tested.
 
 In site/src, `rules/` has the plain functions and their claims, and `views/` draws the page. The
 state is in `workbench.stet`, `typing.stet`, `samples.stet` and `sharing.stet`. In `rules/`, the
-files `outcomes`, `census`, `leverage`, `pity` and `proportions` define the claims' terms, and
+files `outcomes`, `census`, `leverage`, `stretch` and `proportions` define the claims' terms, and
 `proofs/` has the longer proofs. None of those runs. `outcomes` defines the ways that a chest can
-turn out, and `pity` the long-run figures.
+turn out, and `stretch` the long-run figures.
 
 It uses Stet's look, tree_view, data_table, undo, icons, dialog, toasts, tabs, menus, tooltips,
 shortcuts, combobox and uploads. It leaves out two parts that might have fitted:

@@ -181,7 +181,7 @@ test "every item of the largest outline can have the latest guarantee, however r
   }
 
   chest = branch("Vault", 1, :draw(13), [chest])
-  latest = chest.item_names().map(item => Guarantee { item, by_chest: 1_000 })
+  latest = chest.item_names().map(name => Guarantee { name, deadline: 1_000 })
   tab = open_blank_tab()
   tab.store(:local, "outline", Outline(chest, guarantees: latest).to_json())
   tab.visit("/")

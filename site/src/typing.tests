@@ -192,7 +192,7 @@ fn saved_text(tab: BrowserTab, field: Field) -> Text {
   match (field, entry.content) {
     (:title, _) => entry.name.shown
     (:weight, _) => "{entry.weight}"
-    (:guarantee, _) => outline.guarantees.get(entry.name.key())?.with_commas() else ""
+    (:guarantee, _) => outline.deadlines.get(entry.name.key())?.with_commas() else ""
     (:fewest, :item(quantity)) => "{quantity.least}"
     (:most, :item(quantity)) => "{quantity.most}"
     else => "{entry.draws()}"

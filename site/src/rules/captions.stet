@@ -25,9 +25,9 @@ pub fn caption_for(change: Edit, chest: Entry) -> Text {
 
 // Says which guarantees went with their items' last listings, if any did.
 pub fn loss_between(before: Outline, now: Outline) -> Text? {
-  lost = before.named_guarantees()
-    .filter(it => not now.guarantees.has(it.item.key()) and is_gone(it.item, before, now))
-    .map(it => it.item.shown)
+  lost = before.guarantees()
+    .filter(it => not now.deadlines.has(it.name.key()) and is_gone(it.name, before, now))
+    .map(it => it.name.shown)
   match lost {
     [] => none
     [name] => "The guarantee on {name} has gone with its last listing."
@@ -40,7 +40,7 @@ fn is_gone(item: Name, before: Outline, now: Outline) -> Bool {
   if not now.chest.listings(item.key()).is_empty() { return false }
   listing = before.chest.listings(item.key()).first() else panic("a guaranteed item is listed")
   new_name = now.chest.find(listing.id)?.name.key() else return true
-  before.guarantees.has(new_name) or not now.guarantees.has(new_name)
+  before.deadlines.has(new_name) or not now.deadlines.has(new_name)
 }
 
 fn name_of(chest: Entry, id: Int) -> Text { chest.find(id)?.name.shown else "an entry" }

@@ -28,7 +28,7 @@ fn rows_of(outline: Outline) -> List<Row> {
     level: outline.chest.path_to(entry.id).size - 1,
     name: entry.name.key(),
     is_table: entry.is_table(),
-    deadline: if entry.is_item() { outline.guarantees.get(entry.name.key()) } else { none },
+    deadline: if entry.is_item() { outline.deadlines.get(entry.name.key()) } else { none },
   })
 }
 

@@ -127,7 +127,7 @@ fn pity_timer() -> Entry {
 
 fn pity_guarantees() -> List<Guarantee> {
   [
-    Guarantee { item: Name("Sky crown"), by_chest: 90 },
-    Guarantee { item: Name("Silver bow"), by_chest: 40 },
+    Guarantee { name: Name("Sky crown"), deadline: 90 },
+    Guarantee { name: Name("Silver bow"), deadline: 40 },
   ]
 }

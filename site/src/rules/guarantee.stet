@@ -1,4 +1,5 @@
-// A guarantee, or pity timer, gives a player an item by a certain chest if they haven't rolled it.
+// A guarantee gives a player an item by a certain chest, its deadline, if they haven't rolled it.
+// Games call that a pity timer.
 import json { Json }
 import unicode
 import ./census { times_listed }
@@ -9,12 +10,11 @@ pub const max_deadline = 1_000
 // The N of "by chest N".
 pub type Deadline = Int where 1 <= it <= max_deadline, "must be from 1 to 1,000"
 
-// By each item's key.
-pub type Guarantees = Map<Text, Deadline>
+// The deadline of each item that has a guarantee, by the item's key.
+pub type Deadlines = Map<Text, Deadline>
 
-// One guarantee, as it's saved and shown.
-pub data Guarantee { item: Name, by_chest: Deadline }
-pub Guarantee is Json
+pub data Guarantee { name: Name, deadline: Deadline }
+pub Guarantee is Json { name as "item", deadline as "by_chest" }
 
 // A comma is read only where the page writes one, so "1,000" is a deadline and "2,5" isn't.
 pub fn read_deadline(typed: Str) -> Deadline? {
@@ -23,40 +23,39 @@ pub fn read_deadline(typed: Str) -> Deadline? {
 }
 
 // Each item's earliest deadline, which keeps all of its guarantees.
-pub fn earliest_of(guarantees: [Guarantee]) -> Guarantees {
+pub fn earliest_of(guarantees: [Guarantee]) -> Deadlines {
   claim are_earliest(result, guarantees)
 
-  var earliest = Guarantees()
+  var earliest = Deadlines()
   for at, guarantee in guarantees {
     invariant are_earliest(earliest, guarantees[..at])
 
-    edit deadline = earliest.get_or_insert(guarantee.item.key(), guarantee.by_chest)
-    deadline = min(deadline, guarantee.by_chest)
+    edit deadline = earliest.get_or_insert(guarantee.name.key(), guarantee.deadline)
+    deadline = min(deadline, guarantee.deadline)
   }
 
   earliest
 }
 
 // No guarantee is lost or comes later than it says, and none is made up.
-pub spec fn are_earliest(kept: Guarantees, given: [Guarantee]) -> Bool {
+pub spec fn are_earliest(kept: Deadlines, given: [Guarantee]) -> Bool {
   (every one in given {
-    kept.get(one.item.key()) is some(deadline) and deadline <= one.by_chest
+    kept.get(one.name.key()) is some(deadline) and deadline <= one.deadline
   })
     and every item, deadline in kept {
-      given.any(it => it.item.key() == item and it.by_chest == deadline)
+      given.any(it => it.name.key() == item and it.deadline == deadline)
     }
 }
 
 // Leaves out the guarantees of items that the chest doesn't list.
-pub fn still_listed(take guarantees: Guarantees, chest: Entry) -> Guarantees {
+pub fn still_listed(take deadlines: Deadlines, chest: Entry) -> Deadlines {
   claim every item: Text {
-    result.get(item)
-      == if times_listed(chest, item) > 0 { (old guarantees).get(item) } else { none }
+    result.get(item) == if times_listed(chest, item) > 0 { (old deadlines).get(item) } else { none }
   }
 
   items = chest.item_names().map(name => name.key())
-  guarantees.retain((item, _) => items.has(item))
-  guarantees
+  deadlines.retain((item, _) => items.has(item))
+  deadlines
 }
 
 // The item whose guarantee goes along if that entry gets that name. It has to be the item's only

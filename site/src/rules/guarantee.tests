@@ -11,7 +11,7 @@ fn guarded() -> Outline {
 }
 
 fn in_words(outline: Outline) -> Text {
-  outline.named_guarantees().map(it => "{it.item.shown} {it.by_chest}").join(", ")
+  outline.guarantees().map(it => "{it.name.shown} {it.deadline}").join(", ")
 }
 
 fn after(change: Edit) -> Text { in_words(guarded().after(change)) }

@@ -6,7 +6,7 @@ import big { Nat }
 import ./fraction { Fraction, nat, ratio }
 import ./guarantee { Deadline }
 import ./odds { Odds }
-import ./pity
+import ./stretch
 import ./proportions { Ratio, sides_agree }
 import ./wait { compare_drought }
 
@@ -21,9 +21,9 @@ pub data LongRun { chance: Fraction, average: Fraction, rescued: Fraction }
 
 pub spec fn LongRun.is_true_of(self, odds: Odds, deadline: Deadline) -> Bool {
   chance = odds.chance.exact()
-  stands_for(@chance, pity.long_run_chance(chance, deadline))
-    and stands_for(@average, pity.long_run_average(odds.average.exact(), chance, deadline))
-    and stands_for(@rescued, pity.rescued_share(chance, deadline))
+  stands_for(@chance, stretch.long_run_chance(chance, deadline))
+    and stands_for(@average, stretch.long_run_average(odds.average.exact(), chance, deadline))
+    and stands_for(@rescued, stretch.rescued_share(chance, deadline))
 }
 
 // Whether the two are on the same side of every number that has up to 11 decimal places.
@@ -48,7 +48,7 @@ pub fn long_run(odds: Odds, deadline: Deadline) -> LongRun {
 // For an item with that rolled chance.
 pub fn long_run_chance(chance: Fraction, deadline: Deadline) -> Fraction {
   require chance.is_chance()
-  claim stands_for(result, pity.long_run_chance(chance.exact(), deadline))
+  claim stands_for(result, stretch.long_run_chance(chance.exact(), deadline))
 
   stand_in(:chance, Odds { chance, average: chance }, deadline)
 }
@@ -56,12 +56,12 @@ pub fn long_run_chance(chance: Fraction, deadline: Deadline) -> Fraction {
 // Returns -1, 0 or 1, as the long-run chance is below, at or above `mark`.
 pub fn compare_long_run(chance: Fraction, deadline: Deadline, mark: Fraction) -> Int {
   require chance.is_chance()
-  claim result == pity.long_run_chance(chance.exact(), deadline).side_of(mark.exact())
+  claim result == stretch.long_run_chance(chance.exact(), deadline).side_of(mark.exact())
 
-  proof pity.count_crowd(chance.exact(), deadline)
+  proof stretch.count_crowd(chance.exact(), deadline)
   proof sides_agree(
-    pity.long_run_chance(chance.exact(), deadline),
-    pity.long_run_average(chance.exact(), chance.exact(), deadline),
+    stretch.long_run_chance(chance.exact(), deadline),
+    stretch.long_run_average(chance.exact(), chance.exact(), deadline),
     mark.exact(),
   )
 
@@ -76,9 +76,9 @@ type Figure = chance | average | rescued
 
 spec fn exactly(figure: Figure, odds: Odds, deadline: Deadline) -> Ratio {
   match figure {
-    :chance => pity.long_run_chance(odds.chance.exact(), deadline)
-    :average => pity.long_run_average(odds.average.exact(), odds.chance.exact(), deadline)
-    :rescued => pity.rescued_share(odds.chance.exact(), deadline)
+    :chance => stretch.long_run_chance(odds.chance.exact(), deadline)
+    :average => stretch.long_run_average(odds.average.exact(), odds.chance.exact(), deadline)
+    :rescued => stretch.rescued_share(odds.chance.exact(), deadline)
   }
 }
 
@@ -87,7 +87,7 @@ fn stand_in(figure: Figure, odds: Odds, deadline: Deadline) -> Fraction {
   proved require odds.chance.is_chance()
   claim stands_for(result, exactly(figure, odds, deadline))
 
-  proof pity.count_crowd(odds.chance.exact(), deadline)
+  proof stretch.count_crowd(odds.chance.exact(), deadline)
   var count =
     (estimate(figure, odds, deadline) * F64(grains)).to_int() else panic("a figure is finite")
   loop {
@@ -148,9 +148,9 @@ fn compare_topped_up(
 ) -> Int {
   proved require chance.is_chance()
   claim result
-    == pity.long_run_average(rolled.exact(), chance.exact(), deadline).side_of(mark.exact())
+    == stretch.long_run_average(rolled.exact(), chance.exact(), deadline).side_of(mark.exact())
 
-  proof pity.count_crowd(chance.exact(), deadline)
+  proof stretch.count_crowd(chance.exact(), deadline)
   proof rolled_cancels(rolled.exact(), added_share(chance, deadline), mark.exact())
   gap = mark.top.mul(rolled.bottom).checked_sub(rolled.top.mul(mark.bottom)) else return 1
   compare_added(chance, deadline, gap, mark.bottom.mul(rolled.bottom))
@@ -162,14 +162,14 @@ fn compare_added(chance: Fraction, deadline: Deadline, top: Nat, bottom: Nat) ->
   claim result
     == added_share(chance, deadline).side_of(Ratio { top: top.value(), bottom: bottom.value() })
 
-  proof pity.count_crowd(chance.exact(), deadline)
+  proof stretch.count_crowd(chance.exact(), deadline)
   if chance.is_zero() { return bottom.compare(top.mul(nat(deadline))) }
 
   // If a share r of players is rescued, the share of chests is chance × r / (1 - r). That reaches
   // the mark just when r reaches mark / (mark + chance).
   proof rescues_decide(
     chance.exact(),
-    pity.crowd(chance.exact(), deadline),
+    stretch.crowd(chance.exact(), deadline),
     added_share(chance, deadline),
     Ratio { top: top.value(), bottom: bottom.value() },
   )

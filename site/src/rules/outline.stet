@@ -8,7 +8,7 @@ import ./census {
 }
 import ./entry { Draws, Entry, Name, Quantity, Rule, Weight }
 import ./guarantee {
-  Deadline, Guarantee, Guarantees, are_earliest, carried_by_rename, earliest_of, still_listed,
+  Deadline, Guarantee, Deadlines, are_earliest, carried_by_rename, earliest_of, still_listed,
 }
 import ./leverage { with_weight }
 
@@ -41,10 +41,10 @@ pub type Edit =
   | move(id: Int, parent: Int, before: Int?)
 
 // `chest` is the table at the top.
-pub type Outline { pub readonly chest: Entry, pub readonly guarantees: Guarantees }
+pub type Outline { pub readonly chest: Entry, pub readonly deadlines: Deadlines }
   claim is_allowed(@chest)
   claim has_distinct_ids(@chest)
-  claim every item, deadline in @guarantees {
+  claim every item, deadline in @deadlines {
     times_listed(@chest, item) > 0 and 1 <= deadline <= 1_000
   }
 
@@ -61,12 +61,12 @@ pub fn Outline.new(take chest: Entry, guarantees: [Guarantee] = []) -> Outline f
   // Guarantees are refused only if one is for something that isn't an item.
   claim succeeds
     == (is_allowed(numbered(old chest))
-      and guarantees.all(it => times_listed(numbered(old chest), it.item.key()) > 0))
+      and guarantees.all(it => times_listed(numbered(old chest), it.name.key()) > 0))
 
-  claim if succeeds { are_earliest(result.guarantees, guarantees) }
+  claim if succeeds { are_earliest(result.deadlines, guarantees) }
 
   outline = checked(numbered(chest), earliest_of(guarantees))
-  if guarantees.any(it => not outline.guarantees.has(it.item.key())) { fail Refusal.bad_guarantee }
+  if guarantees.any(it => not outline.deadlines.has(it.name.key())) { fail Refusal.bad_guarantee }
   outline
 }
 
@@ -77,7 +77,7 @@ pub Written is Json
 // An outline that's read from storage, a link or a file gets the same checks as any other.
 pub Outline is StandIn {
   fn stand_in(self) -> Written {
-    guarantees = if @guarantees.is_empty() { none } else { @named_guarantees() }
+    guarantees = if @deadlines.is_empty() { none } else { @guarantees() }
     Written { chest: Flat(copy @chest), guarantees }
   }
 
@@ -87,9 +87,9 @@ pub Outline is StandIn {
 }
 
 // In the order of the items' first listings.
-pub fn Outline.named_guarantees(self) -> List<Guarantee> {
+pub fn Outline.guarantees(self) -> List<Guarantee> {
   @chest.item_names()
-    .filter_map(item => Guarantee { item, by_chest: try @guarantees.get(item.key()) })
+    .filter_map(name => Guarantee { name, deadline: try @deadlines.get(name.key()) })
 }
 
 pub fn Outline.to_json(self) -> Text {
@@ -129,8 +129,8 @@ pub fn Outline.after(self, change: Edit) -> Outline fails Refusal {
     succeeds == (@item_at(id) is not none)
       and if succeeds {
         identical(result.chest, @chest) and every item: Text {
-          result.guarantees.get(item)
-            == if @item_at(id) == item { deadline } else { @guarantees.get(item) }
+          result.deadlines.get(item)
+            == if @item_at(id) == item { deadline } else { @deadlines.get(item) }
         }
       }
   }
@@ -141,17 +141,17 @@ pub fn Outline.after(self, change: Edit) -> Outline fails Refusal {
     every item: Text {
       if times_listed(result.chest, item) > 0
           and (times_listed(@chest, item) > 0 or change is not :rename(_, _)) {
-        result.guarantees.get(item) == @guarantees.get(item)
+        result.deadlines.get(item) == @deadlines.get(item)
       }
     }
   }
 
-  var chest = copy @chest, guarantees = copy @guarantees
+  var chest = copy @chest, deadlines = copy @deadlines
   match change {
     :rename(id, name) => {
       if carried_by_rename(chest, id, name) is some(item)
-          and @guarantees.get(item) is some(deadline) {
-        guarantees[name.key()] = deadline
+          and @deadlines.get(item) is some(deadline) {
+        deadlines[name.key()] = deadline
       }
 
       update(edit chest, id, change)
@@ -160,9 +160,9 @@ pub fn Outline.after(self, change: Edit) -> Outline fails Refusal {
     :set_guarantee(id, chosen) => {
       item = @item_at(id) else fail Refusal.not_an_item
       if chosen is some(deadline) {
-        guarantees[item] = deadline
+        deadlines[item] = deadline
       } else {
-        _ = guarantees.swap_remove(item)
+        _ = deadlines.swap_remove(item)
       }
     }
     :add(parent, entry) => insert(edit chest, numbered(entry, first: @next_id()), parent, none)
@@ -175,7 +175,7 @@ pub fn Outline.after(self, change: Edit) -> Outline fails Refusal {
     :move(id, parent, before) => chest = with_move(chest, id, parent, before)
   }
 
-  checked(chest, guarantees)
+  checked(chest, deadlines)
 }
 
 // The key of the item that this entry lists, if it lists one.
@@ -233,14 +233,14 @@ spec fn can_move(chest: Entry, id: Int, parent: Int) -> Bool {
 }
 
 // An item that the chest doesn't list loses its guarantee.
-fn checked(take chest: Entry, take guarantees: Guarantees) -> Outline fails Refusal {
+fn checked(take chest: Entry, take deadlines: Deadlines) -> Outline fails Refusal {
   proved require has_distinct_ids(chest)
   claim succeeds == is_allowed(old chest)
   claim if succeeds { identical(result.chest, old chest) }
   claim if succeeds {
     every item: Text {
-      result.guarantees.get(item)
-        == if times_listed(old chest, item) > 0 { (old guarantees).get(item) } else { none }
+      result.deadlines.get(item)
+        == if times_listed(old chest, item) > 0 { (old deadlines).get(item) } else { none }
     }
   }
 
@@ -248,7 +248,7 @@ fn checked(take chest: Entry, take guarantees: Guarantees) -> Outline fails Refu
   if is_deeper_than(chest, max_levels) { fail Refusal.too_deep }
   if chest.all().size > max_entries { fail Refusal.too_many }
   if unrolled_size(chest) > max_unrolled { fail Refusal.too_many_draws }
-  Outline { guarantees: still_listed(guarantees, chest), chest }
+  Outline { deadlines: still_listed(deadlines, chest), chest }
 }
 
 fn is_deeper_than(entry: Entry, levels: Int) -> Bool {

@@ -40,7 +40,7 @@ test "after every chest, the outlook matches counting on from the dry run" (
   gem = item("Gem", weight: Hundredths.units(hits))
   chest = branch("Chest", 1, :pick_one, [gem, nothing(weight: Hundredths.units(misses * 3))])
   var guarantees = List<Guarantee>()
-  if deadline is some(by_chest) { guarantees.push(Guarantee { item: gem.name, by_chest }) }
+  if deadline is some(due) { guarantees.push(Guarantee { name: gem.name, deadline: due }) }
   outline = Outline(chest, guarantees: guarantees)
   line = report(outline, luck)[0]
   var player = Player(outline), dice = random.new(seed), record = Record()
@@ -55,7 +55,7 @@ test "after every chest, the outlook matches counting on from the dry run" (
 
 test "a guarantee shortens the wait only once fewer chests are left than rolls would take" {
   chest = branch("Chest", 1, :pick_one, [item("Egg"), nothing(weight: 49)])
-  outline = Outline(chest, guarantees: [Guarantee { item: Name("Egg"), by_chest: 200 }])
+  outline = Outline(chest, guarantees: [Guarantee { name: Name("Egg"), deadline: 200 }])
   line = report(outline, :one_in_20)[0]
   expect outlook_for(line, 149)
     == Outlook { chance: ratio(1, 50), wait: nat(149), progress: :same_wait(149) }

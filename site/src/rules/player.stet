@@ -13,15 +13,15 @@ pub type Player { timers: List<Timer> }
   claim @timers.all_distinct(timer => timer.item)
 
 pub fn Player.new(outline: Outline) -> Player {
-  claim every item, deadline in outline.guarantees {
+  claim every item, deadline in outline.deadlines {
     result.timers.any(timer => timer.item == item and timer.deadline == deadline)
   }
 
-  claim every timer in result.timers { timer.misses == 0 and outline.guarantees.has(timer.item) }
+  claim every timer in result.timers { timer.misses == 0 and outline.deadlines.has(timer.item) }
 
   Player {
-    timers: outline.named_guarantees()
-      .map(it => Timer { item: it.item.key(), name: it.item, deadline: it.by_chest }),
+    timers: outline.guarantees()
+      .map(it => Timer { item: it.name.key(), name: it.name, deadline: it.deadline }),
   }
 }
 

@@ -19,11 +19,11 @@ test "a copy is added just where the last chests had none, and all else is as ro
   var hauls = List<Haul>()
   for opened in 1..=30 {
     var expected = open_chest(outline.chest, edit same_dice)
-    for guarantee in outline.named_guarantees() {
-      item = guarantee.item.key()
-      if opened < guarantee.by_chest or expected.has(item) { continue }
-      if hauls[opened - guarantee.by_chest..].all(haul => not haul.has(item)) {
-        expected[item] = Prize { name: guarantee.item, copies: 1, is_added: true }
+    for guarantee in outline.guarantees() {
+      item = guarantee.name.key()
+      if opened < guarantee.deadline or expected.has(item) { continue }
+      if hauls[opened - guarantee.deadline..].all(haul => not haul.has(item)) {
+        expected[item] = Prize { name: guarantee.name, copies: 1, is_added: true }
       }
     }
 
@@ -42,7 +42,7 @@ test "one player's many chests come near the long-run figures" {
   var player = Player(outline), dice = random.new(7), record = Record()
   for _ in 0..20_000 { record.add(player.open(outline.chest, edit dice)) }
   for line in report(outline, :typical) {
-    long_run = line.pity?.long_run else continue
+    long_run = line.guarantee?.long_run else continue
     (chance, average) = (long_run.chance.to_float(), long_run.average.to_float())
     four_deviations = 4.0 * (chance * (1.0 - chance) / 20_000.0).sqrt()
     expect (record.rate(line.name.key()).to_float() - chance).abs() <= four_deviations

@@ -13,10 +13,16 @@ import ./wait { Luck, chests_needed_by, is_enough, is_late, is_the_wait_by }
 
 // `odds` are as rolled, `wait` is none for an item that never drops, and `listings` is how many
 // entries name it.
-pub data Line { name: Name, odds: Odds, wait: Nat?, listings: Int, pity: Pity? = none }
+pub data Line {
+  name: Name,
+  odds: Odds,
+  wait: Nat?,
+  listings: Int,
+  guarantee: GuaranteeEffect? = none,
+}
 
 // What an item's guarantee does for it.
-pub data Pity { deadline: Deadline, long_run: LongRun, shortens_wait: Bool }
+pub data GuaranteeEffect { deadline: Deadline, long_run: LongRun, shortens_wait: Bool }
 
 // Each item that the chest lists has exactly one line, and nothing else has any.
 pub fn report(outline: Outline, luck: Luck) -> List<Line> {
@@ -48,16 +54,16 @@ pub spec fn has_item(lines: [Line], item: Str) -> Bool {
 // guarantee comes into it, and the item's own has no part in its odds.
 pub spec fn Line.is_true_of(self, outline: Outline, luck: Luck) -> Bool {
   all = outcomes_of(outline.chest, @name.key())
-  guarantee = outline.guarantees.get(@name.key())
+  deadline = outline.deadlines.get(@name.key())
   @odds.chance.equals(hits_in(all), all.size)
     and @odds.average.equals(all.sum(), all.size)
-    and is_the_wait_by(@wait, @odds.chance, luck, guarantee)
+    and is_the_wait_by(@wait, @odds.chance, luck, deadline)
     and @listings == times_listed(outline.chest, @name.key())
-    and @pity?.deadline == guarantee
-    and if @pity is some(pity) { pity.is_true_of(@odds, luck) }
+    and @guarantee?.deadline == deadline
+    and if @guarantee is some(guarantee) { guarantee.is_true_of(@odds, luck) }
 }
 
-spec fn Pity.is_true_of(self, odds: Odds, luck: Luck) -> Bool {
+spec fn GuaranteeEffect.is_true_of(self, odds: Odds, luck: Luck) -> Bool {
   @long_run.is_true_of(odds, @deadline)
     and @shortens_wait == not is_enough(@deadline, odds.chance, luck)
 }
@@ -66,17 +72,21 @@ fn line_for(outline: Outline, name: Name, luck: Luck) -> Line {
   claim result.name == name and result.is_true_of(outline, luck)
 
   odds = odds_of(outline.chest, name.key())
-  guarantee = outline.guarantees.get(name.key())
+  deadline = outline.deadlines.get(name.key())
   Line {
     name,
     odds,
-    wait: chests_needed_by(odds.chance, luck, guarantee),
+    wait: chests_needed_by(odds.chance, luck, deadline),
     listings: outline.chest.listings(name.key()).size,
-    pity: guarantee.map(deadline => Pity {
-      deadline,
-      long_run: long_run(odds, deadline),
-      shortens_wait: is_late(odds.chance, luck, deadline),
-    }),
+    guarantee: deadline.map(it => effect_of(it, odds, luck)),
+  }
+}
+
+fn effect_of(deadline: Deadline, odds: Odds, luck: Luck) -> GuaranteeEffect {
+  GuaranteeEffect {
+    deadline,
+    long_run: long_run(odds, deadline),
+    shortens_wait: is_late(odds.chance, luck, deadline),
   }
 }
 
@@ -125,7 +135,7 @@ pub spec fn Line.is_from(self, lines: [Line]) -> Bool {
     and @odds.average.equals(0, 1)
     and @wait is none
     and @listings == 0
-    and @pity is none
+    and @guarantee is none
 }
 
 fn look_up(lines: [Line], name: Name) -> Line {

@@ -67,7 +67,7 @@ test "a guarantee changes only its own item's wait, and never makes that longer"
   for shift in compare(report(outline, luck), report(guarded, luck)) {
     if shift.now.name.key() == listing.name.key() {
       expect shift.now.odds == shift.before.odds and shift.trend() != :longer
-      expect shift.now.pity?.shortens_wait == (shift.trend() == :shorter)
+      expect shift.now.guarantee?.shortens_wait == (shift.trend() == :shorter)
     } else {
       expect shift.now == shift.before
     }

@@ -7,7 +7,7 @@ import ./leverage { chance_moves_one_way, chance_with, with_weight }
 import ./long_run { compare_long_run }
 import ./odds { odds_of }
 import ./outline { Outline }
-import ./pity
+import ./stretch
 import ./proportions { Ratio, order_carries_over }
 
 part proofs/target
@@ -17,8 +17,8 @@ const heaviest = max_weight * 100
 // A weight, counted in hundredths.
 type Units = Int where 0 <= it <= heaviest
 
-// With a guarantee, `chance` is a long-run chance. With none, it's a rolled one.
-pub data Target { chance: Fraction, guarantee: Deadline? = none }
+// With a guarantee's deadline, `chance` is a long-run chance. With none, it's a rolled one.
+pub data Target { chance: Fraction, deadline: Deadline? = none }
 
 // Its chances are rolled ones, whichever kind the target is.
 pub type Answer =
@@ -62,7 +62,7 @@ pub fn solve(outline: Outline, lever: Int, item: Str, target: Target) -> Answer 
   claim if result is :no_effect { is_flat(outline.chest, lever, item, target) }
 
   // In the long run, every chest then holds the item.
-  if target.guarantee == 1 {
+  if target.deadline == 1 {
     proof first_chest_is_flat(outline.chest, lever, item, target)
     return :no_effect
   }
@@ -103,14 +103,14 @@ fn Target.compare(self, rolled: Fraction) -> Int {
   claim result == @counted(rolled.exact()).side_of(@chance.exact())
   claim (result >= 0) == @is_reached_by(rolled.exact())
 
-  proof pity.count_crowd(rolled.exact(), @guarantee else 0)
-  if @guarantee is some(deadline) { return compare_long_run(rolled, deadline, @chance) }
+  proof stretch.count_crowd(rolled.exact(), @deadline else 0)
+  if @deadline is some(deadline) { return compare_long_run(rolled, deadline, @chance) }
   Int(@chance.is_below(rolled)) - Int(rolled.is_below(@chance))
 }
 
 // The kind of chance that this target is for, of an item with that rolled chance.
 spec fn Target.counted(self, rolled: Ratio) -> Ratio {
-  if @guarantee is some(deadline) { pity.long_run_chance(rolled, deadline) } else { rolled }
+  if @deadline is some(deadline) { stretch.long_run_chance(rolled, deadline) } else { rolled }
 }
 
 // Whether the first gives no more of that kind of chance than the second does.

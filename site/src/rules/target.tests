@@ -68,17 +68,16 @@ test "no other weight does better" (steps: List<Growth>, percent: Percent, other
   }
 }
 
-fn by_chest(deadline: Deadline, chance: Fraction) -> Target {
-  Target { chance, guarantee: deadline }
-}
+fn long_run_target(deadline: Deadline, chance: Fraction) -> Target { Target { chance, deadline } }
 
 test "a long-run target can be met exactly, even by the guarantee alone" {
   toss = Outline(branch("Chest", 1, :pick_one, [item("Ruby", weight: 9), nothing()]))
-  expect solve(toss, 1, "ruby", by_chest(3, ratio(4, 7))) == :found(1, ratio(1, 2))
-  expect solve(toss, 1, "ruby", by_chest(50, ratio(1, 50))) == :found(0, ratio(0, 1))
-  expect solve(toss, 1, "ruby", by_chest(50, ratio(1, 51))) == :too_low(ratio(0, 1))
-  expect solve(toss, 1, "ruby", by_chest(2, ratio(1, 1))) == :too_high(ratio(100_000, 100_001))
-  expect solve(toss, 1, "ruby", by_chest(1, ratio(1, 2))) == :no_effect
+  expect solve(toss, 1, "ruby", long_run_target(3, ratio(4, 7))) == :found(1, ratio(1, 2))
+  expect solve(toss, 1, "ruby", long_run_target(50, ratio(1, 50))) == :found(0, ratio(0, 1))
+  expect solve(toss, 1, "ruby", long_run_target(50, ratio(1, 51))) == :too_low(ratio(0, 1))
+  expect solve(toss, 1, "ruby", long_run_target(2, ratio(1, 1)))
+    == :too_high(ratio(100_000, 100_001))
+  expect solve(toss, 1, "ruby", long_run_target(1, ratio(1, 2))) == :no_effect
 }
 
 type Soon = Int where 1 <= it <= 9
@@ -102,7 +101,7 @@ test "no other weight does better in the long run" (
   gem = listing.name.key()
   for lever in levers_for(outline.chest, listing.id) {
     rival = in_long_run(trial(outline.chest, lever.id, gem, other).chance, deadline)
-    match solve(outline, lever.id, gem, by_chest(deadline, target)) {
+    match solve(outline, lever.id, gem, long_run_target(deadline, target)) {
       :found(weight, chance) => {
         reached = in_long_run(chance, deadline)
         expect not reached.is_below(target)

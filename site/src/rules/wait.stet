@@ -5,7 +5,7 @@
 import big { Nat, power }
 import ./fraction { Fraction, nat }
 import ./guarantee { Deadline }
-import ./pity
+import ./stretch
 import ./proportions { Ratio, order_carries_over, products_keep_order }
 
 // A player is this unlucky if no more than one player in `one_in` waits longer.
@@ -51,21 +51,21 @@ pub fn chests_needed(chance: Fraction, luck: Luck) -> Nat? {
 }
 
 // Nobody is still waiting at a guarantee's deadline, and until then it helps no one.
-pub spec fn is_the_wait_by(wait: Nat?, chance: Fraction, luck: Luck, guarantee: Deadline?) -> Bool {
-  deadline = guarantee else return is_the_wait(wait, chance, luck)
+pub spec fn is_the_wait_by(wait: Nat?, chance: Fraction, luck: Luck, deadline: Deadline?) -> Bool {
+  due = deadline else return is_the_wait(wait, chance, luck)
   chests = wait else return false
-  chests.value() <= deadline
-    and (chests.value() == deadline or is_enough(chests.value(), chance, luck))
+  chests.value() <= due
+    and (chests.value() == due or is_enough(chests.value(), chance, luck))
     and not is_enough(chests.value() - 1, chance, luck)
 }
 
-pub fn chests_needed_by(chance: Fraction, luck: Luck, guarantee: Deadline?) -> Nat? {
+pub fn chests_needed_by(chance: Fraction, luck: Luck, deadline: Deadline?) -> Nat? {
   require chance.is_chance()
-  claim is_the_wait_by(result, chance, luck, guarantee)
+  claim is_the_wait_by(result, chance, luck, deadline)
 
-  deadline = guarantee else return chests_needed(chance, luck)
-  proof more_chests_help(chance, luck, deadline - 1, deadline)
-  if is_late(chance, luck, deadline) { nat(deadline) } else { chests_needed(chance, luck) }
+  due = deadline else return chests_needed(chance, luck)
+  proof more_chests_help(chance, luck, due - 1, due)
+  if is_late(chance, luck, due) { nat(due) } else { chests_needed(chance, luck) }
 }
 
 // Whether rolls alone would leave this player still waiting after that many chests.
@@ -80,7 +80,7 @@ pub fn is_late(chance: Fraction, luck: Luck, chests: Deadline) -> Bool {
 // `top / bottom`.
 pub fn compare_drought(chance: Fraction, chests: Deadline, top: Nat, bottom: Nat) -> Int {
   require chance.is_chance(), not bottom.is_zero()
-  claim result == pity.rescued_share(chance.exact(), chests).side_of(over(top, bottom))
+  claim result == stretch.rescued_share(chance.exact(), chests).side_of(over(top, bottom))
 
   // Bounds could take millions of digits to tell a tiny chance from none at all.
   if top.is_zero() { return Int(not chance.is_one()) }

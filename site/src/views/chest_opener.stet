@@ -85,7 +85,7 @@ view SampleTable() {
 }
 
 view Cell(line: Line, field: Str) {
-  live long_run = line.pity?.long_run
+  live long_run = line.guarantee?.long_run
   live kind = if @long_run is none { "" } else { "long run " }
 
   match field {

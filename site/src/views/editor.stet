@@ -172,7 +172,7 @@ view WeightFields(id: Int, weight: Weight) {
 }
 
 view GuaranteeFields(entry: Entry) {
-  live deadline = workbench.current.guarantees.get(entry.name.key())
+  live deadline = workbench.current.deadlines.get(entry.name.key())
   live shown: Text = @deadline?.with_commas() else ""
 
   fn remove() { workbench.apply(:set_guarantee(entry.id, none)) }

@@ -1,7 +1,7 @@
 // One item's exact odds, and where they come from.
 import ../rules/figures
 import ../rules/fraction { Fraction }
-import ../rules/report { Line, Pity }
+import ../rules/report { Line, GuaranteeEffect }
 import ../rules/sources { Source, Step, added_chances, sources_of }
 import ../rules/wait { chests_needed }
 import ../workbench
@@ -9,7 +9,7 @@ import ./wait_curve { WaitCurve }
 
 pub view Explanation(line: Line) {
   live before = workbench.shifts.first_where(shift => shift.now == line)?.before
-  live is_guaranteed = line.pity is not none
+  live is_guaranteed = line.guarantee is not none
 
   <div class="halves">
     <div class="stack">
@@ -24,7 +24,7 @@ pub view Explanation(line: Line) {
           number={line.odds.average}
           rounded={figures.decimal(line.odds.average)}
         />
-        if line.pity is some(pity) { <LongRunFigures pity={pity}/> }
+        if line.guarantee is some(guarantee) { <LongRunFigures guarantee={guarantee}/> }
       </dl>
       <Sources line={line}/>
       if line.odds.average_when_found() is some(count) {
@@ -40,7 +40,7 @@ pub view Explanation(line: Line) {
     } else {
       <div class="stack">
         <WaitCurve line={line} before={@before else line} luck={workbench.luck}/>
-        if line.pity is some(pity) { <Saving line={line} pity={pity}/> }
+        if line.guarantee is some(guarantee) { <Saving line={line} guarantee={guarantee}/> }
       </div>
     }
   </div>
@@ -54,32 +54,32 @@ view Exact(label: Str, number: Fraction, rounded: Str) {
   </div>
 }
 
-view LongRunFigures(pity: Pity) {
+view LongRunFigures(guarantee: GuaranteeEffect) {
   <div>
     <dt>"Long-run chance"</dt>
-    <dd class="rounded">{figures.percent(pity.long_run.chance)}</dd>
+    <dd class="rounded">{figures.percent(guarantee.long_run.chance)}</dd>
     <dd class="hint">"of all chests hold it"</dd>
   </div>
   <div>
     <dt>"Long-run average"</dt>
-    <dd class="rounded">{figures.decimal(pity.long_run.average)}</dd>
+    <dd class="rounded">{figures.decimal(guarantee.long_run.average)}</dd>
     <dd class="hint">"with the added copies"</dd>
   </div>
   <div class="whole">
     <dt>"Players whose first copy comes from the guarantee"</dt>
-    <dd class="rounded">{figures.percent(pity.long_run.rescued)}</dd>
+    <dd class="rounded">{figures.percent(guarantee.long_run.rescued)}</dd>
   </div>
 }
 
 // What the guarantee does to the wait.
-view Saving(line: Line, pity: Pity) {
+view Saving(line: Line, guarantee: GuaranteeEffect) {
   live unaided = chests_needed(line.odds.chance, workbench.luck)
-  live deadline = pity.deadline.with_commas()
+  live deadline = guarantee.deadline.with_commas()
 
   <p class="saving">
     if @unaided is none {
       "{line.name.shown} is never rolled, so every copy comes from the guarantee by chest {@deadline}."
-    } else if pity.shortens_wait {
+    } else if guarantee.shortens_wait {
       "Without the guarantee by chest {@deadline}, this wait would be {figures.chests(@unaided)}."
     } else {
       "The guarantee by chest {@deadline} doesn't shorten this wait."

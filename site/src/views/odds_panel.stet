@@ -4,7 +4,7 @@ import extra/data_table { column }
 import ../rules/figures
 import ../rules/fraction { Fraction }
 import ./change_note { ChangeNote }
-import ../rules/report { Line, Pity, Shift }
+import ../rules/report { Line, GuaranteeEffect, Shift }
 import ../rules/wait { Luck }
 import ../scrolling
 import ../workbench
@@ -60,7 +60,7 @@ pub view OddsPanel() {
     }
     <p class="footnote">
       "{workbench.luck.percent_served()}% of players have their first copy within the wait shown."
-      if not workbench.current.guarantees.is_empty() {
+      if not workbench.current.deadlines.is_empty() {
         " Averages are as rolled. A long-run chance also counts the chests where a guarantee adds a copy."
       }
     </p>
@@ -80,15 +80,17 @@ view Cell(shift: Shift, field: Str) {
   match field {
     "item" => {
       <ItemCell line={shift.now}/>
-      <GuaranteeNote before={shift.before.pity} now={shift.now.pity}/>
+      <GuaranteeNote before={shift.before.guarantee} now={shift.now.guarantee}/>
     }
     "chance" => {
       <ChanceCell
         before={shift.before.odds.chance}
         now={shift.now.odds.chance}
-        is_guaranteed={shift.now.pity is not none}
+        is_guaranteed={shift.now.guarantee is not none}
       />
-      if shift.now.pity is some(pity) { <LongRunNote before={shift.before} now={pity}/> }
+      if shift.now.guarantee is some(guarantee) {
+        <LongRunNote before={shift.before} now={guarantee}/>
+      }
     }
     "average" => <span class="average">{figures.decimal(shift.now.odds.average)}</span>
     "wait" => <WaitCell shift={shift}/>
@@ -120,16 +122,16 @@ view ItemCell(line: Line) {
   if line.listings == 0 { " "<small class="places muted">"removed"</small> }
 }
 
-view GuaranteeNote(before: Pity?, now: Pity?) {
+view GuaranteeNote(before: GuaranteeEffect?, now: GuaranteeEffect?) {
   live was = before?.deadline
 
-  if now is some(pity) {
+  if now is some(guarantee) {
     <small class="note guarantee">
       "guaranteed by chest "
-      if @was is some(earlier) and earlier != pity.deadline {
+      if @was is some(earlier) and earlier != guarantee.deadline {
         <span class="muted">"{earlier.with_commas()} → "</span>
       }
-      <b>{pity.deadline.with_commas()}</b>
+      <b>{guarantee.deadline.with_commas()}</b>
     </small>
   } else if @was is some(earlier) {
     <small class="note guarantee muted">"was guaranteed by chest {earlier.with_commas()}"</small>
@@ -137,8 +139,8 @@ view GuaranteeNote(before: Pity?, now: Pity?) {
 }
 
 // With no guarantee, an item's long-run chance is its rolled one.
-view LongRunNote(before: Line, now: Pity) {
-  live was = figures.percent(before.pity?.long_run.chance else before.odds.chance)
+view LongRunNote(before: Line, now: GuaranteeEffect) {
+  live was = figures.percent(before.guarantee?.long_run.chance else before.odds.chance)
   live chance = figures.percent(now.long_run.chance)
 
   <small class="note long-run">
@@ -168,7 +170,7 @@ view WaitCell(shift: Shift) {
     }
     <b class="wait">{figures.wait(shift.now.wait)}</b>
   </span>
-  if shift.now.pity?.shortens_wait == false {
+  if shift.now.guarantee?.shortens_wait == false {
     <small class="note unhelped muted">"guarantee doesn't shorten it"</small>
   }
 }

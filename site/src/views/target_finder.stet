@@ -21,7 +21,7 @@ fn read_target(text: Str) -> Fraction? {
 pub view TargetFinder(line: Line) {
   live listings = workbench.chest.listings(line.name.key())
   live chosen = @listings.first_where(it => it.id == workbench.studied_id) else @listings.first()
-  live counted = if @is_for_long_run { line.pity } else { none }
+  live counted = if @is_for_long_run { line.guarantee } else { none }
 
   listing = @chosen else return
 
@@ -34,7 +34,7 @@ pub view TargetFinder(line: Line) {
           <span>"%"</span>
         </span>
       </label>
-      if line.pity is not none {
+      if line.guarantee is not none {
         <div class="segmented" role="group" aria-label="Which chance the target is for">
           <button aria-pressed={not @is_for_long_run} on.click={@is_for_long_run = false}>
             "Rolled chance"
@@ -62,8 +62,8 @@ pub view TargetFinder(line: Line) {
       }
       <p class="aim" role="status">
         if @wanted is some(chance) {
-          if @counted is some(pity) {
-            "{line.name.shown} is at {figures.percent(pity.long_run.chance)} in the long run now. The guarantee alone gives {figures.careful_percent(ratio(1, pity.deadline))}."
+          if @counted is some(guarantee) {
+            "{line.name.shown} is at {figures.percent(guarantee.long_run.chance)} in the long run now. The guarantee alone gives {figures.careful_percent(ratio(1, guarantee.deadline))}."
           } else {
             "{line.name.shown} is at {figures.percent(line.odds.chance)} now. At {figures.percent(chance)}, the wait would be {wait_at(chance, line)}."
           }
@@ -76,19 +76,19 @@ pub view TargetFinder(line: Line) {
       <Levers
         listing={listing}
         line={line}
-        target={Target { chance, guarantee: @counted?.deadline }}
+        target={Target { chance, deadline: @counted?.deadline }}
       />
     }
   </div>
 }
 
 fn wait_at(rolled: Fraction, line: Line) -> Text {
-  figures.chests(chests_needed_by(rolled, workbench.luck, line.pity?.deadline))
+  figures.chests(chests_needed_by(rolled, workbench.luck, line.guarantee?.deadline))
 }
 
 // The kind of chance that the target is for, of an item with that rolled chance.
 fn chance_text(rolled: Fraction, target: Target) -> Text {
-  deadline = target.guarantee else return figures.careful_percent(rolled)
+  deadline = target.deadline else return figures.careful_percent(rolled)
   "{figures.careful_percent(long_run_chance(rolled, deadline))} in the long run"
 }
 

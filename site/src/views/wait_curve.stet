@@ -12,8 +12,9 @@ const bottom = 160.0
 const most_points = 100
 
 pub view WaitCurve(line: Line, before: Line, luck: Luck) {
-  live deadline = line.pity?.deadline
-  live has_changed = before.odds.chance != line.odds.chance or before.pity?.deadline != @deadline
+  live deadline = line.guarantee?.deadline
+  live has_changed =
+    before.odds.chance != line.odds.chance or before.guarantee?.deadline != @deadline
   live last_chest = chests_needed_by(line.odds.chance, :one_in_100, @deadline)
   live span = figures.wait_as_float(@last_chest)
   live mark_x = x_of(figures.wait_as_float(line.wait), @span)
@@ -50,10 +51,10 @@ pub view WaitCurve(line: Line, before: Line, luck: Luck) {
 // Each point is at a whole number of chests, and there's one on each side of a guarantee's jump.
 fn points(line: Line, span: F64) -> Text {
   count = span.to_int_clamped(1, most_points)
-  (per_chest, guarantee) = (line.odds.chance.to_float(), line.pity?.deadline)
+  (per_chest, deadline) = (line.odds.chance.to_float(), line.guarantee?.deadline)
   var stops = List.filled_by(count + 1, step => (span * F64(step) / F64(count)).round())
-  if guarantee is some(deadline) {
-    for chests in [F64(deadline - 1), F64(deadline)] {
+  if deadline is some(due) {
+    for chests in [F64(due - 1), F64(due)] {
       at = stops.find_where(stop => stop >= chests) else break
       if stops[at] != chests { stops.insert(at, chests) }
     }
@@ -61,15 +62,15 @@ fn points(line: Line, span: F64) -> Text {
 
   stops
     .map(chests => {
-      share = share_served(per_chest, guarantee, chests)
+      share = share_served(per_chest, deadline, chests)
       "{x_of(chests, span).to_fixed(1)},{y_of(share).to_fixed(1)}"
     })
     .join(" ")
 }
 
 // Until a guarantee, this is 1 - (1 - chance)^chests, in a form that doesn't lose a tiny chance.
-fn share_served(chance: F64, guarantee: Deadline?, chests: F64) -> F64 {
-  if guarantee is some(deadline) and chests >= F64(deadline) { return 1.0 }
+fn share_served(chance: F64, deadline: Deadline?, chests: F64) -> F64 {
+  if deadline is some(due) and chests >= F64(due) { return 1.0 }
   if chests == 0.0 { 0.0 } else { -(chests * (-chance).log1p()).expm1() }
 }
 

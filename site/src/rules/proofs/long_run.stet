@@ -21,8 +21,8 @@ spec fn is_inside(number: Ratio, count: Int) -> Bool {
 
 spec fn added_share(chance: Fraction, deadline: Deadline) -> Ratio {
   Ratio {
-    top: pity.rescued(chance.exact(), deadline),
-    bottom: pity.opened(chance.exact(), deadline),
+    top: stretch.rescued(chance.exact(), deadline),
+    bottom: stretch.opened(chance.exact(), deadline),
   }
 }
 

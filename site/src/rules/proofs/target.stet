@@ -33,16 +33,16 @@ proof fn between_trials(chest: Entry, lever: Int, item: Str, a: Trial, weight: W
 proof fn rank_follows(target: Target, low: Ratio, high: Ratio) {
   claim if low.is_chance() and high.is_chance() and low.is_at_most(high) { target.ranks(low, high) }
 
-  if target.guarantee is some(deadline)
+  if target.deadline is some(deadline)
       and low.is_chance()
       and high.is_chance()
       and low.is_at_most(high) {
-    pity.long_run_keeps_order(low, high, deadline)
+    stretch.long_run_keeps_order(low, high, deadline)
   }
 }
 
 proof fn first_chest_is_flat(chest: Entry, lever: Int, item: Str, target: Target) {
-  require times_used(chest, lever) <= 1, target.guarantee == 1
+  require times_used(chest, lever) <= 1, target.deadline == 1
   claim is_flat(chest, lever, item, target)
 
   certain = Ratio { top: 1, bottom: 1 }

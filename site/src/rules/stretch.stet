@@ -1,8 +1,9 @@
-// What a guarantee means, for the proofs. None of this runs.
+// The stretch of chests from one copy of a guaranteed item to the next, which defines its long-run
+// figures for the proofs. None of this runs.
 //
 // It follows a crowd of players from a count of 0 to their next copy. The crowd is `bottom` to the
 // power of the deadline, so that every chest splits it evenly. Each copy restarts the count, so a
-// player's chests are such runs one after another, and a long-run figure is the figure for one run.
+// player's chests are one stretch after another, and a long-run figure is the figure for one.
 import big { power }
 import ./proportions { Ratio, products_keep_order }
 
@@ -66,16 +67,16 @@ pub proof fn count_crowd(chance: Ratio, deadline: Int) {
 // An item that's rolled more often is no rarer in the long run.
 pub proof fn long_run_keeps_order(low: Ratio, high: Ratio, deadline: Int) {
   require low.is_chance(), high.is_chance(), low.is_at_most(high), deadline >= 0
-  claim run_length(high, deadline).is_at_most(run_length(low, deadline))
+  claim stretch_length(high, deadline).is_at_most(stretch_length(low, deadline))
   claim if deadline >= 1 {
     long_run_chance(low, deadline).is_at_most(long_run_chance(high, deadline))
   }
 
-  // A run is one chest, and then a shorter run for the share of players who missed.
+  // A stretch is one chest, and then a shorter one for the share of players who missed.
   count_crowd(high, deadline)
   if deadline > 0 {
     long_run_keeps_order(low, high, deadline - 1)
-    (shorter, longer) = (run_length(high, deadline - 1), run_length(low, deadline - 1))
+    (shorter, longer) = (stretch_length(high, deadline - 1), stretch_length(low, deadline - 1))
     products_keep_order(miss(high), miss(low), shorter, longer)
     one_more_keeps_order(miss(high).times(shorter), miss(low).times(longer))
   }
@@ -90,6 +91,6 @@ spec fn one_more(number: Ratio) -> Ratio { Ratio { ..number, top: number.top + n
 
 spec fn miss(chance: Ratio) -> Ratio { Ratio { ..chance, top: chance.bottom - chance.top } }
 
-spec fn run_length(chance: Ratio, deadline: Int) -> Ratio {
+spec fn stretch_length(chance: Ratio, deadline: Int) -> Ratio {
   Ratio { top: opened(chance, deadline), bottom: crowd(chance, deadline) }
 }
