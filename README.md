@@ -168,8 +168,8 @@ only tested. So is which names count as the same item.
   due, and changes nothing else. That a chest holds nothing but its rolls and those copies is only
   tested.
 - **A dry run** starts at 0, for every item. Each chest that's recorded adds one to it, or sets it
-  to 0 if it held a copy, and the longest is the most that it has been. That the page records each
-  chest once, and that a guarantee's count equals the dry run, are only tested.
+  to 0 if it held a copy, and the longest is the most that it has been. A guarantee's count is
+  that same dry run.
 - **The next chest and the wait from here.** With no guarantee, they're the chance and the wait in
   the table of odds, and the item is called no nearer. With one, the chests that are left are N less
   its count. If one is left, the chance is 100% and the item is called due. Otherwise the chance is

@@ -2,7 +2,7 @@
 import random
 import ./rules/entry { Name }
 import ./rules/player { Player }
-import ./rules/sampling { Haul, Record }
+import ./rules/sampling { Haul }
 import ./workbench
 
 // A hunt for one item gives up after this many chests.
@@ -10,7 +10,6 @@ const longest_hunt = 10_000
 const chests_per_frame = 50
 
 pub var player = Player(workbench.current)
-pub var record = Record()
 pub var latest = Haul()
 
 // How the last hunt ended.
@@ -26,7 +25,6 @@ task forget_on_change {
 pub fn clear() {
   open.stop()
   @player = Player(workbench.current)
-  @record = Record()
   @latest = Haul()
   @verdict = ""
 }
@@ -41,7 +39,6 @@ pub action open(count: Int, quarry: Name? = none) {
   var dice = random.new(Random.bytes(8).load_le64(0))
   for opened in 1..=count {
     @latest = @player.open(workbench.chest, edit dice)
-    @record.add(@latest)
     if quarry is some(name) and @latest.has(name.key()) {
       @verdict = "{name.shown} took {opened.with_noun("chest", "chests")} this time."
       return

@@ -5,7 +5,6 @@ import ./guarantee { Guarantee }
 import ./outline { Outline }
 import ./player { Player }
 import ./report { report }
-import ./sampling { Record }
 import ./wait { Luck }
 
 type Tickets = Int where 0 <= it <= 6
@@ -43,10 +42,10 @@ test "after every chest, the outlook matches counting on from the dry run" (
   if deadline is some(due) { guarantees.push(Guarantee { name: gem.name, deadline: due }) }
   outline = Outline(chest, guarantees: guarantees)
   line = report(outline, luck)[0]
-  var player = Player(outline), dice = random.new(seed), record = Record()
+  var player = Player(outline), dice = random.new(seed)
   for _ in 0..15 {
-    record.add(player.open(outline.chest, edit dice))
-    run = record.dry_run("gem")
+    _ = player.open(outline.chest, edit dice)
+    run = player.record.dry_run("gem")
     outlook = outlook_for(line, player.chests_left("gem"))
     expect outlook.chance == chance_after(run, line.odds.chance, deadline)
     expect outlook.wait == wait_after(run, line.odds.chance, deadline, luck)

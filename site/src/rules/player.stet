@@ -1,77 +1,68 @@
-// One player's counts toward their guarantees, which carry on from one sample chest to the next.
+// One player, whose dry runs carry on from one sample chest to the next and set off guarantees.
 import random { Rng }
-import ./entry { Entry, Name }
-import ./guarantee { Deadline }
+import ./entry { Entry }
+import ./guarantee { Deadline, Guarantee }
 import ./outline { Outline }
-import ./sampling { Haul, Prize, open_chest }
+import ./sampling { Haul, Prize, Record, open_chest }
 
-// `misses` is how many chests in a row have had no copy of the item with the key `item`.
-type Timer { item: Text, name: Name, deadline: Deadline, misses: Int = 0 }
-  claim 0 <= @misses < @deadline
-
-pub type Player { timers: List<Timer> }
-  claim @timers.all_distinct(timer => timer.item)
+// `guarantees` goes by each item's key. They count nothing themselves, and read the dry runs in
+// `record`, which are the ones that the page shows.
+pub type Player { guarantees: Map<Text, Guarantee>, pub readonly record: Record }
+  // No player opens as many chests as a deadline in a row without a copy.
+  claim every item, guarantee in @guarantees { 0 <= @record.dry_run(item) < guarantee.deadline }
 
 pub fn Player.new(outline: Outline) -> Player {
-  claim every item, deadline in outline.deadlines {
-    result.timers.any(timer => timer.item == item and timer.deadline == deadline)
+  claim every item: Text {
+    result.guarantees.get(item)?.deadline == outline.deadlines.get(item)
   }
 
-  claim every timer in result.timers { timer.misses == 0 and outline.deadlines.has(timer.item) }
+  claim result.record.opened == 0 and every item: Text { result.record.dry_run(item) == 0 }
 
-  Player {
-    timers: outline.guarantees()
-      .map(it => Timer { item: it.name.key(), name: it.name, deadline: it.deadline }),
-  }
+  Player { guarantees: Map.of(outline.guarantees(), it => (it.name.key(), it)), record: Record() }
 }
 
 pub fn Player.open(edit self, chest: Entry, edit dice: Rng) -> Haul {
-  claim @timers.size == old @timers.size
-  claim every at, timer in @timers { timer.follows((old @timers)[at], result.has(timer.item)) }
+  claim identical(@guarantees, old @guarantees) and @record.opened == old @record.opened + 1
+  claim every item: Text {
+    @record.dry_run(item) == if result.has(item) { 0 } else { (old @record).dry_run(item) + 1 }
+  }
 
   var haul = open_chest(chest, edit dice)
-  for edit timer in @timers { timer.count(edit haul) }
+  @top_up(edit haul)
+  @record.add(haul)
   haul
 }
 
 // How many more chests the item's guarantee can take, if it has one. It's 1 if the next is the
 // last.
 pub fn Player.chests_left(self, item: Str) -> Deadline? {
-  claim (result is none) == every timer in @timers { timer.item != item }
-  claim every timer in @timers {
-    if timer.item == item { result == timer.deadline - timer.misses }
+  claim (result is none) == not @guarantees.has(item)
+  claim if @guarantees.get(item) is some(guarantee) {
+    result == guarantee.deadline - @record.dry_run(item)
   }
 
-  timer = try @timers.first_where(it => it.item == item)
-  timer.deadline - timer.misses
+  (try @guarantees.get(item)).deadline - @record.dry_run(item)
 }
 
-// Whether this counts one more chest than `earlier`. As no count reaches its deadline, no player
-// opens that many chests in a row without a copy.
-spec fn Timer.follows(self, earlier: Timer, has_copy: Bool) -> Bool {
-  @item == earlier.item
-    and @deadline == earlier.deadline
-    and @misses == if has_copy { 0 } else { earlier.misses + 1 }
-}
-
-fn Timer.count(edit self, edit haul: Haul) {
-  spec is_due = not (old haul).has(old @item) and old @misses + 1 == old @deadline
-
-  claim @follows(old self, haul.has(@item))
-
+fn Player.top_up(self, edit haul: Haul) {
   // One copy is added just when it's due, and nothing else in the chest changes.
-  claim every item: Text {
-    haul.get(item)
-      == if item == @item and is_due {
-        Prize { name: @name, copies: 1, is_added: true }
-      } else {
-        (old haul).get(item)
-      }
-  }
+  claim every item: Text { haul.get(item) == @prize_due(item, old haul) }
 
-  if not haul.has(@item) and @misses + 1 == @deadline {
-    haul[@item] = Prize { name: @name, copies: 1, is_added: true }
-  }
+  for item, guarantee in @guarantees {
+    invariant every other: Text {
+      haul.get(other)
+        == if _rest.has(other) { (old haul).get(other) } else { @prize_due(other, old haul) }
+    }
 
-  @misses = if haul.has(@item) { 0 } else { @misses + 1 }
+    if not haul.has(item) and @record.dry_run(item) + 1 == guarantee.deadline {
+      haul[item] = Prize { name: guarantee.name, copies: 1, is_added: true }
+    }
+  }
+}
+
+// What this player gets of the item, from a next chest that rolls `rolled`.
+spec fn Player.prize_due(self, item: Str, rolled: Haul) -> Prize? {
+  guarantee = @guarantees.get(item) else return rolled.get(item)
+  if rolled.has(item) or @record.dry_run(item) + 1 != guarantee.deadline { return rolled.get(item) }
+  Prize { name: guarantee.name, copies: 1, is_added: true }
 }

@@ -1,7 +1,6 @@
 import ./examples { Example }
 import ./growing { Growth, grown }
 import ./report { report }
-import ./sampling { Record }
 
 type Soon = Int where 1 <= it <= 6
 
@@ -39,13 +38,14 @@ test "one player's many chests come near the long-run figures" {
     outline = outline.after(:set_guarantee(hoard.chest.listings(item)[0].id, deadline))
   }
 
-  var player = Player(outline), dice = random.new(7), record = Record()
-  for _ in 0..20_000 { record.add(player.open(outline.chest, edit dice)) }
+  var player = Player(outline), dice = random.new(7)
+  for _ in 0..20_000 { _ = player.open(outline.chest, edit dice) }
   for line in report(outline, :typical) {
     long_run = line.guarantee?.long_run else continue
     (chance, average) = (long_run.chance.to_float(), long_run.average.to_float())
     four_deviations = 4.0 * (chance * (1.0 - chance) / 20_000.0).sqrt()
-    expect (record.rate(line.name.key()).to_float() - chance).abs() <= four_deviations
-    expect (record.average(line.name.key()).to_float() - average).abs() <= 0.045 * average.sqrt()
+    expect (player.record.rate(line.name.key()).to_float() - chance).abs() <= four_deviations
+    expect (player.record.average(line.name.key()).to_float() - average).abs()
+      <= 0.045 * average.sqrt()
   }
 }

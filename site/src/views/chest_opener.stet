@@ -17,12 +17,12 @@ pub view ChestOpener(line: Line) {
       <button disabled={line.wait is none} on.click={samples.hunt(line.name)}>
         "Open until it drops"
       </button>
-      <button class="ghost end" disabled={samples.record.opened == 0} on.click={samples.clear()}>
+      <button class="ghost end" disabled={samples.player.record.opened == 0} on.click={samples.clear()}>
         "Start over"
       </button>
     </div>
     <Stage/>
-    if samples.record.opened > 0 {
+    if samples.player.record.opened > 0 {
       <DryRun line={line}/>
       <SampleTable/>
     }
@@ -30,7 +30,7 @@ pub view ChestOpener(line: Line) {
 }
 
 view Stage() {
-  live opened = samples.record.opened
+  live opened = samples.player.record.opened
 
   <div class="stage">
     <div class="picture" key={@opened}><ChestPicture is_open={@opened > 0}/></div>
@@ -90,11 +90,11 @@ view Cell(line: Line, field: Str) {
 
   match field {
     "item" => <span><ItemIcon name={line.name}/>" {line.name.shown}"</span>
-    "rate" => <b class="rate">{figures.percent(samples.record.rate(line.name.key()))}</b>
+    "rate" => <b class="rate">{figures.percent(samples.player.record.rate(line.name.key()))}</b>
     "chance" => <span class="muted">
       "{@kind}{figures.percent(@long_run?.chance else line.odds.chance)}"
     </span>
-    "copies" => <b class="copies">{figures.decimal(samples.record.average(line.name.key()))}</b>
+    "copies" => <b class="copies">{figures.decimal(samples.player.record.average(line.name.key()))}</b>
     else => <span class="muted">
       "{@kind}{figures.decimal(@long_run?.average else line.odds.average)}"
     </span>

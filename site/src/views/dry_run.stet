@@ -7,7 +7,7 @@ import ../workbench
 
 pub view DryRun(line: Line) {
   live item = line.name.key()
-  live run = samples.record.dry_run(@item)
+  live run = samples.player.record.dry_run(@item)
   live left = samples.player.chests_left(@item)
   live outlook = outlook_for(line, @left)
 
@@ -20,7 +20,7 @@ pub view DryRun(line: Line) {
       <Figure label="Dry run" value={@run.with_commas()} hint="in a row with no {line.name.shown}"/>
       <Figure
         label="Longest dry run"
-        value={samples.record.longest_dry_run(@item).with_commas()}
+        value={samples.player.record.longest_dry_run(@item).with_commas()}
         hint="in these samples"
       />
       <Figure label="Next chest" value={@percent} hint="chance of a copy"/>
