@@ -1,5 +1,5 @@
 // Says in a sentence what an edit does.
-import ./entry { Entry, Name }
+import ./entry { Entry }
 import ./figures
 import ./outline { Edit, Outline }
 
@@ -25,22 +25,12 @@ pub fn caption_for(change: Edit, chest: Entry) -> Text {
 
 // Says which guarantees went with their items' last listings, if any did.
 pub fn loss_between(before: Outline, now: Outline) -> Text? {
-  lost = before.guarantees()
-    .filter(it => not now.deadlines.has(it.name.key()) and is_gone(it.name, before, now))
-    .map(it => it.name.shown)
+  lost = before.guarantees_lost_in(now).map(it => it.name.shown)
   match lost {
     [] => none
     [name] => "The guarantee on {name} has gone with its last listing."
     else => "The guarantees on {lost.join(", ")} have gone with their last listings."
   }
-}
-
-// Whether the item is no longer listed, and didn't take its guarantee to a new name.
-fn is_gone(item: Name, before: Outline, now: Outline) -> Bool {
-  if not now.chest.listings(item.key()).is_empty() { return false }
-  listing = before.chest.listings(item.key()).first() else panic("a guaranteed item is listed")
-  new_name = now.chest.find(listing.id)?.name.key() else return true
-  before.deadlines.has(new_name) or not now.deadlines.has(new_name)
 }
 
 fn name_of(chest: Entry, id: Int) -> Text { chest.find(id)?.name.shown else "an entry" }

@@ -58,15 +58,14 @@ pub fn still_listed(take deadlines: Deadlines, chest: Entry) -> Deadlines {
   deadlines
 }
 
-// The item whose guarantee goes along if that entry gets that name. It has to be the item's only
-// listing, and the name can't be another item's.
-pub fn carried_by_rename(chest: Entry, id: Int, name: Name) -> Text? {
-  claim if result is some(item) {
-    times_listed(chest, item) == 1 and times_listed(chest, name.key()) == 0
-  }
+// What a change has done to an item, which is all that can move or end its guarantee. An item is
+// `renamed` if it's no longer listed, and the entry that listed it has its successor's name.
+pub type Fate = still_listed | renamed(successor: Text) | deleted
 
-  entry = try chest.find(id)
-  item = entry.name.key()
-  is_only_listing = entry.is_item() and chest.listings(item).size == 1
-  if is_only_listing and chest.listings(name.key()).is_empty() { item } else { none }
+pub fn fate_of(item: Str, before: Entry, now: Entry) -> Fate {
+  claim (result == :still_listed) == (times_listed(now, item) > 0)
+
+  if not now.listings(item).is_empty() { return :still_listed }
+  listing = before.listings(item).first() else panic("the item was listed")
+  if now.find(listing.id) is some(entry) { :renamed(entry.name.key()) } else { :deleted }
 }

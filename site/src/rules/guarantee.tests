@@ -52,6 +52,25 @@ test "a rename takes a guarantee along only from an only listing to a new item" 
   expect after(:rename(5, Name("Opal"))) == "Ruby 4, Opal 60"
 }
 
+fn lost_in(now: Outline) -> Text {
+  guarded().guarantees_lost_in(now).map(it => it.name.shown).join(", ")
+}
+
+test "a guarantee is called lost just when its item goes and no rename takes it along" {
+  for change in [Edit.rename(4, Name("Jade")), :rename(1, Name("Jade")), :set_guarantee(4, none)] {
+    expect lost_in(guarded().after(change)) == ""
+  }
+
+  for change in [Edit.rename(4, Name("gold")), :rename(4, Name("ruby")), :remove(2)] {
+    expect lost_in(guarded().after(change)) == "Opal"
+  }
+}
+
+test "a guarantee is called lost in an unrelated outline, though its entry's id is in use there" {
+  expect lost_in(Outline(branch("Chest", 1, :pick_one, List.filled(5, item("Jade")))))
+    == "Ruby, Opal"
+}
+
 test "a table that shares an item's name has no part in its guarantee" {
   outline = guarded().after(:rename(2, Name("Opal")))
   expect outline.after(:set_guarantee(2, 5)) fails Refusal.not_an_item

@@ -8,7 +8,7 @@ import ./census {
 }
 import ./entry { Draws, Entry, Name, Quantity, Rule, Weight }
 import ./guarantee {
-  Deadline, Guarantee, Deadlines, are_earliest, carried_by_rename, earliest_of, still_listed,
+  Deadline, Guarantee, Deadlines, are_earliest, earliest_of, fate_of, still_listed,
 }
 import ./leverage { with_weight }
 
@@ -92,6 +92,18 @@ pub fn Outline.guarantees(self) -> List<Guarantee> {
     .filter_map(name => Guarantee { name, deadline: try @deadlines.get(name.key()) })
 }
 
+// The guarantees that went with their items' last listings. An Undo can lead to any other outline,
+// so this doesn't ask whether a rename would carry one. It looks whether the successor has gained
+// it.
+pub fn Outline.guarantees_lost_in(self, now: Outline) -> List<Guarantee> {
+  missing = @guarantees().filter(it => not now.deadlines.has(it.name.key()))
+  missing.filter(it => match fate_of(it.name.key(), @chest, now.chest) {
+    :still_listed => false
+    :renamed(successor) => @deadlines.has(successor) or not now.deadlines.has(successor)
+    :deleted => true
+  })
+}
+
 pub fn Outline.to_json(self) -> Text {
   json.encode_deep(self) catch _ { panic("an outline is only a few levels deep") }
 }
@@ -146,15 +158,28 @@ pub fn Outline.after(self, change: Edit) -> Outline fails Refusal {
     }
   }
 
+  // That guarantee is the renamed entry's own, and the entry was its item's only listing.
+  claim if change is :rename(id, _) and succeeds {
+    every item, deadline in result.deadlines {
+      times_listed(@chest, item) > 0
+        or (@item_at(id) is some(renamed)
+          and times_listed(@chest, renamed) == 1
+          and @deadlines.get(renamed) == deadline)
+    }
+  }
+
   var chest = copy @chest, deadlines = copy @deadlines
   match change {
-    :rename(id, name) => {
-      if carried_by_rename(chest, id, name) is some(item)
-          and @deadlines.get(item) is some(deadline) {
-        deadlines[name.key()] = deadline
-      }
-
+    :rename(id, _) => {
       update(edit chest, id, change)
+
+      // A guarantee follows its item to a new name, but never to an item that was already there.
+      if @item_at(id) is some(item)
+          and @deadlines.get(item) is some(deadline)
+          and fate_of(item, @chest, chest) is :renamed(successor)
+          and @chest.listings(successor).is_empty() {
+        deadlines[successor] = deadline
+      }
     }
     :set_weight(id, _) | :set_quantity(id, _) | :set_rule(id, _) => update(edit chest, id, change)
     :set_guarantee(id, chosen) => {
@@ -268,6 +293,10 @@ fn unrolled_size(entry: Entry) -> Int {
 // Makes a change to one entry's own name, weight, quantity or rule.
 fn update(edit entry: Entry, id: Int, change: Edit) fails Refusal {
   claim every other: Int { times_used(entry, other) == times_used(old entry, other) }
+  claim every item: Text {
+    times_listed(entry, item) >= times_listed(old entry, item) - 1
+  }
+
   claim if change is :set_weight(_, weight) and succeeds and times_used(old entry, id) <= 1 {
     identical(entry, with_weight(old entry, id, weight))
   }
