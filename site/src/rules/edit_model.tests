@@ -2,7 +2,8 @@
 import ./build { branch, item }
 import ./entry { Entry, Name }
 import ./guarantee { Deadline }
-import ./outline { Edit, Outline, Refusal }
+import ./outline { Edit, Outline }
+import ./refusal { Refusal }
 
 // Rows go from the top of the outline down, and each holds the deeper ones that follow it. An
 // item's guarantee is written on every row that lists it.

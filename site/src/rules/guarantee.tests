@@ -1,6 +1,7 @@
 import json
 import ./build { branch, item, nothing }
-import ./outline { Edit, Outline, Refusal }
+import ./outline { Edit, Outline }
+import ./refusal { Refusal }
 
 // The ids run from 0 for Chest to 6 for the empty slot. Ruby is listed at 1 and at 3.
 fn guarded() -> Outline {

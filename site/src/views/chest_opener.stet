@@ -17,7 +17,11 @@ pub view ChestOpener(line: Line) {
       <button disabled={line.wait is none} on.click={samples.hunt(line.name)}>
         "Open until it drops"
       </button>
-      <button class="ghost end" disabled={samples.player.record.opened == 0} on.click={samples.clear()}>
+      <button
+        class="ghost end"
+        disabled={samples.player.record.opened == 0}
+        on.click={samples.clear()}
+      >
         "Start over"
       </button>
     </div>
@@ -94,7 +98,9 @@ view Cell(line: Line, field: Str) {
     "chance" => <span class="muted">
       "{@kind}{figures.percent(@long_run?.chance else line.odds.chance)}"
     </span>
-    "copies" => <b class="copies">{figures.decimal(samples.player.record.average(line.name.key()))}</b>
+    "copies" => <b class="copies">
+      {figures.decimal(samples.player.record.average(line.name.key()))}
+    </b>
     else => <span class="muted">
       "{@kind}{figures.decimal(@long_run?.average else line.odds.average)}"
     </span>
