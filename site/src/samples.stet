@@ -1,6 +1,6 @@
 // The sample chests that have been opened from the current outline.
 import random
-import ./rules/entry { Name }
+import ./rules/name { Name }
 import ./rules/player { Player }
 import ./rules/sampling { Haul }
 import ./workbench

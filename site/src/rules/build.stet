@@ -1,6 +1,7 @@
 // A short way to write an outline in the source, for the examples and the tests.
 import ./census { times_used }
-import ./entry { Copies, Entry, Name, Quantity, Rule, Weight }
+import ./entry { Copies, Entry, Quantity, Rule, Weight }
+import ./name { Name }
 
 pub fn item(name: Str, weight: Weight = 1, copies: Copies = 1, up_to: Copies = 1) -> Entry {
   quantity = Quantity { least: copies, most: max(copies, up_to) }

@@ -1,7 +1,8 @@
 // Sets every kind of edit beside a model that has no tree, only a flat list of rows.
 import ./build { branch, item }
-import ./entry { Entry, Name }
+import ./entry { Entry }
 import ./guarantee { Deadline }
+import ./name { Name }
 import ./outline { Edit, Outline }
 import ./refusal { Refusal }
 

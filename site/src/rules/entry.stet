@@ -1,15 +1,12 @@
 // The entries that an outline is made of: tables, the items at their ends, and empty slots.
 import json { Json }
-import unicode
 import ./census { entries_in, is_listing_of, times_listed, times_used }
 import ./fraction { Fraction, ratio }
+import ./name { Name }
 
 pub const max_weight = 100_000
 pub const max_copies = 9_999
 pub const max_draws = 20
-pub const max_name_length = 40
-
-const dot_above: Char = '\u{307}'
 
 pub type Hundredths = Decimal(2)
 pub type Weight = Hundredths where 0 <= it.units <= max_weight * 100, "must be from 0 to 100,000"
@@ -48,76 +45,6 @@ pub Quantity is Json
 pub Rule is Json
 pub Content is Json
 pub Entry is Json
-
-pub type Name { pub readonly shown: Text }
-
-pub Name is StandIn {
-  fn stand_in(self) -> Text { copy @shown }
-
-  // A saved outline may have a name that looks blank, and mustn't be lost for that.
-  fn from_stand_in(take text: Text) -> Name? { Name.spelled(text) }
-}
-
-// Returns none for a name that looks blank or is too long.
-pub fn Name.read(typed: Str) -> Name? {
-  if looks_blank(typed) { none } else { Name.spelled(typed) }
-}
-
-fn Name.spelled(text: Str) -> Name? {
-  shown = unicode.trim(text)
-  if not 1 <= shown.char_count() <= max_name_length { return none }
-  Name { shown: shown.words().list().join(" ") }
-}
-
-// Two entries are the same item if their keys match, so "Ruby" and " ruby" share one chance. So do
-// names that were pasted with no-break spaces or invisible characters.
-pub fn Name.key(self) -> Text {
-  // A report asks for thousands of keys, so plain names skip the Unicode tables.
-  if @shown.bytes.all(byte => byte is ' '..='~') { return @shown.lower_ascii() }
-  if looks_blank(@shown) { return @shown }
-  var seen = "", has_loose_dot = false
-  for character in @shown.chars {
-    if is_invisible(character) and not tells_flags_apart(character) { continue }
-    seen.push_char(plain_form(character))
-    if character == dot_above { has_loose_dot = true }
-  }
-
-  key = unicode.name_key(unicode.words(seen).join(" "))
-  if has_loose_dot { without_dots_on_i(key) } else { key }
-}
-
-// Turkish pairs I with ı and İ with i. A name's language isn't known, so all four are one letter.
-fn plain_form(character: Char) -> Char {
-  match character {
-    'İ' | 'ı' => 'i'
-    '‘' | '’' => '\''
-    else => character
-  }
-}
-
-// İ can also be written as an I and a separate dot, with any other accents between them.
-fn without_dots_on_i(key: Str) -> Text {
-  var kept = "", is_on_i = false
-  for character in unicode.nfd(key).chars {
-    if unicode.mark_category(character) is none { is_on_i = character == 'i' }
-    if not (is_on_i and character == dot_above) { kept.push_char(character) }
-  }
-
-  unicode.nfc(kept)
-}
-
-fn looks_blank(text: Str) -> Bool { text.chars.all(it => it.is_space() or is_invisible(it)) }
-
-fn is_invisible(character: Char) -> Bool {
-  unicode.is_default_ignorable(character)
-    or (unicode.category(character) == :control and not character.is_space())
-}
-
-// These tag characters are all that differs between the flags of England and Scotland.
-fn tells_flags_apart(character: Char) -> Bool { character is '\u{e0020}'..='\u{e007f}' }
-
-// For a name that's written in the source.
-pub fn Name.new(text: Str) -> Name { Name.read(text) else panic("not a valid name") }
 
 pub fn Entry.is_table(self) -> Bool { @content is :branch(_, _) }
 

@@ -1,7 +1,8 @@
 // Outlines to start from.
 import ./build { branch, item, nothing }
-import ./entry { Entry, Name }
+import ./entry { Entry }
 import ./guarantee { Guarantee }
+import ./name { Name }
 import ./outline { Outline }
 
 pub table Example | title: Str {

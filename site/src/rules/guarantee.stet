@@ -3,7 +3,8 @@
 import json { Json }
 import unicode
 import ./census { times_listed }
-import ./entry { Entry, Name }
+import ./entry { Entry }
+import ./name { Name }
 
 pub const max_deadline = 1_000
 

@@ -3,12 +3,13 @@ import format { Flat }
 import json { Json }
 import ./build { numbered }
 import ./census { has_distinct_ids, times_listed, times_used }
-import ./entry { Draws, Entry, Name, Quantity, Rule, Weight }
+import ./entry { Draws, Entry, Quantity, Rule, Weight }
 import ./guarantee {
   Deadline, Deadlines, Guarantee, are_earliest, earliest_of, fate_of, still_listed,
 }
 import ./leverage { with_weight }
 import ./limits { check_limits, is_allowed }
+import ./name { Name }
 import ./refusal { Refusal }
 import ./tree { detach, insert, is_move, place_of, update, with_move }
 

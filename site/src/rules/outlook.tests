@@ -1,7 +1,8 @@
 import random
 import ./build { branch, item, nothing }
-import ./entry { Hundredths, Name }
+import ./entry { Hundredths }
 import ./guarantee { Guarantee }
+import ./name { Name }
 import ./outline { Outline }
 import ./player { Player }
 import ./report { report }

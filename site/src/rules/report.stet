@@ -1,11 +1,11 @@
 // The figures for every item in a chest, and how they differ between two chests.
 import big { Nat }
 import ./census { times_listed }
-import ./entry { Name }
 import ./figures
 import ./fraction { Fraction, ratio }
 import ./guarantee { Deadline }
 import ./long_run { LongRun, long_run }
+import ./name { Name }
 import ./odds { Odds, odds_of }
 import ./outcomes { hits_in, outcomes_of }
 import ./outline { Outline }

@@ -1,7 +1,8 @@
 // Opens chests by rolling dice. Nothing here feeds the exact odds, and nothing here reads them.
 import random { Rng }
-import ./entry { Entry, Name }
+import ./entry { Entry }
 import ./fraction { Fraction, ratio }
+import ./name { Name }
 import ./outcomes { total_weight }
 
 // A copy that `is_added` came from a guarantee.

@@ -3,8 +3,9 @@ import ./census {
   are_alike, has_distinct_ids, times_anywhere, times_inside, times_listed, times_used,
   times_used_by_ends,
 }
-import ./entry { Entry, Name, Quantity, Rule, Weight }
+import ./entry { Entry, Quantity, Rule, Weight }
 import ./leverage { with_weight }
+import ./name { Name }
 import ./refusal { Refusal }
 
 // A new value for one part of an entry.

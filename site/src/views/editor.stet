@@ -2,8 +2,9 @@
 import icons { Icon }
 import widgets/combobox { Combobox }
 import widgets/toasts
-import ../rules/entry { Draws, Entry, Name, Quantity, Rule, Weight, max_name_length }
+import ../rules/entry { Draws, Entry, Quantity, Rule, Weight }
 import ../rules/guarantee { max_deadline, read_deadline }
+import ../rules/name { Name, max_name_length }
 import ../typing
 import ../workbench
 

@@ -1,6 +1,6 @@
 // Gives each item a picture and a color from its name, so that it looks the same everywhere.
 import icons { Drawing, Icon }
-import ../rules/entry { Name }
+import ../rules/name { Name }
 
 table Picture | words: Str                      | hue: Int            | drawing: Drawing {
   coins       | "gold coin silver money credit" | 85                  | icons.coins
