@@ -5,6 +5,7 @@ import widgets/tooltips
 import ./views/chest_picture { ChestPicture }
 import ./views/editor { Editor }
 import ./views/toolbar { Toolbar }
+import ./rescue
 import ./scrolling
 import ./workbench
 import ./views/item_panel { ItemPanel }
@@ -38,7 +39,7 @@ view Page() {
       </hgroup>
       <Toolbar/>
     </header>
-    if workbench.unreadable is some(saved) { <UnreadableNote saved={saved}/> }
+    if rescue.unreadable is some(saved) { <UnreadableNote saved={saved}/> }
     <main>
       <div class="editing">
         <OutlinePanel/>

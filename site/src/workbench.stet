@@ -1,4 +1,5 @@
-// The outline that's being worked on, its history, and what's chosen in it.
+// The outline that's being worked on, its history, and what's chosen in it. The outline is saved in
+// the browser at every change, and is the same in every tab.
 import storage
 import extra/undo { History }
 import widgets/toasts
@@ -9,10 +10,7 @@ import ./rules/outline { Edit, Outline }
 import ./rules/report { Line, compare, report }
 import ./rules/wait { Luck }
 
-const saved_key = "outline"
-
-// When the slot saves over text that it can't read, it copies that here.
-const unread_key = "outline.unread"
+pub const saved_key = "outline"
 
 live saved = storage.slot(
   saved_key,
@@ -21,20 +19,7 @@ live saved = storage.slot(
   on.outside_change: follow_other_tab(),
 )
 
-// Saved text that's damaged, or that a later version of the page wrote.
-pub var unreadable: Text? = none
-
-task find_unreadable {
-  restart on @saved.is_unreadable
-
-  @unreadable = Storage.get(:local, if @saved.is_unreadable { saved_key } else { unread_key })
-}
-
-pub fn discard_unreadable() {
-  // The slot wouldn't save an outline that it takes to be unchanged.
-  if @saved.is_unreadable { _ = Storage.set(:local, saved_key, @current.to_json()) }
-  if Storage.set(:local, unread_key, none) { @unreadable = none }
-}
+pub live is_save_unreadable = @saved.is_unreadable
 
 pub var current: Outline = @saved.value
 pub var luck = Luck.one_in_20

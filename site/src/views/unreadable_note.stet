@@ -1,7 +1,7 @@
 // Says that a saved outline can't be read, until its owner gives it up.
 import browser
 import widgets/dialog
-import ../workbench
+import ../rescue
 
 pub view UnreadableNote(saved: Str) {
   action ask_to_discard() {
@@ -9,7 +9,7 @@ pub view UnreadableNote(saved: Str) {
 
     question = "Discard the outline that can't be read?"
     if await dialog.confirm(question, accept: "Discard", is_destructive: true) {
-      workbench.discard_unreadable()
+      rescue.discard()
     }
   }
 
