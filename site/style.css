@@ -35,14 +35,6 @@ html, body { background: var(--parchment) }
 .halves .stack { --gap: 0.6rem }
 .halves p { margin: 0 }
 
-/* A press saves the field that it leaves, which can rewrap the table of odds and move the button
-   that's being pressed. scrolling.stet makes up for that as far as the page can scroll, and the
-   button also reaches further until it's released. */
-.results button:active:not(.row-link) { position: relative }
-.results button:active::before { content: ""; position: absolute; inset: -5rem 0; z-index: 1 }
-.results [role="tablist"]:active { overflow: visible }
-.results .row-link:active::before { bottom: 0 }
-
 .figures tr { --row-background: var(--card) }
 .figures th { background: var(--card) }
 .figures td { height: auto; padding-block: 0.3rem }

@@ -6,11 +6,11 @@ import ./views/chest_picture { ChestPicture }
 import ./views/editor { Editor }
 import ./views/toolbar { Toolbar }
 import ./rescue
-import ./scrolling
 import ./workbench
 import ./views/item_panel { ItemPanel }
 import ./views/odds_panel { OddsPanel }
 import ./views/outline_panel { OutlinePanel }
+import ./views/steady_column { SteadyColumn }
 import ./views/unreadable_note { UnreadableNote }
 
 type Shortcut = undo | redo
@@ -45,10 +45,10 @@ view Page() {
         <OutlinePanel/>
         <Editor entry={workbench.selected} key={workbench.selected.id}/>
       </div>
-      <div class="results" on.mousedown={scrolling.hold_button(event.handle)}>
+      <SteadyColumn class="results">
         <OddsPanel/>
         if workbench.studied is some(line) { <ItemPanel line={line}/> }
-      </div>
+      </SteadyColumn>
     </main>
     <dialog.ConfirmDialog/>
     <toasts.ToastList/>

@@ -2,6 +2,10 @@
 //
 // The browser's own undo knows nothing of the outline. It would put back text from before a field
 // was saved, so these fields never use it.
+//
+// The text itself stays in its field. This only follows whether there is any, to decide what Undo
+// and Redo do there. It puts text back by typing it, so a field that keeps a copy, as NameField's
+// `draft` does, stays in step.
 import browser
 import widgets/shortcuts
 import ./workbench
@@ -23,9 +27,9 @@ task follow_field {
 
 pub fn start_over() { follow_field.restart() }
 
-// A field is saved when it's left. A key, a click or a tap elsewhere leaves it, but a finger that
-// drags doesn't, so an edit that's made by dragging has to wait for this first.
-pub fn leave_field() {
+// Saves the field that has the focus, by leaving it. A key, a click or a tap elsewhere does that
+// anyway, but a finger that drags doesn't, so an edit that's made by dragging waits for this first.
+pub fn save_field() {
   field = focused_field() else return
   field.blur()
   await next_draw()

@@ -2,7 +2,6 @@
 import icons { Icon }
 import ../rules/examples { suggested_move }
 import ../rules/report { summary }
-import ../scrolling
 import ../workbench
 
 pub view ChangeNote() {
@@ -31,13 +30,7 @@ pub view ChangeNote() {
         <Icon name={icons.pin}/>"Pin “before”"
       </button>
     } else if @suggestion is some((entry, home)) {
-      <button
-        class="small primary"
-        on.click={
-          scrolling.hold_panel(event.handle)
-          workbench.move(entry.id, home.id)
-        }
-      >
+      <button class="small primary" on.click={workbench.move(entry.id, home.id)}>
         "Move {entry.name.shown} into {home.name.shown}"
       </button>
     }

@@ -51,6 +51,8 @@ pub view Editor(entry: Entry) {
 }
 
 view NameField(entry: Entry) {
+  // A Combobox shows only the text that it's given, so what's being typed is kept here, to show it
+  // and to look for names like it. Undoing that typing is left to typing.stet, as in any field.
   var draft: Text? = if workbench.newcomer == entry.id { "" } else { none }
   live others = if entry.is_item() { other_items(entry.name, @draft else "") } else { [] }
 
@@ -164,7 +166,7 @@ view WeightFields(id: Int, weight: Weight) {
       min="0"
       max={stops.size - 1}
       value={@stop}
-      on.pointerdown={await typing.leave_field()}
+      on.pointerdown={await typing.save_field()}
       on.input={workbench.slide(id, stops[value])}
       on.change={workbench.end_slide()}
       on.blur={workbench.end_slide()}

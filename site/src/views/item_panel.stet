@@ -1,7 +1,6 @@
 // A closer look at one item.
 import widgets/tabs
 import ../rules/report { Line }
-import ../scrolling
 import ../workbench
 import ./chest_opener { ChestOpener }
 import ./explanation { Explanation }
@@ -33,10 +32,7 @@ pub view ItemPanel(line: Line) {
         <select
           aria-label="Item to look at"
           value={line.name.key()}
-          on.change={
-            scrolling.hold_panel(event.handle)
-            workbench.study(value)
-          }
+          on.change={workbench.study(value)}
         >
           for other in workbench.lines key other.name.key() {
             <option value={other.name.key()}>{other.name.shown}</option>

@@ -6,7 +6,6 @@ import ../rules/fraction { Fraction }
 import ./change_note { ChangeNote }
 import ../rules/report { Line, GuaranteeEffect, Shift }
 import ../rules/wait { Luck }
-import ../scrolling
 import ../workbench
 import ./item_icon { ItemIcon }
 
@@ -108,10 +107,7 @@ view ItemCell(line: Line) {
     aria-label="Look at {line.name.shown}"
     class.studied={workbench.studied?.name == line.name}
     disabled={line.listings == 0}
-    on.click={
-      scrolling.hold_panel(event.handle)
-      workbench.study(line.name.key())
-    }
+    on.click={workbench.study(line.name.key())}
   >
     <ItemIcon name={line.name}/>
     <span class="name">{line.name.shown}</span>

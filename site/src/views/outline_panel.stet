@@ -39,7 +39,7 @@ pub view OutlinePanel() {
 
 // An entry that's dropped outside the chest goes at the end of it.
 fn drop(move: movable.Move) {
-  await typing.leave_field()
+  await typing.save_field()
   parent = move.parent.map(id => id_of(id)) else workbench.chest.id
   workbench.move(id_of(move.id), parent, before: move.before.map(id => id_of(id)))
 }

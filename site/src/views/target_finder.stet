@@ -6,7 +6,6 @@ import ../rules/long_run { long_run_chance }
 import ../rules/report { Line }
 import ../rules/target { Target, levers_for, solve }
 import ../rules/wait { chests_needed_by }
-import ../scrolling
 import ../workbench
 
 var typed = "4"
@@ -47,13 +46,7 @@ pub view TargetFinder(line: Line) {
       if @listings.size > 1 {
         <label>
           "Listing to change"
-          <select
-            value={listing.id}
-            on.change={
-              scrolling.hold_panel(event.handle)
-              workbench.select(value)
-            }
-          >
+          <select value={listing.id} on.change={workbench.select(value)}>
             for other in @listings {
               <option value={other.id}>{workbench.chest.address_of(other.id)}</option>
             }
@@ -148,10 +141,7 @@ view Lever(lever: Entry, listing: Entry, line: Line, target: Target) {
       } else {
         <button
           aria-label="Use {figures.weight(weight)} for {lever.name.shown}"
-          on.click={
-            scrolling.hold_panel(event.handle)
-            use_weight(weight)
-          }
+          on.click={use_weight(weight)}
         >
           "Use {figures.weight(weight)}"
         </button>

@@ -8,9 +8,7 @@ pub view UnreadableNote(saved: Str) {
     skip if running
 
     question = "Discard the outline that can't be read?"
-    if await dialog.confirm(question, accept: "Discard", is_destructive: true) {
-      rescue.discard()
-    }
+    if await dialog.confirm(question, accept: "Discard", is_destructive: true) { rescue.discard() }
   }
 
   <div class="alert warning" role="status">
