@@ -39,10 +39,15 @@ html, body { background: var(--parchment) }
 .figures th { background: var(--card) }
 .figures td { height: auto; padding-block: 0.3rem }
 
+/* Headings and names wrap, so that the longest figures fit beside each other. The table of odds
+   needs that at any width, and the table of samples only on a phone. */
+.odds .figures :is(th, th *, td:first-child) { white-space: normal; overflow-wrap: normal }
+.odds .figures th button { height: auto; text-align: inherit }
+
 /* On a phone the tables stay tables, since their point is to compare one row with another. */
 @media (max-width: 40rem) {
-  .figures :is(th, td) { padding-inline: 0.2rem; font-size: 0.8rem }
   .figures :is(th, th *, td:first-child) { white-space: normal; overflow-wrap: normal }
-  .figures th button { height: auto; padding-inline: 0; margin-inline: 0 }
+  .figures :is(th, td) { padding-inline: 0.2rem; font-size: 0.8rem }
+  .figures th button { padding-inline: 0; margin-inline: 0 }
   .figures .item-icon, .figures th svg { display: none }
 }

@@ -9,8 +9,8 @@ test "an item in two places has one exact chance, which is less than their sum" 
   tab.click("Look at Ruby")
   expect tab.value("Item to look at") == "ruby"
   expect tab.texts(css("dt")) == ["Chance of 1 or more", "Average count"]
-  expect tab.texts(css(".rounded")) == ["30.34%", "0.525"]
-  expect tab.texts(css(".exact")) == ["exactly 38833/128000", "exactly 21/40"]
+  expect tab.texts(css(".tile .value")) == ["30.34%", "0.525"]
+  expect tab.texts(css(".exact .hint")) == ["exactly 38833/128000", "exactly 21/40"]
   expect tab.texts(css(".route"))
     == ["Supplies › Ruby (1/20 in each of 3 draws)", "Main prize › Rare finds (1/4) › Ruby (3/4)"]
   expect tab.texts(css(".sources b")) == ["14.26%", "18.75%"]
@@ -25,7 +25,7 @@ test "the booster's two repeated cards each have one chance, and the titan's sou
   rows = tab.texts(css(".odds tbody tr"))
   expect rows.has("Fire bolt in 2 places 55.97% 0.678 4 –")
   expect rows.has("Sun titan in 2 places 3.61% 0.0363 82 –")
-  expect tab.texts(css(".exact")) == ["exactly 231/6400", "exactly 29/800"]
+  expect tab.texts(css(".exact .hint")) == ["exactly 231/6400", "exactly 29/800"]
   expect tab.texts(css(".sources b")) == ["3.13%", "0.5%"]
   expect tab.has_text(css(".combined"), "Adding these gives 3.63%, which is too high")
 }
@@ -35,7 +35,7 @@ test "places that exclude each other are said to add up" {
   choose(tab, "Oak shield")
   tab.type("Name", "dragon  EGG")
   tab.press("enter")
-  expect tab.texts(css(".exact")) == ["exactly 3/10", "exactly 3/10"]
+  expect tab.texts(css(".exact .hint")) == ["exactly 3/10", "exactly 3/10"]
   expect tab.has_text(css(".combined"), "simply add up")
 }
 
@@ -91,7 +91,7 @@ test "the first item to be looked at is the rarest, and not the one with the few
     item("Sword", weight: 9),
     item("Gold", copies: 500),
   ]))
-  expect tab.texts(css(".rounded")) == ["10%", "50"]
+  expect tab.texts(css(".tile .value")) == ["10%", "50"]
   expect tab.texts(css(".route")) == ["Gold (1/10)"] and tab.count(css(".combined")) == 0
 }
 
@@ -115,9 +115,9 @@ test "a guaranteed item has its rolled figures, and then its long-run ones" {
     "Long-run average",
     "Players whose first copy comes from the guarantee",
   ]
-  expect tab.texts(css(".rounded")) == ["2%", "0.02", "2.85%", "0.0285", "29.76%"]
+  expect tab.texts(css(".tile .value")) == ["2%", "0.02", "2.85%", "0.0285", "29.76%"]
   guarantee(tab, "Ruby", "4")
-  expect tab.texts(css(".rounded")) == ["30.34%", "0.525", "39.68%", "0.618", "23.55%"]
+  expect tab.texts(css(".tile .value")) == ["30.34%", "0.525", "39.68%", "0.618", "23.55%"]
   expect tab.texts(css(".when-found")) == ["A chest that rolls any holds 1.73 on average."]
 }
 
@@ -127,16 +127,16 @@ test "a guarantee in a chest of ten draws counts chests, and leaves the rolled f
   expect figures_of(tab, "Star captain") == "2.96% 0.03 100"
   guarantee(tab, "Star captain", "9")
   expect figures_of(tab, "Star captain") == "2.96% 0.03 9"
-  expect tab.texts(css(".rounded")) == ["2.96%", "0.03", "12.49%", "0.125", "76.31%"]
+  expect tab.texts(css(".tile .value")) == ["2.96%", "0.03", "12.49%", "0.125", "76.31%"]
 }
 
 test "a guarantee adds one copy, however many a roll gives" {
   tab = open_with(branch("Chest", 1, :pick_one, [item("Gem", up_to: 3), nothing()]))
   guarantee(tab, "Gem", "3")
-  expect tab.texts(css(".rounded")) == ["50%", "1", "57.14%", "1.07", "12.5%"]
+  expect tab.texts(css(".tile .value")) == ["50%", "1", "57.14%", "1.07", "12.5%"]
   expect tab.texts(css(".old-wait, .wait")) == ["5", "3"]
   guarantee(tab, "Gem", "1")
-  expect tab.texts(css(".rounded")) == ["50%", "1", "100%", "1.5", "50%"]
+  expect tab.texts(css(".tile .value")) == ["50%", "1", "100%", "1.5", "50%"]
   expect figures_of(tab, "Gem") == "50% 1 1"
 }
 
@@ -176,7 +176,7 @@ test "an item that's never rolled waits for its guarantee, and isn't said never 
   expect tab.has_text(css("body"), "never drops")
   guarantee(tab, "Gem", "10")
   expect figures_of(tab, "Gem") == "0% 0 10" and not tab.has_text(css("body"), "never drops")
-  expect tab.texts(css(".rounded")) == ["0%", "0", "10%", "0.1", "100%"]
+  expect tab.texts(css(".tile .value")) == ["0%", "0", "10%", "0.1", "100%"]
   expect tab.has_text(css(".saving"), "Gem is never rolled")
   expect curve(tab, "now")[9..] == ["319.0,160.0", "350.0,10.0"]
 }

@@ -26,7 +26,7 @@ test "the rarest item isn't shown as impossible" {
 
   // The wait is about ln 20 × 10^56, or 2.996e56.
   expect figures_of(tab, "Relic") == "<0.000001% <0.000001 3.00e56"
-  expect tab.texts(css(".exact"))[0]
+  expect tab.texts(css(".exact .hint"))[0]
     == "exactly 1/100000080000028000005600000700000056000002800000080000001"
   expect tab.attribute(css(".marker"), "cx") == "242"
   expect tab.attribute(css("line.drop"), "y1")?.to_float()?.to_fixed(1) == "17.5"
@@ -186,7 +186,7 @@ test "every item of the largest outline can have the latest guarantee, however r
   tab.store(:local, "outline", Outline(chest, guarantees: latest).to_json())
   tab.visit("/")
   expect figures_of(tab, "Trinket 0") == "<0.000001% <0.000001 1,000"
-  expect tab.texts(css(".rounded"))[2..] == ["0.1%", "0.001", ">99.99%"]
+  expect tab.texts(css(".tile .value"))[2..] == ["0.1%", "0.001", ">99.99%"]
   for button in ["Open chests", "Open until it drops"] { tab.click(button) }
   wait(1s)
   expect tab.has_text(css(".told"), "took 1,000 chests") and tab.count(css(".added")) == 135

@@ -140,7 +140,7 @@ test "a guarantee outlasts a reload, and reaches another tab, a link and a file"
   wait(100ms)
   for reader in [tab, other, by_link, by_file] {
     expect figures_of(reader, "Dragon egg") == "2% 0.02 60"
-    expect reader.texts(css(".rounded")) == ["2%", "0.02", "2.85%", "0.0285", "29.76%"]
+    expect reader.texts(css(".tile .value")) == ["2%", "0.02", "2.85%", "0.0285", "29.76%"]
   }
 }
 

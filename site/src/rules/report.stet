@@ -24,6 +24,15 @@ pub data Line {
 // What an item's guarantee does for it.
 pub data GuaranteeEffect { deadline: Deadline, long_run: LongRun, shortens_wait: Bool }
 
+// With no guarantee, an item's long-run figures are its rolled ones.
+pub fn Line.long_run_chance(self) -> read Fraction {
+  if @guarantee is some(effect) { effect.long_run.chance } else { @odds.chance }
+}
+
+pub fn Line.long_run_average(self) -> read Fraction {
+  if @guarantee is some(effect) { effect.long_run.average } else { @odds.average }
+}
+
 // Each item that the chest lists has exactly one line, and nothing else has any.
 pub fn report(outline: Outline, luck: Luck) -> List<Line> {
   claim result.all_distinct(line => line.name.key())

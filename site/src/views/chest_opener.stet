@@ -89,20 +89,15 @@ view SampleTable() {
 }
 
 view Cell(line: Line, field: Str) {
-  live long_run = line.guarantee?.long_run
-  live kind = if @long_run is none { "" } else { "long run " }
+  live kind = if line.guarantee is none { "" } else { "long run " }
 
   match field {
     "item" => <span><ItemIcon name={line.name}/>" {line.name.shown}"</span>
     "rate" => <b class="rate">{figures.percent(samples.player.record.rate(line.name.key()))}</b>
-    "chance" => <span class="muted">
-      "{@kind}{figures.percent(@long_run?.chance else line.odds.chance)}"
-    </span>
+    "chance" => <span class="muted">"{@kind}{figures.percent(line.long_run_chance())}"</span>
     "copies" => <b class="copies">
       {figures.decimal(samples.player.record.average(line.name.key()))}
     </b>
-    else => <span class="muted">
-      "{@kind}{figures.decimal(@long_run?.average else line.odds.average)}"
-    </span>
+    else => <span class="muted">"{@kind}{figures.decimal(line.long_run_average())}"</span>
   }
 }

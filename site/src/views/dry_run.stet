@@ -4,6 +4,7 @@ import ../rules/outlook { Progress, outlook_for }
 import ../rules/report { Line }
 import ../samples
 import ../workbench
+import ./tile { Tile }
 
 pub view DryRun(line: Line) {
   live item = line.name.key()
@@ -17,14 +18,14 @@ pub view DryRun(line: Line) {
 
   <section class="dry-run" aria-label="Dry run for {line.name.shown}">
     <dl>
-      <Figure label="Dry run" value={@run.with_commas()} hint="in a row with no {line.name.shown}"/>
-      <Figure
+      <Tile label="Dry run" value={@run.with_commas()} hint="in a row with no {line.name.shown}"/>
+      <Tile
         label="Longest dry run"
         value={samples.player.record.longest_dry_run(@item).with_commas()}
         hint="in these samples"
       />
-      <Figure label="Next chest" value={@percent} hint="chance of a copy"/>
-      <Figure
+      <Tile label="Next chest" value={@percent} hint="chance of a copy"/>
+      <Tile
         label="Wait from here"
         value={figures.wait(@outlook.wait)}
         hint="in chests, for {workbench.luck.percent_served()}% of players"
@@ -44,12 +45,4 @@ fn lesson(name: Str, progress: Progress) -> Text {
       "{name} is nearer, but only because it's guaranteed within {left.with_commas()} more chests."
     :due => "{name} really is due, because it's guaranteed in the next chest."
   }
-}
-
-view Figure(label: Str, value: Str, hint: Str) {
-  <div>
-    <dt>{label}</dt>
-    <dd class="value">{value}</dd>
-    <dd class="hint">{hint}</dd>
-  </div>
 }

@@ -1,10 +1,12 @@
 // One item's exact odds, and where they come from.
 import ../rules/figures
 import ../rules/fraction { Fraction }
+import ../rules/long_run { LongRun }
 import ../rules/report { Line, GuaranteeEffect }
 import ../rules/sources { Source, Step, added_chances, sources_of }
 import ../rules/wait { chests_needed }
 import ../workbench
+import ./tile { Tile }
 import ./wait_curve { WaitCurve }
 
 pub view Explanation(line: Line) {
@@ -14,17 +16,17 @@ pub view Explanation(line: Line) {
   <div class="halves">
     <div class="stack">
       <dl>
-        <Exact
+        <ExactTile
           label={if @is_guaranteed { "Rolled chance" } else { "Chance of 1 or more" }}
           number={line.odds.chance}
           rounded={figures.percent(line.odds.chance)}
         />
-        <Exact
+        <ExactTile
           label={if @is_guaranteed { "Rolled average" } else { "Average count" }}
           number={line.odds.average}
           rounded={figures.decimal(line.odds.average)}
         />
-        if line.guarantee is some(guarantee) { <LongRunFigures guarantee={guarantee}/> }
+        if line.guarantee is some(guarantee) { <LongRunTiles long_run={guarantee.long_run}/> }
       </dl>
       <Sources line={line}/>
       if line.odds.average_when_found() is some(count) {
@@ -46,29 +48,26 @@ pub view Explanation(line: Line) {
   </div>
 }
 
-view Exact(label: Str, number: Fraction, rounded: Str) {
-  <div>
-    <dt>{label}</dt>
-    <dd class="rounded">{rounded}</dd>
-    <dd class="exact">"exactly {number}"</dd>
-  </div>
+view ExactTile(label: Str, number: Fraction, rounded: Str) {
+  <Tile class="exact" label={label} value={rounded} hint="exactly {number}"/>
 }
 
-view LongRunFigures(guarantee: GuaranteeEffect) {
-  <div>
-    <dt>"Long-run chance"</dt>
-    <dd class="rounded">{figures.percent(guarantee.long_run.chance)}</dd>
-    <dd class="hint">"of all chests hold it"</dd>
-  </div>
-  <div>
-    <dt>"Long-run average"</dt>
-    <dd class="rounded">{figures.decimal(guarantee.long_run.average)}</dd>
-    <dd class="hint">"with the added copies"</dd>
-  </div>
-  <div class="whole">
-    <dt>"Players whose first copy comes from the guarantee"</dt>
-    <dd class="rounded">{figures.percent(guarantee.long_run.rescued)}</dd>
-  </div>
+view LongRunTiles(long_run: LongRun) {
+  <Tile
+    label="Long-run chance"
+    value={figures.percent(long_run.chance)}
+    hint="of all chests hold it"
+  />
+  <Tile
+    label="Long-run average"
+    value={figures.decimal(long_run.average)}
+    hint="with the added copies"
+  />
+  <Tile
+    class="whole"
+    label="Players whose first copy comes from the guarantee"
+    value={figures.percent(long_run.rescued)}
+  />
 }
 
 // What the guarantee does to the wait.

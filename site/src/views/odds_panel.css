@@ -24,11 +24,9 @@
 .longer .swing span { left: 50%; border-radius: 0 3px 3px 0 }
 .shorter .swing span { right: 50%; border-radius: 3px 0 0 3px }
 
-/* Headings and cells wrap, so that the longest figures fit beside each other. */
-.figures :global(th), .figures :global(th *) { white-space: normal; overflow-wrap: normal }
-.figures :global(th button) { height: auto; text-align: inherit }
+/* A cell's parts wrap, so that the longest figures fit beside each other. */
 .measured { flex-wrap: wrap; justify-content: end; row-gap: 0 }
-.figures :global(td:first-child), .longer, .shorter { white-space: normal; overflow-wrap: normal }
+.longer, .shorter { white-space: normal; overflow-wrap: normal }
 
 /* The bars give way before any number is cut off. */
 .odds { container: odds / inline-size }

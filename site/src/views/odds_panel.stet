@@ -87,9 +87,7 @@ view Cell(shift: Shift, field: Str) {
         now={shift.now.odds.chance}
         is_guaranteed={shift.now.guarantee is not none}
       />
-      if shift.now.guarantee is some(guarantee) {
-        <LongRunNote before={shift.before} now={guarantee}/>
-      }
+      if shift.now.guarantee is not none { <LongRunNote shift={shift}/> }
     }
     "average" => <span class="average">{figures.decimal(shift.now.odds.average)}</span>
     "wait" => <WaitCell shift={shift}/>
@@ -134,10 +132,9 @@ view GuaranteeNote(before: GuaranteeEffect?, now: GuaranteeEffect?) {
   }
 }
 
-// With no guarantee, an item's long-run chance is its rolled one.
-view LongRunNote(before: Line, now: GuaranteeEffect) {
-  live was = figures.percent(before.guarantee?.long_run.chance else before.odds.chance)
-  live chance = figures.percent(now.long_run.chance)
+view LongRunNote(shift: Shift) {
+  live was = figures.percent(shift.before.long_run_chance())
+  live chance = figures.percent(shift.now.long_run_chance())
 
   <small class="note long-run">
     "long run "
