@@ -1,7 +1,7 @@
 // The figures below the latest sample chest.
 import test_tabs { BrowserTab, css, open_tab, wait }
 import ./rules/build { branch, item, nothing }
-import ./steps { enter, figures_of, guarantee, open_with }
+import ./steps { enter, figures_of, open_with, set_guarantee }
 
 with test_tabs
 
@@ -123,7 +123,7 @@ test "a stack of any size ends a dry run, and an empty chest adds to it" {
 
 fn open_with_key_by(deadline: Str) -> BrowserTab {
   tab = open_with(branch("Chest", 1, :pick_one, [item("Rock"), item("Key", weight: 0)]))
-  guarantee(tab, "Key", deadline)
+  set_guarantee(tab, "Key", deadline)
   tab.click("Open chests")
   tab
 }
@@ -143,7 +143,7 @@ test "a guarantee counts the wait down, makes its last chest certain, and ends t
 test "a guarantee that's set below the present dry run starts the figures afresh" {
   tab = open_with_key_by("10")
   for _ in 0..5 { tab.click("Open a chest") }
-  guarantee(if each(false, true) { open_tab("/") } else { tab }, "Key", "3")
+  set_guarantee(if each(false, true) { open_tab("/") } else { tab }, "Key", "3")
   wait(1s)
   expect tab.count(css(".dry-run")) == 0
   for button in ["Look at Key", "Open a chest"] { tab.click(button) }
@@ -152,7 +152,7 @@ test "a guarantee that's set below the present dry run starts the figures afresh
 
 test "the sentence tells a nearer guarantee from a shorter wait, and from a copy that's due" {
   tab = open_with(branch("Chest", 1, :pick_one, [item("Gem"), nothing()]))
-  guarantee(tab, "Gem", "4")
+  set_guarantee(tab, "Gem", "4")
   tab.type("Wait for", "An unlucky player, 1 in 10")
   tab.click("Open chests")
   while not shown(tab).starts_with("1 ") { tab.click("Open a chest") }

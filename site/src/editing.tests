@@ -7,8 +7,7 @@ with test_tabs
 test "a new weight changes the entry and its siblings, and can be undone and redone" {
   tab = open_tab("/")
   choose(tab, "Dragon egg")
-  tab.type("Weight", "0.75")
-  tab.press("enter")
+  enter(tab, "Weight", "0.75")
   expect figures_of(tab, "Dragon egg") == "1% 0.01 299"
   expect figures_of(tab, "Phoenix feather") == "4% 0.04 74"
   tab.click("Undo")
@@ -65,8 +64,7 @@ test "two new items aren't mistaken for one" {
 test "more copies change the average and not the chance" {
   tab = open_tab("/")
   choose(tab, "Dragon egg")
-  tab.type("Fewest copies", "100")
-  tab.press("enter")
+  enter(tab, "Fewest copies", "100")
   expect tab.value("Most copies") == "100" and figures_of(tab, "Dragon egg") == "2% 2 149"
 }
 
@@ -76,8 +74,7 @@ test "a table can give everything or draw several times" {
   tab.click("Give all")
   expect figures_of(tab, "Dragon egg") == "5% 0.05 59"
   tab.click("Draw")
-  tab.type("Draws", "2")
-  tab.press("enter")
+  enter(tab, "Draws", "2")
   expect figures_of(tab, "Dragon egg") == "3.2% 0.04 93"
 }
 

@@ -1,8 +1,13 @@
 import test_tabs { BrowserTab, css, open_tab }
 import ./rules/build { branch, item, nothing }
-import ./steps { choose, figures_of, guarantee, open_with }
+import ./steps { choose, enter, figures_of, open_with, set_guarantee }
 
 with test_tabs
+
+// The points of the curve that's called "now" or "before".
+fn curve(tab: BrowserTab, which: Str) -> List<Text> {
+  (tab.attribute(css("polyline.{which}"), "points") else "").words().map(point => "{point}")
+}
 
 test "an item in two places has one exact chance, which is less than their sum" {
   tab = open_tab("/")
@@ -33,8 +38,7 @@ test "the booster's two repeated cards each have one chance, and the titan's sou
 test "places that exclude each other are said to add up" {
   tab = open_tab("/")
   choose(tab, "Oak shield")
-  tab.type("Name", "dragon  EGG")
-  tab.press("enter")
+  enter(tab, "Name", "dragon  EGG")
   expect tab.texts(css(".exact .hint")) == ["exactly 3/10", "exactly 3/10"]
   expect tab.has_text(css(".combined"), "simply add up")
 }
@@ -44,22 +48,18 @@ test "the curve follows the chance, and keeps the earlier one" {
   choose(tab, "Health potion")
 
   // After one chest, 78.4% of the chart's 150 units are filled, and after two, 95.3%.
-  curve = "40.0,160.0 117.5,42.4 195.0,17.0 272.5,11.5 350.0,10.3"
-  expect tab.attribute(css("polyline.now"), "points") == curve
+  expect curve(tab, "now").join(" ") == "40.0,160.0 117.5,42.4 195.0,17.0 272.5,11.5 350.0,10.3"
   expect tab.attribute(css(".marker"), "cx") == "195" and tab.texts(css("text.end")) == ["4 chests"]
-  tab.type("Weight", "9")
-  tab.press("enter")
+  enter(tab, "Weight", "9")
 
   // The axis now ends at three chests, and the earlier curve has the heights that it had.
-  expect tab.attribute(css("polyline.before"), "points")
-    == "40.0,160.0 143.3,42.4 246.7,17.0 350.0,11.5"
+  expect curve(tab, "before").join(" ") == "40.0,160.0 143.3,42.4 246.7,17.0 350.0,11.5"
   expect tab.has_text(css("figcaption"), "Dashed: before.")
 
   // The new chance is 1 - (12/21)^3, and the shading goes under its curve.
   expect tab.attribute(css("polygon.area"), "points")
     == "40.0,160.0 143.3,38.0 246.7,15.2 350.0,11.0 350,160"
-  tab.type("Weight", "0")
-  tab.press("enter")
+  enter(tab, "Weight", "0")
   expect tab.is_visible("Health potion never drops, because every way to it has a weight of 0.")
 }
 
@@ -74,7 +74,7 @@ test "a long curve spans the wait of 99% of players, and marks the chosen luck's
   expect tab.count(css("polyline.before")) == 0
 
   // Halfway along, 114 chests at 2% have served 90% of players.
-  points = (tab.attribute(css("polyline.now"), "points") else "").words().map(point => "{point}")
+  points = curve(tab, "now")
   expect points.size == 101 and points[50] == "195.0,25.0" and points[100] == "350.0,11.5"
 
   // 35 chests are 47.6 of the axis's 310 units, and serve 50.7% of players.
@@ -107,7 +107,7 @@ test "a route shows an only child's draws, and no share where every weight is 0"
 
 test "a guaranteed item has its rolled figures, and then its long-run ones" {
   tab = open_tab("/")
-  guarantee(tab, "Dragon egg", "60")
+  set_guarantee(tab, "Dragon egg", "60")
   expect tab.texts(css("dt")) == [
     "Rolled chance",
     "Rolled average",
@@ -116,7 +116,7 @@ test "a guaranteed item has its rolled figures, and then its long-run ones" {
     "Players whose first copy comes from the guarantee",
   ]
   expect tab.texts(css(".tile .value")) == ["2%", "0.02", "2.85%", "0.0285", "29.76%"]
-  guarantee(tab, "Ruby", "4")
+  set_guarantee(tab, "Ruby", "4")
   expect tab.texts(css(".tile .value")) == ["30.34%", "0.525", "39.68%", "0.618", "23.55%"]
   expect tab.texts(css(".when-found")) == ["A chest that rolls any holds 1.73 on average."]
 }
@@ -125,24 +125,24 @@ test "a guarantee in a chest of ten draws counts chests, and leaves the rolled f
   tab = open_tab("/")
   for button in ["Examples", "Ten-pull banner"] { tab.click(button) }
   expect figures_of(tab, "Star captain") == "2.96% 0.03 100"
-  guarantee(tab, "Star captain", "9")
+  set_guarantee(tab, "Star captain", "9")
   expect figures_of(tab, "Star captain") == "2.96% 0.03 9"
   expect tab.texts(css(".tile .value")) == ["2.96%", "0.03", "12.49%", "0.125", "76.31%"]
 }
 
 test "a guarantee adds one copy, however many a roll gives" {
   tab = open_with(branch("Chest", 1, :pick_one, [item("Gem", up_to: 3), nothing()]))
-  guarantee(tab, "Gem", "3")
+  set_guarantee(tab, "Gem", "3")
   expect tab.texts(css(".tile .value")) == ["50%", "1", "57.14%", "1.07", "12.5%"]
   expect tab.texts(css(".old-wait, .wait")) == ["5", "3"]
-  guarantee(tab, "Gem", "1")
+  set_guarantee(tab, "Gem", "1")
   expect tab.texts(css(".tile .value")) == ["50%", "1", "100%", "1.5", "50%"]
   expect figures_of(tab, "Gem") == "50% 1 1"
 }
 
 test "the wait is set beside the one that there would be with no guarantee" {
   tab = open_tab("/")
-  guarantee(tab, "Dragon egg", "200")
+  set_guarantee(tab, "Dragon egg", "200")
   expect tab.texts(css(".saving")) == ["The guarantee by chest 200 doesn't shorten this wait."]
   tab.type("Wait for", "An unlucky player, 1 in 100")
   expect tab.texts(css("figcaption b")) == ["200 chests"]
@@ -150,13 +150,9 @@ test "the wait is set beside the one that there would be with no guarantee" {
     == ["Without the guarantee by chest 200, this wait would be 228 chests."]
 }
 
-fn curve(tab: BrowserTab, which: Str) -> List<Text> {
-  (tab.attribute(css("polyline.{which}"), "points") else "").words().map(point => "{point}")
-}
-
 test "the curve jumps to 100% at a guarantee, and so does the earlier one" {
   tab = open_tab("/")
-  guarantee(tab, "Dragon egg", "60")
+  set_guarantee(tab, "Dragon egg", "60")
 
   // 59 chests at 2% serve 69.6% of players, and 60 would serve 70.2%.
   expect curve(tab, "now")[59..] == ["344.8,55.5", "350.0,10.0"]
@@ -174,7 +170,7 @@ test "the curve jumps to 100% at a guarantee, and so does the earlier one" {
 test "an item that's never rolled waits for its guarantee, and isn't said never to drop" {
   tab = open_with(branch("Chest", 1, :pick_one, [item("Rock"), item("Gem", weight: 0)]))
   expect tab.has_text(css("body"), "never drops")
-  guarantee(tab, "Gem", "10")
+  set_guarantee(tab, "Gem", "10")
   expect figures_of(tab, "Gem") == "0% 0 10" and not tab.has_text(css("body"), "never drops")
   expect tab.texts(css(".tile .value")) == ["0%", "0", "10%", "0.1", "100%"]
   expect tab.has_text(css(".saving"), "Gem is never rolled")

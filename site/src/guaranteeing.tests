@@ -1,5 +1,5 @@
 import test_tabs { css, open_tab }
-import ./steps { caption, choose, enter, figures_of, guarantee, guarantees }
+import ./steps { caption, choose, enter, figures_of, guarantees, set_guarantee }
 
 with test_tabs
 
@@ -8,7 +8,7 @@ const field = "Guarantee by chest"
 test "a guarantee shortens its own item's wait, and leaves every other figure" {
   tab = open_tab("/")
   (chances, averages) = (tab.texts(css(".odds .chance")), tab.texts(css(".odds .average")))
-  guarantee(tab, "Dragon egg", "60")
+  set_guarantee(tab, "Dragon egg", "60")
   expect tab.texts(css(".change-note p"))
     == ["Guaranteed Dragon egg by chest 60. 1 wait got shorter."]
   expect tab.texts(css(".odds tbody tr")).last()
@@ -19,7 +19,7 @@ test "a guarantee shortens its own item's wait, and leaves every other figure" {
 
 test "the table says when a guarantee doesn't shorten the wait at the chosen luck" {
   tab = open_tab("/")
-  guarantee(tab, "Dragon egg", "60")
+  set_guarantee(tab, "Dragon egg", "60")
   expect tab.count(css(".odds .unhelped")) == 0
   tab.type("Wait for", "A typical player")
   expect figures_of(tab, "Dragon egg") == "2% 0.02 35" and tab.count(css(".odds .unhelped")) == 1
@@ -34,7 +34,7 @@ test "the table says when a guarantee doesn't shorten the wait at the chosen luc
 
 test "a chest that's out of range is refused with the range, and the guarantee stays" {
   tab = open_tab("/")
-  guarantee(tab, "Dragon egg", "200")
+  set_guarantee(tab, "Dragon egg", "200")
   enter(tab, field, each("0", "1,001", "2.5"))
   expect tab.is_visible("A guarantee needs a whole number of chests, from 1 to 1,000.")
   expect tab.value(field) == "200" and caption(tab) == "Guaranteed Dragon egg by chest 200."
@@ -42,7 +42,7 @@ test "a chest that's out of range is refused with the range, and the guarantee s
 
 test "a guarantee is removed by its button or by emptying its field, and Undo brings it back" {
   tab = open_tab("/")
-  guarantee(tab, "Dragon egg", "1,000")
+  set_guarantee(tab, "Dragon egg", "1,000")
   if each(true, false) { tab.click("Remove the guarantee") } else { enter(tab, field, "") }
   expect caption(tab) == "Removed the guarantee on Dragon egg." and tab.value(field) == ""
   expect guarantees(tab) == ["was guaranteed by chest 1,000"] and tab.count(css(".loss")) == 0
@@ -62,7 +62,7 @@ test "only an item has the field" {
 
 test "an item in two places has one guarantee, which stays with it if one is renamed" {
   tab = open_tab("/")
-  guarantee(tab, "Ruby", "4")
+  set_guarantee(tab, "Ruby", "4")
   expect figures_of(tab, "Ruby") == "30.34% 0.525 4" and tab.texts(css(".old-wait")) == ["9"]
   expect guarantees(tab) == ["guaranteed by chest 4", "long run 30.34% → 39.68%"]
   tab.click(css("[aria-level='4'] .entry .name", text: "Ruby"))
@@ -75,7 +75,7 @@ test "an item in two places has one guarantee, which stays with it if one is ren
 
 test "a duplicate shares its item's guarantee, which stays when the duplicate is deleted" {
   tab = open_tab("/")
-  guarantee(tab, "Dragon egg", "60")
+  set_guarantee(tab, "Dragon egg", "60")
   tab.click("Duplicate")
   expect tab.texts(css(".odds tbody td:first-child")).last()
     == "Dragon egg in 2 places guaranteed by chest 60"
@@ -89,7 +89,7 @@ test "a duplicate shares its item's guarantee, which stays when the duplicate is
 test "a guarantee follows its item through a move and a rename, until the item goes" {
   tab = open_tab("/")
   gone: List<Text> = ["The guarantee on Wyrm egg has gone with its last listing."]
-  guarantee(tab, "Dragon egg", "60")
+  set_guarantee(tab, "Dragon egg", "60")
   tab.type("Inside", "Main prize › Rare finds")
   expect figures_of(tab, "Dragon egg") == "8.33% 0.0833 35"
   expect tab.texts(css(".old-wait")).last() == "60"
@@ -111,7 +111,7 @@ test "a guarantee follows its item through a move and a rename, until the item g
 
 test "the page names each guarantee that goes with a table, even while it's pinned" {
   tab = open_tab("/")
-  for name in ["Ruby", "Phoenix feather", "Dragon egg"] { guarantee(tab, name, "5") }
+  for name in ["Ruby", "Phoenix feather", "Dragon egg"] { set_guarantee(tab, name, "5") }
   tab.click("Pin “before”")
   choose(tab, "Main prize")
   tab.click("Delete")
@@ -121,8 +121,8 @@ test "the page names each guarantee that goes with a table, even while it's pinn
 
 test "a guarantee is lost, and said to be, if its item joins one that has its own" {
   tab = open_tab("/")
-  guarantee(tab, "Ruby", "4")
-  guarantee(tab, "Dragon egg", "60")
+  set_guarantee(tab, "Ruby", "4")
+  set_guarantee(tab, "Dragon egg", "60")
   enter(tab, "Name", "ruby")
   expect tab.value(field) == "4" and tab.has_text(css(".loss"), "The guarantee on Dragon egg")
 }
@@ -130,8 +130,8 @@ test "a guarantee is lost, and said to be, if its item joins one that has its ow
 test "the page fits a phone with guarantees too" {
   tab = open_tab("/")
   tab.resize(390, 800)
-  guarantee(tab, "Ruby", "1000")
-  guarantee(tab, "Dragon egg", "60")
+  set_guarantee(tab, "Ruby", "1000")
+  set_guarantee(tab, "Dragon egg", "60")
   tab.type("Inside", "Main prize › Rare finds")
   for button in ["Why this chance", "Set a target", "Open chests", "Open a chest"] {
     tab.click(button)

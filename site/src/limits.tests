@@ -1,11 +1,14 @@
 // The page with outlines that are as large as they may be.
 import json
-import test_tabs { css, open_blank_tab, open_tab, wait }
+import test_tabs { css, open_tab, wait }
 import ./rules/build { branch, item, nothing }
 import ./rules/entry { Entry }
 import ./rules/guarantee { Guarantee }
 import ./rules/outline { Outline }
-import ./steps { choose, enter, figures_of, open_with }
+import ./steps {
+  choose, choose_file, enter, figures_of, open_by, open_with, set_guarantee, share_by_file,
+  share_by_link,
+}
 
 with test_tabs
 
@@ -73,30 +76,19 @@ test "both tables can be paged through to their last item" {
 
 test "the largest outline comes back whole from a link and from a file" {
   tab = open_with(largest())
-  for button in ["Share", "Copy a link", "Share", "Download a file"] { tab.click(button) }
-  link = tab.copied() else ""
-  by_link = open_tab("/#{link.cut('#').1 else ""}", browser: "link")
-  by_file = open_tab("/", browser: "file")
-  by_file.add_file("vault.json", "application/json", tab.downloads()[0].body)
-  by_file.type("Open a file", "vault.json")
-  wait(100ms)
-  for friend in [by_link, by_file] {
+  for friend in [share_by_link(tab), share_by_file(tab)] {
     expect friend.stored(:local, "outline") == Outline(largest()).to_json()
   }
 }
 
 test "a file that's past a limit is refused, and one that repeats an id gets new ids" {
   tab = open_tab("/")
-  tab.add_file("deep.json", "application/json", json.encode_deep(shaft(9)).bytes)
-  tab.type("Open a file", "deep.json")
-  wait(100ms)
+  choose_file(tab, json.encode_deep(shaft(9)))
   expect tab.is_visible("That file has no outline that can be read.") and tab.is_disabled("Undo")
 
   // Every entry here has the id 0.
   twins = branch("Chest", 1, :pick_one, [item("Ruby"), item("Opal")])
-  tab.add_file("twins.json", "application/json", json.encode_deep(twins).bytes)
-  tab.type("Open a file", "twins.json")
-  wait(100ms)
+  choose_file(tab, json.encode_deep(twins))
   choose(tab, "Opal")
   enter(tab, "Weight", "3")
   expect tab.texts(css(".entry")) == ["Chest pick one", "Ruby 1 25%", "Opal 3 75%"]
@@ -105,14 +97,10 @@ test "a file that's past a limit is refused, and one that repeats an id gets new
 test "a file of 1,000,000 bytes opens, and one that's a byte longer is refused" {
   tab = open_tab("/")
   text = Outline(branch("Chest", 1, :pick_one, [item("Gem"), nothing()])).to_json()
-  tab.add_file("long.json", "application/json", text.pad_end(1_000_001).bytes)
-  tab.type("Open a file", "long.json")
-  wait(100ms)
+  choose_file(tab, text.pad_end(1_000_001))
   expect tab.is_visible("That file has no outline that can be read.")
   expect figures_of(tab, "Dragon egg") == "2% 0.02 149" and tab.is_disabled("Undo")
-  tab.add_file("fits.json", "application/json", text.pad_end(1_000_000).bytes)
-  tab.type("Open a file", "fits.json")
-  wait(100ms)
+  choose_file(tab, text.pad_end(1_000_000))
   expect figures_of(tab, "Gem") == "50% 0.5 5"
 }
 
@@ -161,9 +149,9 @@ test "the table of odds fits a window 1,280 pixels wide, whatever its figures" {
 
   // A scroll bar can take 17 of those.
   tab.resize(each(1280, 1263), 800)
-  steps.guarantee(tab, "Moth", "999")
+  set_guarantee(tab, "Moth", "999")
   tab.click("Pin “before”")
-  steps.guarantee(tab, "Coin", "1000")
+  set_guarantee(tab, "Coin", "1000")
   choose(tab, "Nook")
   enter(tab, "Weight", "0.04")
   expect tab.texts(css(".old-wait"))[0].size == "999,999,999,999".size
@@ -182,9 +170,7 @@ test "every item of the largest outline can have the latest guarantee, however r
 
   chest = branch("Vault", 1, :draw(13), [chest])
   latest = chest.item_names().map(name => Guarantee { name, deadline: 1_000 })
-  tab = open_blank_tab()
-  tab.store(:local, "outline", Outline(chest, guarantees: latest).to_json())
-  tab.visit("/")
+  tab = open_by(:storage, Outline(chest, guarantees: latest).to_json())
   expect figures_of(tab, "Trinket 0") == "<0.000001% <0.000001 1,000"
   expect tab.texts(css(".tile .value"))[2..] == ["0.1%", "0.001", ">99.99%"]
   for button in ["Open chests", "Open until it drops"] { tab.click(button) }

@@ -1,5 +1,5 @@
 import test_tabs { BrowserTab, css, open_tab }
-import ./steps { caption, choose, figures_of }
+import ./steps { caption, choose, enter, figures_of, row_of }
 
 with test_tabs
 
@@ -20,7 +20,7 @@ test "moving one entry shows what happens to every wait" {
 test "an entry is moved by dragging, by the keys or from its list of tables" {
   tab = open_tab("/")
   tab.resize(1440, 1000)
-  tab.drag(css(".entry .name", text: "Dragon egg"), css(".entry .name", text: "Common gear"))
+  tab.drag(row_of("Dragon egg"), row_of("Common gear"))
   expect figures_of(tab, "Dragon egg") == "20% 0.2 14"
   choose(tab, "Dragon egg")
   tab.press("alt+shift+left")
@@ -46,8 +46,7 @@ test "a pin keeps the comparison through several changes" {
   tab = open_tab("/")
   tab.click("Move Dragon egg into Rare finds")
   tab.click("Pin “before”")
-  tab.type("Weight", "4")
-  tab.press("enter")
+  enter(tab, "Weight", "4")
   expect caption(tab) == "Since the pinned outline:"
   expect tab.texts(css(".odds .old-wait")) == ["9", "47", "99", "149"]
   tab.click("Pin “before”")

@@ -1,20 +1,14 @@
 // The page with saved text that it can't read.
-import test_tabs { BrowserTab, css, open_blank_tab, open_tab, wait }
+import test_tabs { css, open_tab, wait }
 import ./rules/examples { Example }
+import ./steps { open_by }
 
 with test_tabs
 
 const warning = "An outline that was saved in this browser can't be read."
 
-fn open_with_text(saved: Str) -> BrowserTab {
-  tab = open_blank_tab()
-  tab.store(:local, "outline", saved)
-  tab.visit("/")
-  tab
-}
-
 test "the page says so if the saved outline can't be read" {
-  tab = open_with_text(Example.booster.outline().to_json()[..100])
+  tab = open_by(:storage, Example.booster.outline().to_json()[..100])
   expect tab.has_text(css("body"), warning)
 }
 
@@ -34,7 +28,7 @@ fn damaged(fault: Fault) -> Text {
 test "unreadable text can be downloaded whole, whatever is done after it" {
   set_time_limit(120s)
   (fault, sequel) = (each(Fault.all), each(Sequel.all))
-  tab = open_with_text(damaged(fault))
+  tab = open_by(:storage, damaged(fault))
   match sequel {
     :nothing => {}
     :an_edit => for _ in 0..2 { tab.click("Add item") }
@@ -51,7 +45,7 @@ test "unreadable text can be downloaded whole, whatever is done after it" {
 
 test "unreadable text goes only if its owner agrees" {
   is_edited = each(false, true)
-  tab = open_with_text("Épée")
+  tab = open_by(:storage, "Épée")
   if is_edited { tab.click("Add item") }
   for answer in ["Cancel", "Discard"] {
     expect tab.has_text(css("body"), warning)

@@ -1,6 +1,6 @@
 import test_tabs { BrowserTab, css, open_tab, wait }
 import ./rules/build { branch, item, nothing }
-import ./steps { choose, figures_of, guarantee, open_with }
+import ./steps { choose, figures_of, open_with, set_guarantee }
 
 with test_tabs
 
@@ -114,8 +114,8 @@ fn open_with_unrolled_items() -> BrowserTab {
     item("Gem", weight: 0),
     item("Key", weight: 0),
   ]))
-  guarantee(tab, "Key", "5")
-  guarantee(tab, "Gem", "10")
+  set_guarantee(tab, "Key", "5")
+  set_guarantee(tab, "Gem", "10")
   tab.click("Open chests")
   tab
 }
@@ -145,7 +145,7 @@ test "the counts restart when the samples are cleared, by hand or by an edit" {
   tab = open_with_unrolled_items()
   for _ in 0..3 { tab.click("Open a chest") }
   is_edited = each(false, true)
-  if is_edited { guarantee(tab, "Gem", "2") } else { tab.click("Start over") }
+  if is_edited { set_guarantee(tab, "Gem", "2") } else { tab.click("Start over") }
   tab.click("Open until it drops")
   expect tab.has_text(css(".told"), "Gem took {if is_edited { 2 } else { 10 }} chests this time.")
 }
@@ -154,7 +154,7 @@ test "a guarantee that's changed in another tab stops a run of samples, and hold
   tab = open_with_unrolled_items()
   other = open_tab("/")
   tab.click("Open 1,000")
-  guarantee(other, "Gem", "3")
+  set_guarantee(other, "Gem", "3")
   wait(1s)
   expect tab.has_text(css(".told"), "Try your luck.")
   tab.click("Open until it drops")

@@ -1,8 +1,9 @@
-import codec
-import json
 import random
-import test_tabs { BrowserTab, css, open_blank_tab, open_tab, wait }
-import ./steps { choose, figures_of, guarantee, guarantees }
+import test_tabs { BrowserTab, css, open_tab, wait }
+import ./steps {
+  Route, choose, choose_file, downloaded_text, figures_of, guarantees, open_by, set_guarantee,
+  share_by_file, share_by_link,
+}
 
 with test_tabs
 
@@ -48,10 +49,7 @@ test "a chest is built from nothing" {
 test "a link opens the outline in another browser, just once" {
   tab = open_tab("/")
   tab.click("Move Dragon egg into Rare finds")
-  tab.click("Share")
-  tab.click("Copy a link")
-  link = tab.copied() else ""
-  friend = open_tab("/#{link.cut('#').1 else ""}", browser: "friend")
+  friend = share_by_link(tab)
   expect figures_of(friend, "Dragon egg") == "8.33% 0.0833 35"
   friend.click("Add item")
   friend.reload()
@@ -61,16 +59,10 @@ test "a link opens the outline in another browser, just once" {
 test "a downloaded file opens again, and a damaged file or link changes nothing" {
   tab = open_tab("/#damaged")
   expect tab.is_visible("That link has no outline that can be read.")
-  tab.click("Share")
-  tab.click("Download a file")
-  saved = tab.downloads()[0].text()
-  tab.add_file("bad.json", "application/json", saved.replace("70.00", "-70").bytes)
-  tab.add_file("good.json", "application/json", saved.replace("70.00", "170").bytes)
-  tab.type("Open a file", "bad.json")
-  wait(100ms)
+  saved = downloaded_text(tab)
+  choose_file(tab, saved.replace("70.00", "-70"))
   expect tab.is_visible("That file has no outline that can be read.") and tab.is_disabled("Undo")
-  tab.type("Open a file", "good.json")
-  wait(100ms)
+  choose_file(tab, saved.replace("70.00", "170"))
   expect figures_of(tab, "Dragon egg") == "1% 0.01 299"
 }
 
@@ -129,34 +121,14 @@ test "whatever two tabs do, Undo in either goes back through every outline, and 
 
 test "a guarantee outlasts a reload, and reaches another tab, a link and a file" {
   (tab, other) = (open_tab("/"), open_tab("/"))
-  guarantee(tab, "Dragon egg", "60")
-  for button in ["Share", "Copy a link", "Share", "Download a file"] { tab.click(button) }
-  link = tab.copied() else ""
-  by_link = open_tab("/#{link.cut('#').1 else ""}", browser: "link")
-  by_file = open_tab("/", browser: "file")
-  by_file.add_file("hoard.json", "application/json", tab.downloads()[0].body)
-  by_file.type("Open a file", "hoard.json")
+  set_guarantee(tab, "Dragon egg", "60")
+  (by_link, by_file) = (share_by_link(tab), share_by_file(tab))
   tab.reload()
   wait(100ms)
   for reader in [tab, other, by_link, by_file] {
     expect figures_of(reader, "Dragon egg") == "2% 0.02 60"
     expect reader.texts(css(".tile .value")) == ["2%", "0.02", "2.85%", "0.0285", "29.76%"]
   }
-}
-
-type Route = storage | link | file
-
-fn open_by(route: Route, text: Str) -> BrowserTab {
-  tab = open_blank_tab()
-  if route == :storage { tab.store(:local, "outline", text) }
-  tab.visit(if route == :link { "/#{codec.base64_url(text)}" } else { "/" })
-  if route == :file {
-    tab.add_file("outline.json", "application/json", json.pretty(text).bytes)
-    tab.type("Open a file", "outline.json")
-  }
-
-  wait(100ms)
-  tab
 }
 
 // The last version that had no guarantees wrote this.

@@ -1,6 +1,6 @@
 import test_tabs { css, open_tab }
 import ./rules/build { branch, item, nothing }
-import ./steps { figures_of, guarantee, guarantees, open_with }
+import ./steps { figures_of, guarantees, open_with, set_guarantee }
 
 with test_tabs
 
@@ -94,7 +94,7 @@ test "an offered weight shows the wait that it gives, and not the target's" {
 
 test "a guaranteed item's target can be its long-run chance" {
   tab = open_tab("/")
-  guarantee(tab, "Dragon egg", "60")
+  set_guarantee(tab, "Dragon egg", "60")
   for button in ["Set a target", "Long-run chance"] { tab.click(button) }
   tab.type("Target chance", "1")
   expect tab.texts(css(".aim"))
@@ -118,7 +118,7 @@ test "a guaranteed item's target can be its long-run chance" {
 
 test "or its rolled chance, whose waits still allow for the guarantee" {
   tab = open_tab("/")
-  guarantee(tab, "Dragon egg", "60")
+  set_guarantee(tab, "Dragon egg", "60")
   for button in ["Set a target", "Long-run chance", "Rolled chance"] { tab.click(button) }
   tab.type("Target chance", "2")
   expect tab.count(css(".badge", text: "In use")) == 2
