@@ -98,16 +98,6 @@ test "a folded table hides its entries, but they still drop" {
   expect tab.count(css(".entry")) == 17
 }
 
-test "the page fits a phone" {
-  tab = open_tab("/")
-  tab.resize(390, 800)
-  for button in ["Move Dragon egg into Rare finds", "Set a target", "Open chests", "Open a chest"] {
-    tab.click(button)
-    expect not tab.overflows_horizontally(css("html"))
-    expect not tab.overflows_horizontally(css(".odds .figures"))
-  }
-}
-
 test "random use breaks nothing" {
   set_time_limit(120s)
   open_tab("/").run_random_steps(150)

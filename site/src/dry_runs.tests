@@ -56,7 +56,7 @@ test "a dry run counts the chests that were opened while another item was looked
   expect shown(tab) == "1,003 1,003 0% never" and sentence(tab) == "Key {no_nearer}"
 }
 
-test "the figures go at Start over, at an edit and at a reload" {
+test "a dry run's figures go at Start over, at an edit and at a reload" {
   tab = open_1003_without_key()
   for button in ["Look at Key", "Start over"] { tab.click(button) }
   expect tab.count(css(".dry-run")) == 0
@@ -93,7 +93,7 @@ test "the wait from here follows the luck, which keeps the dry runs" {
   ]
 }
 
-test "very small and very large chances are written as in the table of odds" {
+test "a dry run's very small and very large chances are written as in the table of odds" {
   tab = open_with(branch("Chest", 1, :pick_one, [
     item("Rock", weight: 100_000),
     item("Gem", weight: 0.01),
@@ -150,7 +150,7 @@ test "a guarantee that's set below the present dry run starts the figures afresh
   expect shown(tab) == "1 1 0% 2"
 }
 
-test "the sentence tells a nearer guarantee from a shorter wait, and from a copy that's due" {
+test "a dry run's sentence tells a nearer guarantee from a shorter wait, and from a copy that's due" {
   tab = open_with(branch("Chest", 1, :pick_one, [item("Gem"), nothing()]))
   set_guarantee(tab, "Gem", "4")
   tab.type("Wait for", "An unlucky player, 1 in 10")
@@ -167,21 +167,4 @@ test "the sentence tells a nearer guarantee from a shorter wait, and from a copy
   expect sentence(tab) == "Gem really is due, because it's guaranteed in the next chest."
   tab.click("Open a chest")
   expect shown(tab) == "0 3 50% 1" and sentence(tab) == ""
-}
-
-test "the widest figures and the longest name fit a phone, each figure on one line" {
-  lost = item("W".repeat(40), weight: 7)
-  nook = branch("Nook", 0.01, :pick_one, [lost, nothing(weight: 100_000)])
-  tab = open_with(branch("Chest", 1, :pick_one, [nook, nothing(weight: 100_000)]))
-  tab.resize(each(320, 390), 800)
-  for button in ["Open chests", "Open a chest"] { tab.click(button) }
-  expect shown(tab).starts_with("1 1 <0.000001% 427,")
-  expect not tab.overflows_horizontally(css(".dry-run"))
-  (stage, box) = (tab.bounding_box(css(".stage")), tab.bounding_box(css(".dry-run")))
-  expect box.y >= stage.y + stage.height and box.width <= stage.width
-  heights = List.filled_by(4, at => {
-    tab.bounding_box(css(".dry-run dl > :nth-child({at + 1}) .value")).height
-  })
-
-  expect heights.min() == heights.max()
 }

@@ -1,6 +1,5 @@
 import test_tabs { css, open_tab }
-import ./rules/build { branch, item, nothing }
-import ./steps { caption, choose, enter, figures_of, open_with }
+import ./steps { caption, choose, enter, figures_of }
 
 with test_tabs
 
@@ -17,18 +16,6 @@ test "a new weight changes the entry and its siblings, and can be undone and red
   expect figures_of(tab, "Dragon egg") == "1% 0.01 299"
 }
 
-test "a field that's left for another entry is saved to the entry that it was typed for" {
-  tab = open_tab("/")
-  choose(tab, "Dragon egg")
-  tab.type("Weight", "0")
-  choose(tab, "Iron sword")
-  tab.type("Name", "Steel sword")
-  choose(tab, "Gold")
-  expect figures_of(tab, "Dragon egg") == "0% 0 never"
-  expect figures_of(tab, "Steel sword") == "42% 0.42 6" and tab.value("Name") == "Gold"
-  expect caption(tab) == "Renamed Iron sword to Steel sword."
-}
-
 test "a value that makes no sense changes nothing" {
   tab = open_tab("/")
   for (field, typed) in [
@@ -41,24 +28,6 @@ test "a value that makes no sense changes nothing" {
   }
 
   expect tab.is_visible("A name needs 1 to 40 characters.")
-}
-
-test "an item that's added under a name already in use joins that item" {
-  tab = open_tab("/")
-  choose(tab, "Iron sword")
-  tab.click("Add item")
-  expect tab.is_focused("Name") and figures_of(tab, "New item") == "11.67% 0.117 25"
-  tab.type("Name", "EGG")
-  expect tab.texts(css("[role=option]")) == ["Dragon egg"]
-  tab.click(css("[role=option]", text: "Dragon egg"))
-  expect figures_of(tab, "Dragon egg") == "13.67% 0.137 21"
-}
-
-test "two new items aren't mistaken for one" {
-  tab = open_tab("/")
-  tab.click("Add item")
-  tab.click("Add item")
-  expect figures_of(tab, "New item") == "100% 1 1" and figures_of(tab, "New item 2") == "100% 1 1"
 }
 
 test "more copies change the average and not the chance" {
@@ -173,31 +142,11 @@ test "each step is described, and the next edit after a duplicate is to the copy
   }
 }
 
-test "a pasted name that looks like an item's joins that item, and an invisible one is refused" {
+test "a chest is built from nothing" {
   tab = open_tab("/")
-  choose(tab, "Oak shield")
-  enter(tab, "Name", "\u{200b}")
-  expect tab.is_visible("A name needs 1 to 40 characters.") and tab.is_disabled("Undo")
-  for pasted in ["Dragon\u{a0}egg", "Dragon egg\u{200b}"] {
-    enter(tab, "Name", pasted)
-    expect tab.texts(css(".odds .chance")).last() == "30%" and tab.count(css(".entry.studied")) == 2
-    tab.click("Undo")
-  }
-}
-
-fn rows_for(left: Str, right: Str) -> List<Text> {
-  pouches = [left, right].map(name => branch("Pouch", 1, :pick_one, [item(name), nothing()]))
-  tab = open_with(branch("Chest", 1, :give_all, pouches))
-  expect tab.texts(css("[aria-level='3'] .entry .name")) == [left, "Nothing", right, "Nothing"]
-  tab.texts(css(".odds tbody tr"))
-}
-
-test "names that differ in Turkish case or in their apostrophe are one item, shown as typed" {
-  (left, right) =
-    each(("İksir", "iksir"), ("Kılıç", "KILIÇ"), ("Iron", "iron"), ("Dragon's egg", "Dragon’s egg"))
-  expect rows_for(left, right) == ["{left} in 2 places 75% 1 3 –"]
-}
-
-test "names that differ in an accent are two items" {
-  expect rows_for("Rose", "Rosé") == ["Rose 50% 0.5 5 –", "Rosé 50% 0.5 5 –"]
+  tab.click("Examples")
+  tab.click("An empty chest")
+  expect tab.has_text(css(".odds"), "There are no items yet.")
+  for button in ["Add empty slot", "Add table", "Add empty slot", "Add item"] { tab.click(button) }
+  expect figures_of(tab, "New item") == "25% 0.25 11"
 }

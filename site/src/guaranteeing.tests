@@ -32,7 +32,7 @@ test "the table says when a guarantee doesn't shorten the wait at the chosen luc
   expect figures_of(tab, "Dragon egg") == "2% 0.02 200" and tab.count(css(".odds .unhelped")) == 0
 }
 
-test "a chest that's out of range is refused with the range, and the guarantee stays" {
+test "a deadline that's out of range is refused with the range, and the guarantee stays" {
   tab = open_tab("/")
   set_guarantee(tab, "Dragon egg", "200")
   enter(tab, field, each("0", "1,001", "2.5"))
@@ -52,7 +52,7 @@ test "a guarantee is removed by its button or by emptying its field, and Undo br
   expect tab.value(field) == "" and tab.is_disabled("Undo")
 }
 
-test "only an item has the field" {
+test "only an item has a field for a guarantee" {
   tab = open_tab("/")
   for name in ["Dragon's hoard", "Legendary", "Nothing", "Gold"] {
     choose(tab, name)
@@ -125,31 +125,6 @@ test "a guarantee is lost, and said to be, if its item joins one that has its ow
   set_guarantee(tab, "Dragon egg", "60")
   enter(tab, "Name", "ruby")
   expect tab.value(field) == "4" and tab.has_text(css(".loss"), "The guarantee on Dragon egg")
-}
-
-test "the page fits a phone with guarantees too" {
-  tab = open_tab("/")
-  tab.resize(390, 800)
-  set_guarantee(tab, "Ruby", "1000")
-  set_guarantee(tab, "Dragon egg", "60")
-  tab.type("Inside", "Main prize › Rare finds")
-  for button in ["Why this chance", "Set a target", "Open chests", "Open a chest"] {
-    tab.click(button)
-    expect not tab.overflows_horizontally(css("html"))
-    expect not tab.overflows_horizontally(css(".odds .figures"))
-  }
-}
-
-test "a click lands, though the guarantee that it saves moves what was clicked" {
-  tab = open_tab("/")
-  tab.resize(1280, 1000)
-  tab.click("Look at Ruby")
-  tab.type(field, "900")
-  tab.click("Look at Iron sword")
-  expect tab.value("Name") == "Iron sword"
-  tab.type(field, "900")
-  tab.click("Set a target")
-  expect tab.is_visible("Long-run chance")
 }
 
 test "one example has a guarantee that helps, beside an item without one and one that's late" {

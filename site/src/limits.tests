@@ -6,8 +6,7 @@ import ./rules/entry { Entry }
 import ./rules/guarantee { Guarantee }
 import ./rules/outline { Outline }
 import ./steps {
-  choose, choose_file, enter, figures_of, open_by, open_with, set_guarantee, share_by_file,
-  share_by_link,
+  choose, choose_file, enter, figures_of, open_by, open_with, share_by_file, share_by_link,
 }
 
 with test_tabs
@@ -57,7 +56,7 @@ test "a move that would go too deep is refused, and the entry is still shown whe
   expect tab.texts(css(".place option:checked")) == ["Chest"]
 }
 
-test "both tables can be paged through to their last item" {
+test "the tables of odds and of samples can be paged through to their last item" {
   tab = open_with(largest())
   tab.click("Open chests")
   tab.click("Open a chest")
@@ -126,39 +125,6 @@ test "a table can be given any number of draws that the limits allow, and no mor
     fits = 1 + draws * (1 + 20 * rubies) <= 2_000
     expect (tab.texts(css(".entry"))[0] == "Chest draw {draws}") == fits
   }
-}
-
-// Every column has its widest figures: the longest name, and waits and changes of 12 digits.
-fn widest() -> Entry {
-  lost = "W".repeat(40)
-  nook = branch("Nook", 0.01, :pick_one, [item(lost, weight: 7), item("Dust", weight: 100_000)])
-  branch("Chest", 1, :give_all, [
-    branch("Hall", 1, :pick_one, [nook, item(lost, weight: 0), nothing(weight: 100_000)]),
-    branch("Attic", 1, :pick_one, [item("Moth", weight: 0.01), nothing(weight: 100_000)]),
-    branch("Mint", 1, :draw(20), [
-      branch("Press", 1, :draw(20), [
-        item("Coin", copies: 9_000, up_to: 9_999),
-        nothing(weight: 0.07),
-      ]),
-    ]),
-  ])
-}
-
-test "the table of odds fits a window 1,280 pixels wide, whatever its figures" {
-  tab = open_with(widest())
-
-  // A scroll bar can take 17 of those.
-  tab.resize(each(1280, 1263), 800)
-  set_guarantee(tab, "Moth", "999")
-  tab.click("Pin “before”")
-  set_guarantee(tab, "Coin", "1000")
-  choose(tab, "Nook")
-  enter(tab, "Weight", "0.04")
-  expect tab.texts(css(".old-wait"))[0].size == "999,999,999,999".size
-  expect not tab.overflows_horizontally(css("html"))
-  expect not tab.overflows_horizontally(css(".odds .figures"))
-  (table, box) = (tab.bounding_box(css(".odds table")), tab.bounding_box(css(".odds .figures")))
-  expect table.width <= box.width
 }
 
 test "every item of the largest outline can have the latest guarantee, however rare it is" {

@@ -86,7 +86,7 @@ fn as_part(percent: Str) -> F64 {
   (percent.cut('%').0.to_float() else panic("not a percentage")) / 100.0
 }
 
-test "each press rolls new dice" {
+test "each sample chest rolls new dice" {
   tab = open_with(branch("Chest", 1, :give_all, [item("Gold", up_to: 9_999)]))
   tab.click("Open chests")
   tab.click("Open a chest")
@@ -141,7 +141,7 @@ test "the samples are one player's, whose counts carry on from press to press" {
   ]
 }
 
-test "the counts restart when the samples are cleared, by hand or by an edit" {
+test "a guarantee's count restarts when the samples are cleared, by hand or by an edit" {
   tab = open_with_unrolled_items()
   for _ in 0..3 { tab.click("Open a chest") }
   is_edited = each(false, true)

@@ -1,5 +1,5 @@
-// What's on the screen after a choice, in windows that are too small for the whole page.
-import test_tabs { BrowserTab, css, wait }
+// That the page scrolls only when it should, and that a press lands though the page has moved.
+import test_tabs { BrowserTab, css, open_tab, wait }
 import ./rules/build { branch, item }
 import ./rules/entry { Entry }
 import ./steps { choose, figures_of, open_phone, open_with, row_of }
@@ -142,4 +142,16 @@ test "a click or a tap lands, however far it's moved by the field that it saves"
   expect tab.is_visible("Open a chest")
   growth = tab.bounding_box(css(".odds")).height - height
   expect if grows { growth > 150.0 } else { growth < -150.0 }
+}
+
+test "a click lands, though the guarantee that it saves moves what was clicked" {
+  tab = open_tab("/")
+  tab.resize(1280, 1000)
+  tab.click("Look at Ruby")
+  tab.type("Guarantee by chest", "900")
+  tab.click("Look at Iron sword")
+  expect tab.value("Name") == "Iron sword"
+  tab.type("Guarantee by chest", "900")
+  tab.click("Set a target")
+  expect tab.is_visible("Long-run chance")
 }

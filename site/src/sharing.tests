@@ -37,15 +37,6 @@ test "an example replaces someone's work only if they agree, and that can be und
   expect figures_of(tab, "Dragon egg") == "8.33% 0.0833 35"
 }
 
-test "a chest is built from nothing" {
-  tab = open_tab("/")
-  tab.click("Examples")
-  tab.click("An empty chest")
-  expect tab.has_text(css(".odds"), "There are no items yet.")
-  for button in ["Add empty slot", "Add table", "Add empty slot", "Add item"] { tab.click(button) }
-  expect figures_of(tab, "New item") == "25% 0.25 11"
-}
-
 test "a link opens the outline in another browser, just once" {
   tab = open_tab("/")
   tab.click("Move Dragon egg into Rare finds")

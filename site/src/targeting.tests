@@ -116,7 +116,7 @@ test "a guaranteed item's target can be its long-run chance" {
     and not tab.has_text(css(".tool"), "long run")
 }
 
-test "or its rolled chance, whose waits still allow for the guarantee" {
+test "a guaranteed item's target can be its rolled chance, whose waits allow for the guarantee" {
   tab = open_tab("/")
   set_guarantee(tab, "Dragon egg", "60")
   for button in ["Set a target", "Long-run chance", "Rolled chance"] { tab.click(button) }

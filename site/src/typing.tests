@@ -5,9 +5,21 @@ import test_tabs { BrowserTab, css, open_tab, wait }
 import ./rules/entry { Entry }
 import ./rules/examples { Example }
 import ./rules/outline { Outline }
-import ./steps { choose, enter, figures_of, guarantees, open_phone, row_of }
+import ./steps { caption, choose, enter, figures_of, guarantees, open_phone, row_of }
 
 with test_tabs
+
+test "a field that's left for another entry is saved to the entry that it was typed for" {
+  tab = open_tab("/")
+  choose(tab, "Dragon egg")
+  tab.type("Weight", "0")
+  choose(tab, "Iron sword")
+  tab.type("Name", "Steel sword")
+  choose(tab, "Gold")
+  expect figures_of(tab, "Dragon egg") == "0% 0 never"
+  expect figures_of(tab, "Steel sword") == "42% 0.42 6" and tab.value("Name") == "Gold"
+  expect caption(tab) == "Renamed Iron sword to Steel sword."
+}
 
 test "Ctrl+Z straight after Enter undoes a weight, and leaving the field changes nothing" {
   tab = open_tab("/")
@@ -162,7 +174,7 @@ table Field | label: Str           | entry: Str {
   draws     | "Draws"              | "Supplies"
 }
 
-test "these tests know of every field that's typed in" {
+test "the tests of typing know of every field that's typed in" {
   tab = open_tab("/")
   for entry in ["Dragon egg", "Supplies"] {
     choose(tab, entry)

@@ -13,7 +13,7 @@ test "only the impossible is 0%, and only the certain is 100%" (hits: u32, misse
   expect (shown == "0%") == (hits == 0) and (shown == "100%") == (misses == 0)
 }
 
-test "other figures" {
+test "averages, weights, quantities and waits are written with commas and no needless zeros" {
   expect decimal(ratio(2_469_001, 2)) == "1,234,500.5"
   expect [weight(0), weight(0.05), weight(1200)] == ["0", "0.05", "1,200"]
   expect quantity(Quantity { least: 5, most: 1000 }) == "×5–1,000"

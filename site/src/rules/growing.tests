@@ -1,9 +1,13 @@
-// Builds outlines from generated edits, for tests of any rule.
+// Generated outlines and deadlines, for tests of any rule.
 import ./build { branch, item, nothing }
 import ./entry { Hundredths, Rule, Weight }
 import ./outline { Edit, Outline }
 
 pub const gems: List<Text> = ["ruby", "opal", "jade"]
+
+// A deadline that a few dozen sample chests reach more than once, and whose exact fractions are
+// short enough for a slow model to write out.
+pub type Soon = Int where 1 <= it <= 12
 
 pub type Few = Int where 0 <= it <= 2
 pub type Sprout = gem(which: Few, extra: Few) | blank | picks | gives | draws

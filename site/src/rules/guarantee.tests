@@ -30,7 +30,7 @@ test "a guarantee is set, changed and removed from any listing" {
   expect after(:set_guarantee(1, none)) == "Opal 60"
 }
 
-test "tables and empty slots can't have one" {
+test "tables and empty slots can't have a guarantee" {
   expect guarded().after(:set_guarantee(each(0, 2, 6, 99), 5)) fails Refusal.not_an_item
 }
 

@@ -1,7 +1,7 @@
 import ./figures { careful_percent, decimal }
+import ./growing { Soon }
 
 type Small = Int where 0 <= it <= 40
-type Soon = Int where 1 <= it <= 12
 
 fn in_words(figures: LongRun) -> List<Text> {
   [careful_percent(figures.chance), decimal(figures.average), careful_percent(figures.rescued)]
@@ -19,19 +19,19 @@ fn rest_of(chance: Fraction) -> Fraction {
   Fraction(chance.bottom.checked_sub(chance.top) else panic("above 1"), chance.bottom)
 }
 
-test "figures that were worked out by hand" {
+test "long-run figures match ones that were worked out by hand" {
   expect single(ratio(1, 50), 60) == "just under 2.85%, 0.0285, just under 29.76%"
   expect shown(ratio(1, 2), ratio(1, 1), 3) == "just over 57.14%, 1.07, exactly 12.5%"
   expect shown(ratio(1, 2), ratio(1, 1), 1) == "exactly 100%, 1.5, exactly 50%"
   expect compare_long_run(ratio(1, 2), 3, ratio(4, 7)) == 0
 }
 
-test "an item that's never rolled, and one that always is" {
+test "an item that's never rolled gets only added copies, and one that always is gets none" {
   expect single(ratio(0, 1), 10) == "exactly 10%, 0.1, exactly 100%"
   expect shown(ratio(1, 1), ratio(19_980_001, 1), 1000) == "exactly 100%, 19,980,001, exactly 0%"
 }
 
-test "an exact half is rounded up, and a hair less is rounded down" {
+test "in a long-run figure, an exact half is rounded up, and a hair less is rounded down" {
   // 1/32 is 3.125%.
   expect single(ratio(0, 1), 32) == "just under 3.13%, 0.0313, exactly 100%"
   expect single(ratio(1, 2), 5).ends_with("just under 3.13%")
@@ -74,7 +74,7 @@ fn expect_as_written_out(odds: Odds, deadline: Deadline) {
   expect compare_long_run(odds.chance, deadline, exact.chance) == 0
 }
 
-test "each figure reads as its written-out fraction does" (
+test "each long-run figure reads as its written-out fraction does" (
   hits: u32,
   misses: u32,
   deadline: Soon,
@@ -85,7 +85,7 @@ test "each figure reads as its written-out fraction does" (
   expect_as_written_out(Odds { chance, average: chance.times(ratio(2 + copies, 2)) }, deadline)
 }
 
-test "so do those of round chances, which often tie" {
+test "the long-run figures of round chances, which often tie, read as written-out fractions do" {
   for deadline in 1..=8 {
     for hits in 0..=40 {
       expect_as_written_out(Odds { chance: ratio(hits, 40), average: ratio(hits, 16) }, deadline)
@@ -93,7 +93,7 @@ test "so do those of round chances, which often tie" {
   }
 }
 
-test "so do those of a late guarantee" {
+test "the long-run figures of a late guarantee read as written-out fractions do" {
   chance = ratio(1, each(2, 50, 1000))
   expect_as_written_out(Odds { chance, average: chance }, 200)
 }

@@ -1,6 +1,7 @@
 import random
 import ./build { branch, item, nothing }
 import ./entry { Hundredths }
+import ./growing { Soon }
 import ./guarantee { Guarantee }
 import ./name { Name }
 import ./outline { Outline }
@@ -9,7 +10,6 @@ import ./report { report }
 import ./wait { Luck }
 
 type Tickets = Int where 0 <= it <= 6
-type Soon = Int where 1 <= it <= 12
 
 // The chance of the chest after a dry run, straight from the rule for a guarantee.
 fn chance_after(run: Int, rolled: Fraction, deadline: Soon?) -> Fraction {

@@ -1,8 +1,6 @@
 import ./examples { Example }
-import ./growing { Growth, grown }
+import ./growing { Growth, Soon, grown }
 import ./report { report }
-
-type Soon = Int where 1 <= it <= 6
 
 test "a copy is added just where the last chests had none, and all else is as rolled" (
   steps: List<Growth>,

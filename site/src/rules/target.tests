@@ -1,6 +1,6 @@
 import ./build { branch, item, nothing }
 import ./fraction { ratio }
-import ./growing { Growth, grown }
+import ./growing { Growth, Soon, grown }
 
 type Percent = Int where 0 <= it <= 100
 
@@ -12,7 +12,7 @@ fn diluted() -> Outline {
   Outline(branch("Chest", 1, :pick_one, [item("Ruby"), toss]))
 }
 
-test "the weight is the least that reaches the target" {
+test "the offered weight is the least that reaches the target" {
   chest = Outline(branch("Chest", 1, :pick_one, [item("Ruby"), nothing(weight: 100)]))
   expect solve(chest, 1, "ruby", rolled(ratio(1, 5))) == :found(25, ratio(1, 5))
   expect solve(chest, 1, "ruby", rolled(ratio(1, 20))) == :found(5.27, ratio(527, 10_527))
@@ -50,7 +50,11 @@ test "the lightest and the heaviest weights can be offered, and nothing beyond t
   expect solve(outline, 1, "ruby", rolled(ratio(500_001, 1_000_000))) == :too_high(ratio(1, 2))
 }
 
-test "no other weight does better" (steps: List<Growth>, percent: Percent, other: Units) {
+test "no weight comes closer to a rolled target than the one that's offered" (
+  steps: List<Growth>,
+  percent: Percent,
+  other: Units,
+) {
   (outline, target) = (grown(steps), ratio(percent, 100))
   listing = outline.chest.all().last_where(entry => entry.is_item()) else return
   gem = listing.name.key()
@@ -80,8 +84,6 @@ test "a long-run target can be met exactly, even by the guarantee alone" {
   expect solve(toss, 1, "ruby", long_run_target(1, ratio(1, 2))) == :no_effect
 }
 
-type Soon = Int where 1 <= it <= 9
-
 // One over the average number of chests from one copy to the next.
 fn in_long_run(chance: Fraction, deadline: Soon) -> Fraction {
   miss = Fraction(chance.bottom.checked_sub(chance.top) else panic("above 1"), chance.bottom)
@@ -90,7 +92,7 @@ fn in_long_run(chance: Fraction, deadline: Soon) -> Fraction {
   Fraction(chests.bottom, chests.top)
 }
 
-test "no other weight does better in the long run" (
+test "no weight comes closer to a long-run target than the one that's offered" (
   steps: List<Growth>,
   percent: Percent,
   deadline: Soon,

@@ -6,7 +6,7 @@ fn needed(chance: Fraction, luck: Luck) -> Text {
   chests_needed(chance, luck)?.decimal() else "never"
 }
 
-test "the waits for a 1% drop" {
+test "the wait for a 1% drop matches the known one at each luck" {
   expect Luck.all.map(luck => needed(ratio(1, 100), luck)) == ["69", "230", "299", "459"]
 }
 
@@ -31,7 +31,7 @@ test "a wait is exact to its last digit, however long" {
   expect needed(Fraction(nat(1), nat(10).pow(30)), :typical) == "693147180559945309417232121458"
 }
 
-test "it matches counting chests one at a time" (hits: Small, misses: Small, luck: Luck) {
+test "a wait matches counting chests one at a time" (hits: Small, misses: Small, luck: Luck) {
   var chests = 0, still_waiting = ratio(1, 1)
   while ratio(1, luck.one_in).is_below(still_waiting) {
     chests += 1
@@ -41,7 +41,7 @@ test "it matches counting chests one at a time" (hits: Small, misses: Small, luc
   expect needed(ratio(hits, hits + misses), luck) == "{chests}"
 }
 
-test "with a guarantee, it matches counting too" (
+test "a wait with a guarantee matches counting chests one at a time" (
   hits: Small,
   misses: Small,
   deadline: Small,
