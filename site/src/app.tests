@@ -99,6 +99,13 @@ test "a folded table hides its entries, but they still drop" {
 }
 
 test "random use breaks nothing" {
-  set_time_limit(120s)
-  open_tab("/").run_random_steps(150)
+  set_time_limit(240s)
+  tab = open_tab("/")
+  for _ in 0..150 {
+    tab.run_random_steps(1)
+
+    // After a reload, the page is held at its old scroll until a key or the wheel is used. A person
+    // needs one of those to scroll to a control, but a step doesn't, and would be pulled back.
+    tab.press("shift")
+  }
 }
