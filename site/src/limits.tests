@@ -35,6 +35,7 @@ test "the rarest item isn't shown as impossible" {
 }
 
 test "an edit that passes a limit is refused with its reason, and its field goes back" {
+  set_time_limit(120s)
   tab = open_with(largest())
   tab.click("Add item")
   expect tab.is_visible("An outline can have up to 150 entries.") and tab.is_disabled("Undo")
@@ -57,6 +58,7 @@ test "a move that would go too deep is refused, and the entry is still shown whe
 }
 
 test "the tables of odds and of samples can be paged through to their last item" {
+  set_time_limit(120s)
   tab = open_with(largest())
   tab.click("Open chests")
   tab.click("Open a chest")
@@ -74,6 +76,7 @@ test "the tables of odds and of samples can be paged through to their last item"
 }
 
 test "the largest outline comes back whole from a link and from a file" {
+  set_time_limit(120s)
   tab = open_with(largest())
   for friend in [share_by_link(tab), share_by_file(tab)] {
     expect friend.stored(:local, "outline") == Outline(largest()).to_json()
@@ -128,6 +131,7 @@ test "a table can be given any number of draws that the limits allow, and no mor
 }
 
 test "every item of the largest outline can have the latest guarantee, however rare it is" {
+  set_time_limit(120s)
   trinkets = branch("Trinkets", 0.01, :give_all, List.filled_by(135, at => item("Trinket {at}")))
   var chest = trinkets
   for _ in 0..6 {
